@@ -2,6 +2,7 @@
 import random
 import ./code { Code }
 import ./feature { Feature, all_features }
+import ./navigator { least_notice }
 import ./road { Road }
 import ./route
 
@@ -59,3 +60,6 @@ fn name_of(number: RallyNumber, leg: Leg) -> Text {
   manner = manners[(number + 2 * Int(leg)) % manners.size]
   "{manner} {landforms[(number + 3 * Int(leg)) % landforms.size]}"
 }
+
+// The navigator always knows of a bend before the driver can see it.
+claim every leg: Leg { leg.sight < least_notice }
