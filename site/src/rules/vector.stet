@@ -1,8 +1,10 @@
+import json { Json }
 import math { pi, tau }
 
 // A place or a direction on the ground, in meters east and north.
 pub data Vector { x: F64 = 0.0, y: F64 = 0.0 }
 pub Vector is vector
+pub Vector is Json
 
 // A heading is in radians, and grows as one turns left.
 pub fn toward(heading: F64) -> Vector { Vector { x: heading.cos(), y: heading.sin() } }
