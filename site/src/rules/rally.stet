@@ -1,0 +1,100 @@
+// A whole rally: three runs under one code, the driver's guesses at it, and the phrase book.
+import ./car { Controls }
+import ./code { Code }
+import ./compliment { Compliment }
+import ./feature { Feature, all_features }
+import ./run { Run }
+import ./stage { Leg, RallyNumber, Stage }
+
+// `runs` has one for each stage so far, and the last is the one that's being driven.
+pub type Rally {
+  pub readonly number: RallyNumber,
+  pub readonly code: Code,
+  pub readonly runs: List<Run>,
+  pub readonly guesses: Map<Compliment, Feature> = Map(),
+}
+  claim 1 <= @runs.size <= 3
+  claim every run in @runs { run.navigator.code == @code }
+
+pub fn Rally.new(number: RallyNumber) -> Rally {
+  code = stage.code_of(number)
+  Rally { number, code, runs: [Run(Stage(number, :dawn), code)] }
+}
+
+pub fn Rally.run(self) -> read Run { @runs[@runs.size - 1] }
+pub fn Rally.next_leg(self) -> Leg? { Leg.all.get(@runs.size) }
+pub fn Rally.is_over(self) -> Bool { @run().is_over() and @next_leg() is none }
+pub fn Rally.time(self) -> Int { @runs.sum(run => run.time()) }
+
+pub fn Rally.tick(edit self, controls: Controls) {
+  claim @code == old @code
+
+  @runs[@runs.size - 1].tick(controls)
+}
+
+pub fn Rally.restart_stage(edit self) {
+  claim @code == old @code
+
+  @runs[@runs.size - 1] = Run(@run().stage, @code)
+}
+
+// Does nothing until the stage before it is over.
+pub fn Rally.start_next_stage(edit self) {
+  claim @code == old @code
+
+  leg = @next_leg() else return
+  if @run().is_over() { @runs.push(Run(Stage(@number, leg), @code)) }
+}
+
+pub fn Rally.guess(edit self, compliment: Compliment, feature: Feature?) {
+  claim @code == old @code
+
+  if feature is some(guess) {
+    @guesses[compliment] = guess
+  } else {
+    _ = @guesses.swap_remove(compliment)
+  }
+}
+
+pub fn Rally.times_heard(self, compliment: Compliment) -> Int {
+  @runs.sum(run => run.navigator.calls.count(call => call.compliment == compliment))
+}
+
+// What the driver has heard so far. It's sorted by the words, so its order gives nothing away.
+pub fn Rally.compliments_heard(self) -> List<Compliment> {
+  all_features
+    .map(feature => @code.translate(feature))
+    .filter(compliment => @times_heard(compliment) > 0)
+    .sorted_by(compliment => (Int(compliment.topic), Int(compliment.warmth)))
+}
+
+pub data Entry { compliment: Compliment, meaning: Feature, guess: Feature? }
+
+pub fn Entry.is_solved(self) -> Bool { @guess == some(@meaning) }
+
+pub fn Rally.phrase_book(self) -> List<Entry> {
+  // Whatever was said on any stage is in the book, and only ever beside the warning it stood for.
+  claim every run in @runs {
+    every call in run.navigator.calls {
+      (any entry in result { entry.compliment == call.compliment }) and every entry in result {
+        (entry.compliment.words() == call.compliment.words())
+          == (entry.meaning == call.note.feature)
+      }
+    }
+  }
+
+  all_features.map(meaning => {
+    compliment = @code.translate(meaning)
+    Entry { compliment, meaning, guess: @guesses.get(compliment) }
+  })
+}
+
+// The brief's first rule, for any two calls of a rally, on the same stage or on different ones.
+pub proof fn a_phrase_keeps_its_meaning(rally: Rally, one: Run, other: Run) {
+  require rally.runs.has(one) and rally.runs.has(other)
+  claim every a in one.navigator.calls {
+    every b in other.navigator.calls {
+      (a.compliment.words() == b.compliment.words()) == (a.note.feature == b.note.feature)
+    }
+  }
+}
