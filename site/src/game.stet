@@ -2,10 +2,12 @@
 import ./controls
 import ./rules/car { ticks_a_second }
 import ./rules/rally { Rally }
-import ./rules/trail { Pose }
+import ./rules/run
+import ./rules/trail { Pose, Trail }
 import ./rules/vector { toward }
 
 pub var rally = Rally(1)
+pub var ghost: Trail = run.trail_of(:duchess, @rally.run().stage, @rally.code)
 
 // Frames don't line up with ticks, so this part of a tick is left over from the last one.
 var spare_ticks = 0.0
@@ -28,3 +30,5 @@ pub fn car_pose() -> Pose {
     heading: car.heading + car.spin * seconds,
   }
 }
+
+pub fn ghost_pose() -> Pose { @ghost.pose_at(F64(@rally.run().ticks) + @spare_ticks) }

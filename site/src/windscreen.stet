@@ -1,7 +1,9 @@
 // The canvas that fills the window, and the loop that moves the game on and paints it.
 import browser
+import ./controls
 import ./game
-import ./scene/scene { Scene }
+import ./rules/vector { Vector }
+import ./scene/scene { Cars, Scene }
 
 // More pixels than this would slow the game down, and fog doesn't need them.
 const most_pixels = 2_600_000.0
@@ -15,8 +17,7 @@ fn animate(canvas: HTMLCanvasElement) {
   var scene = Scene(game.rally.run())
   var last_frame = await Window.next_frame()
   loop {
-    (width, height) = fit_to_window(canvas)
-    scene.paint(pen, width, height, game.rally.run(), game.car_pose())
+    scene.paint(pen, fit_to_window(canvas), game.rally.run(), cars())
     now = await Window.next_frame()
 
     // A long gap between frames counts as a short one.
@@ -27,7 +28,12 @@ fn animate(canvas: HTMLCanvasElement) {
   }
 }
 
-fn fit_to_window(canvas: HTMLCanvasElement) -> (F64, F64) {
+fn cars() -> Cars {
+  is_braking = controls.current.brake or controls.current.handbrake
+  Cars { player: game.car_pose(), is_braking, ghost: game.ghost_pose(), ghost_name: "The Duchess" }
+}
+
+fn fit_to_window(canvas: HTMLCanvasElement) -> Vector {
   (across, down) = Window.size()
   sharpness = min(window.device_pixel_ratio, (most_pixels / F64(max(across * down, 1))).sqrt())
   (width, height) = (
@@ -39,5 +45,5 @@ fn fit_to_window(canvas: HTMLCanvasElement) -> (F64, F64) {
     canvas.height = height
   }
 
-  (F64(width), F64(height))
+  Vector { x: F64(width), y: F64(height) }
 }
