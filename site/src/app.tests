@@ -6,8 +6,8 @@ test "a red car is on the road, with the moor beside it and fog beyond" with tes
   wait(100ms)
   car = tab.color_at(css("canvas"), 475.0, 494.0)
   road = tab.color_at(css("canvas"), 500.0, 570.0)
-  moor = tab.color_at(css("canvas"), 250.0, 420.0)
-  fog = tab.color_at(css("canvas"), 500.0, 262.0)
+  moor = tab.color_at(css("canvas"), 170.0, 560.0)
+  fog = tab.color_at(css("canvas"), 500.0, 236.0)
   expect car.r > car.g + 60 and car.r > car.b + 60
   expect road.r > road.g > road.b
   expect moor.g > moor.r

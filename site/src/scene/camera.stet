@@ -2,8 +2,8 @@
 // upright things stay upright and can be drawn flat.
 import ../rules/vector { Vector, toward }
 
-pub const setback = 10.5
-const altitude = 5.2
+pub const setback = 11.0
+const altitude = 6.2
 const nearest = 1.5
 
 // A place, and a height above it.
@@ -25,7 +25,7 @@ pub type Camera {
 // `rush`, from 0 to 1, widens the view to give a feeling of speed.
 pub fn Camera.new(focus: Vector, heading: F64, width: F64, height: F64, rush: F64) -> Camera {
   zoom = min(0.86 * height, 1.0 * width) * (1.0 - 0.12 * rush)
-  car_y = height * if height > width { 0.66 } else { 0.79 }
+  car_y = height * if height > width { 0.66 } else { 0.8 }
   Camera {
     width,
     height,
@@ -36,6 +36,8 @@ pub fn Camera.new(focus: Vector, heading: F64, width: F64, height: F64, rush: F6
     zoom,
   }
 }
+
+pub fn Camera.eye(self) -> Vector { @focus - @ahead * setback }
 
 pub fn Camera.depth(self, place: Vector) -> F64 { (place - @focus).dot(@ahead) + setback }
 

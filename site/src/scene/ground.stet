@@ -35,6 +35,11 @@ pub fn Stretch.new(road: Road, car_meter: Int, sight: Int) -> Stretch {
   Stretch { from, to: min(car_meter + sight, road.last_meter()) - piece, car_meter, sight }
 }
 
+// The meter at which each piece starts.
+pub fn Stretch.pieces(self) -> List<Int> {
+  List.filled_by((@to - @from) / piece + 1, i => @from + i * piece)
+}
+
 // This goes from 0 to 1 over the last few meters at either end.
 pub fn Stretch.fade(self, meter: Int) -> F64 {
   left = min(@car_meter + @sight - piece - meter, meter - @car_meter + 44)
@@ -46,10 +51,7 @@ pub fn paint(painter: Painter, road: Road, stretch: Stretch) {
   painter.pen.fill_style = painter.weather.lit(moor).css()
   painter.pen.fill_rect(0, camera.horizon, camera.width, camera.height)
 
-  meters = List
-    .filled_by((stretch.to - stretch.from) / piece + 1, i => stretch.from + i * piece)
-    .reversed()
-    .filter(meter => camera.sees(road.points[meter].place, 30.0) or meter >= stretch.car_meter - 12)
+  meters = stretch.pieces().reversed()
   for meter in meters { paint_piece(painter, road, meter, stretch.fade(meter)) }
   paint_stones(
     painter,

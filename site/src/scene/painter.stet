@@ -2,14 +2,16 @@
 import browser
 import math { tau }
 import ../rules/vector { Vector }
-import ./camera { Camera, Pixel, Spot }
+import ./camera { Camera, Pixel, Spot, setback }
 import ./color { Color }
 import ./weather { Weather }
 
 pub data Painter { pen: CanvasRenderingContext2D, camera: Camera, weather: Weather }
 
+// The fog on the ground goes by depth alone, so this leans toward depth, to match it.
 pub fn Painter.haze_at(self, place: Vector) -> F64 {
-  @weather.haze((place - @camera.focus).length())
+  ahead = @camera.depth(place) - setback
+  @weather.haze(0.75 * ahead + 0.25 * (place - @camera.focus).length())
 }
 
 // A color as it looks in this light, through this much fog.

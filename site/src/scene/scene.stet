@@ -1,6 +1,7 @@
 // The view through the fog, and the parts of it that last from one frame to the next.
 import browser
-import ../rules/car { top_speed }
+import ../rules/car { ticks_a_second, top_speed }
+import ../rules/road { Road, start_line }
 import ../rules/run { Run }
 import ../rules/trail { Pose }
 import ../rules/vector { Vector, turn_between }
@@ -9,6 +10,9 @@ import ./camera { Camera }
 import ./car_model { Stance }
 import ./ground { Stretch }
 import ./painter { Painter }
+import ./props
+import ./roadside
+import ./scenery { Prop }
 import ./wake { Wake }
 import ./weather { Weather }
 
@@ -16,11 +20,19 @@ import ./weather { Weather }
 pub data Cars { player: Pose, is_braking: Bool, ghost: Pose, ghost_name: Text }
 
 // Something that stands up from the ground, and so can hide what's behind it.
-type Solid = player | ghost | puff(Int)
+type Solid =
+  | player
+  | ghost
+  | puff(Int)
+  | prop(Int)
+  | wall(meter: Int, side: F64)
+  | banner(meter: Int, words: Literal)
 
-pub type Scene { heading: F64, rush: F64 = 0.0, wake: Wake }
+pub type Scene { heading: F64, rush: F64 = 0.0, wake: Wake, props: List<Prop> }
 
-pub fn Scene.new(run: Run) -> Scene { Scene { heading: run.car.heading, wake: Wake() } }
+pub fn Scene.new(run: Run) -> Scene {
+  Scene { heading: run.car.heading, wake: Wake(), props: scenery.plant(run.stage.road) }
+}
 
 pub fn Scene.advance(edit self, run: Run, seconds: F64) {
   car = run.car
@@ -49,18 +61,48 @@ pub fn Scene.paint(self, pen: CanvasRenderingContext2D, size: Vector, run: Run, 
   @wake.paint_marks(painter)
   air.paint(painter)
   car_model.paint_beam(painter, stance)
-  for solid in @solids_from_back(camera, cars) {
+  for solid in @solids_from_back(camera, cars, road, stretch) {
     match solid {
       :player => car_model.paint_car(painter, stance, road.rise(car.meter), cars.is_braking)
       :ghost => car_model.paint_ghost(painter, Stance { pose: cars.ghost }, cars.ghost_name)
       :puff(i) => @wake.puffs[i].paint(painter)
+      :prop(i) => props.paint(painter, @props[i], F64(run.ticks) / F64(ticks_a_second))
+      :wall(meter, side) => roadside.paint_wall(painter, road, meter, side, stretch.fade(meter))
+      :banner(meter, words) =>
+        roadside.paint_banner(painter, road, meter, words, stretch.fade(meter))
     }
   }
 }
 
-fn Scene.solids_from_back(self, camera: Camera, cars: Cars) -> List<Solid> {
+fn Scene.solids_from_back(
+  self,
+  camera: Camera,
+  cars: Cars,
+  road: Road,
+  stretch: Stretch,
+) -> List<Solid> {
   var solids: List<(Solid, Vector)> = [(:ghost, cars.ghost.place), (:player, cars.player.place)]
   for i, puff in @wake.puffs { solids.push((:puff(i), puff.spot.place)) }
+
+  first = @props.partition_point(prop => prop.meter < stretch.car_meter - 110)
+  last = @props.partition_point(prop => prop.meter < stretch.car_meter + 130)
+  for i in first..last { solids.push((:prop(i), @props[i].place)) }
+
+  for meter in stretch.pieces() {
+    for side in [-1.0, 1.0] {
+      solids.push((:wall(meter, side), roadside.wall_place(road, meter + 1, side)))
+    }
+  }
+
+  banners: List<(Int, Literal)> = [
+    (start_line + 16, "Do drive carefully"),
+    (road.finish_line(), "Jolly well done"),
+  ]
+  for (meter, words) in banners {
+    if stretch.from <= meter <= stretch.to {
+      solids.push((:banner(meter, words), road.points[meter].place))
+    }
+  }
 
   solids
     .filter(((_, place)) => camera.sees(place, 5.0))

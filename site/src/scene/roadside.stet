@@ -1,0 +1,85 @@
+// Paints the walls along the road, and the banners over it.
+import browser
+import ../rules/road { Road }
+import ../rules/survey { usual_width }
+import ../rules/vector { Vector }
+import ./camera { Spot }
+import ./color { Color, hex }
+import ./ground { piece }
+import ./painter { Painter, noise }
+
+const thickness = 0.55
+const red = hex(0xc22f3d)
+const cream = hex(0xf6efdc)
+
+// `side` is 1 for the wall on the left, and -1 for the one on the right.
+pub fn wall_place(road: Road, meter: Int, side: F64, outward: F64 = 0.0) -> Vector {
+  road.points[meter].to_left(side * (road.wall_distance(meter) + outward))
+}
+
+pub fn paint_wall(painter: Painter, road: Road, meter: Int, side: F64, fade: F64) {
+  height = 0.75 + 0.16 * noise(meter, 4)
+  footing = [
+    wall_place(road, meter, side),
+    wall_place(road, meter + piece, side),
+    wall_place(road, meter + piece, side, outward: thickness),
+    wall_place(road, meter, side, outward: thickness),
+  ]
+
+  haze = painter.haze_at(footing[0])
+  color = wall_color(road, meter, side)
+  for i, from in footing {
+    to = footing[(i + 1) % 4]
+    if (to - from).turned_left().dot(painter.camera.eye() - from) * side > 0.0 { continue }
+    face = [
+      Spot { place: from },
+      Spot { place: to },
+      Spot { place: to, height },
+      Spot { place: from, height },
+    ]
+    painter.fill(face, painter.seen(color * 0.74, haze).css(opacity: 1.0 - fade))
+  }
+
+  top = footing.map(place => Spot { place, height })
+  painter.fill(top, painter.seen(color, haze).css(opacity: 1.0 - fade))
+}
+
+// The marshals have painted the stones wherever a car is likeliest to meet them.
+fn wall_color(road: Road, meter: Int, side: F64) -> Color {
+  slice = road.slices[meter]
+  if slice.width < usual_width or F64(slice.turn) * side < -30.0 {
+    return if meter / piece % 2 == 0 { red } else { cream }
+  }
+
+  hex(0x8f9288).mixed(hex(0xaaa896), noise(meter, 5))
+}
+
+pub fn paint_banner(painter: Painter, road: Road, meter: Int, words: Str, fade: F64) {
+  (pen, camera) = (painter.pen, painter.camera)
+  place = road.points[meter].place
+  haze = painter.haze_at(place)
+  pen.global_alpha = min(1.0 - fade, ((camera.depth(place) - 9.0) / 8.0).clamp(0.0, 1.0))
+  for side in [-1.0, 1.0] {
+    pole =
+      sheet(wall_place(road, meter, side), wall_place(road, meter, side, outward: 0.25), 0.0, 6.4)
+    painter.fill(pole, painter.seen(cream, haze).css())
+  }
+
+  cloth = sheet(wall_place(road, meter, 1.0), wall_place(road, meter, -1.0), 4.7, 6.2)
+  painter.fill(cloth, painter.seen(red, haze).css())
+  middle = camera.project(Spot { place, height: 5.15 })
+  pen.font = "italic 600 {(0.95 * middle.scale).to_fixed(1)}px Georgia, serif"
+  pen.text_align = :center
+  pen.fill_style = painter.seen(cream, haze).css()
+  pen.fill_text(words, middle.x, middle.y)
+  pen.global_alpha = 1.0
+}
+
+fn sheet(from: Vector, to: Vector, bottom: F64, top: F64) -> [Spot; 4] {
+  [
+    Spot { place: from, height: bottom },
+    Spot { place: to, height: bottom },
+    Spot { place: to, height: top },
+    Spot { place: from, height: top },
+  ]
+}
