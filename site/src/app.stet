@@ -1,9 +1,11 @@
 import ./controls
-import ./windscreen { Windscreen }
+import ./views/cockpit { Cockpit }
+import ./views/windscreen { Windscreen }
 
 view Page() {
-  <main on.keydown={press(event)} on.keyup={controls.release(event.code)}>
+  <main class="light" on.keydown={press(event)} on.keyup={controls.release(event.code)}>
     <Windscreen/>
+    <Cockpit/>
   </main>
 }
 

@@ -8,6 +8,7 @@ import ./rules/vector { toward }
 
 pub var rally = Rally(1)
 pub var ghost: Trail = run.trail_of(:duchess, @rally.run().stage, @rally.code)
+pub live ghost_name = "The Duchess"
 
 // Frames don't line up with ticks, so this part of a tick is left over from the last one.
 var spare_ticks = 0.0

@@ -1,9 +1,9 @@
 // The canvas that fills the window, and the loop that moves the game on and paints it.
 import browser
-import ./controls
-import ./game
-import ./rules/vector { Vector }
-import ./scene/scene { Cars, Scene }
+import ../controls
+import ../game
+import ../rules/vector { Vector }
+import ../scene/scene { Cars, Scene }
 
 // More pixels than this would slow the game down, and fog doesn't need them.
 const most_pixels = 2_600_000.0
@@ -30,7 +30,12 @@ fn animate(canvas: HTMLCanvasElement) {
 
 fn cars() -> Cars {
   is_braking = controls.current.brake or controls.current.handbrake
-  Cars { player: game.car_pose(), is_braking, ghost: game.ghost_pose(), ghost_name: "The Duchess" }
+  Cars {
+    player: game.car_pose(),
+    is_braking,
+    ghost: game.ghost_pose(),
+    ghost_name: game.ghost_name,
+  }
 }
 
 fn fit_to_window(canvas: HTMLCanvasElement) -> Vector {

@@ -1,0 +1,46 @@
+// What's shown over the road during a stage.
+import ../game
+import ../rules/car { ticks_a_second }
+import ../rules/road { Road, start_line }
+import ../rules/run { Run }
+import ./calls { Calls }
+import ./times
+
+pub view Cockpit() {
+  run = game.rally.run()
+  behind = run.ticks_behind(game.ghost)
+
+  <div class="cockpit">
+    <div class="dial clock">
+      <small>"{run.stage.leg.title} · {run.stage.name}"</small>
+      <strong id="time">{times.stopwatch(run.time())}</strong>
+    </div>
+    <div class="navigator"><Calls/></div>
+    <div class="dial gap" class.ahead={behind < 0}>
+      <small>{game.ghost_name}</small>
+      <strong id="gap">{times.gap(behind)}</strong>
+    </div>
+    <p class="notice" role="status">{notice(run)}</p>
+    <div class="dial speed">
+      <strong id="speed">{(run.car.speed * 3.6).to_fixed(0)}</strong>
+      <small>"km/h"</small>
+    </div>
+    <div class="progress" aria-hidden="true">
+      <i class="rival" style.left="{percent(run.stage.road, game.ghost_pose().meter)}%"></i>
+      <i class="player" style.left="{percent(run.stage.road, run.car.meter)}%"></i>
+    </div>
+  </div>
+}
+
+fn notice(run: Run) -> Text {
+  if run.ticks < 0 { return "{(-run.ticks).ceil_div(ticks_a_second)}" }
+  if run.ticks < ticks_a_second { return "If you please!" }
+  if run.finish_ticks is not none { return "Finish" }
+  if run.car.is_facing_back() { return "Wrong way" }
+  if run.car.seconds_stalled > 0.0 { "Stalled!" } else { "" }
+}
+
+fn percent(road: Road, meter: Int) -> F64 {
+  (100.0 * F64(meter - start_line) / F64(road.finish_line() - start_line)).clamp(0.0, 100.0)
+    .round_to(1)
+}

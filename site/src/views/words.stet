@@ -1,0 +1,8 @@
+import ../rules/compliment { Compliment }
+
+// A compliment, with its topic picked out so that it can be read at a glance.
+pub view Words(compliment: Compliment) {
+  (before, after) = compliment.words().cut_text(" {compliment.topic.name}")
+
+  <span class="words">"{before} " <b>{compliment.topic.name}</b> {after else ""}</span>
+}
