@@ -1,16 +1,43 @@
+import site
+import widgets/shortcuts
 import ./controls
+import ./game
 import ./views/cockpit { Cockpit }
+import ./views/pause { Pause }
+import ./views/title { Title }
 import ./views/windscreen { Windscreen }
+
+const config = site.Config { base: "./" }
+
+type Shortcut = pause
+
+const commands = [
+  shortcuts.Command { id: Shortcut.pause, label: "Pause", keys: "escape" },
+  shortcuts.Command { id: Shortcut.pause, label: "Pause", keys: "p" },
+]
+
+var listener = shortcuts.Listener()
 
 view Page() {
   <main class="light" on.keydown={press(event)} on.keyup={controls.release(event.code)}>
     <Windscreen/>
-    <Cockpit/>
+    match game.screen {
+      :title => <Title/>
+      :driving | :paused => <Cockpit/>
+    }
+    if game.screen == :paused { <Pause/> }
   </main>
 }
 
+// The keys belong to the car only while it's being driven.
 fn press(event: KeyEvent) {
-  control = controls.for_key(event.code) else return
-  event.prevent_default()
-  controls.hold(event.code, control)
+  if game.screen != :driving or event.ctrl or event.meta or event.alt { return }
+  if controls.for_key(event.code) is some(control) {
+    event.prevent_default()
+    controls.hold(event.code, control)
+  } else if not event.repeat and @listener.press(event, commands) is some(shortcut) {
+    match shortcut {
+      :pause => game.pause()
+    }
+  }
 }

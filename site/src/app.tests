@@ -1,10 +1,12 @@
-import test_tabs { becomes_true, css, open_tab, wait }
-import ./helpers { text_of }
+import test_tabs { becomes_true, css, wait }
+import ./helpers { open_title, speed_of, start_rally, text_of }
 
-test "a red car is on the road, with the moor beside it and fog beyond" with test_tabs {
-  tab = open_tab("/")
+with test_tabs
+
+test "a red car is on the road, with the moor beside it and fog beyond" {
+  tab = start_rally()
   tab.resize(1000, 600)
-  wait(100ms)
+  wait(300ms)
   car = tab.color_at(css("canvas"), 475.0, 494.0)
   road = tab.color_at(css("canvas"), 500.0, 570.0)
   moor = tab.color_at(css("canvas"), 170.0, 560.0)
@@ -16,9 +18,8 @@ test "a red car is on the road, with the moor beside it and fog beyond" with tes
 }
 
 // Rally 1 begins with an easy right, 102 meters after the start.
-test "a compliment comes before the first bend, stays through it, and then goes" with test_tabs {
-  tab = open_tab("/")
-  tab.set_frame_rate(10)
+test "a compliment comes before the first bend, stays through it, and then goes" {
+  tab = start_rally()
   tab.key_down("up")
   wait(2500ms)
   expect text_of(tab, ".notice") == "1"
@@ -30,9 +31,77 @@ test "a compliment comes before the first bend, stays through it, and then goes"
   expect becomes_true(20s, () => tab.count(css(".praise")) == 0)
 }
 
-test "a car that stays on the line falls behind by the whole of its time" with test_tabs {
-  tab = open_tab("/")
-  tab.set_frame_rate(10)
+test "a car that stays on the line falls behind by the whole of its time" {
+  tab = start_rally()
   expect becomes_true(10s, () => text_of(tab, "#time").starts_with("0:02."))
   expect text_of(tab, "#gap") == text_of(tab, "#time").replace("0:0", "+")
+}
+
+test "the title shows a car driving itself to a compliment about hair" {
+  tab = open_title("/")
+  expect text_of(tab, ".praise .words") == "Your hair looks tidy."
+  expect becomes_true(
+    15s,
+    () => text_of(tab, ".praise .words").contains("I would go to war for your hair!"),
+  )
+}
+
+test "a link names the rally, and a bad number can't be started" {
+  tab = open_title("/?rally=77")
+  expect tab.value("Rally number") == "77"
+  tab.type("Rally number", each("", "0", "10000", "tea"))
+  expect tab.is_disabled("Start the rally")
+    and tab.is_visible("Kindly choose a number from 1 to 9999.")
+  tab.click("Another rally")
+  number = tab.value("Rally number")
+  tab.click("The Baron")
+  tab.click("Start the rally")
+  expect tab.address() == "/?rally={number}" and text_of(tab, ".gap small") == "The Baron"
+}
+
+test "a link with a bad number offers a rally anyway" {
+  expect not open_title("/?rally=-3").is_disabled("Start the rally")
+}
+
+test "a pause stops the clock and lets go of the keys" {
+  tab = start_rally()
+  tab.key_down("up")
+  wait(5s)
+  tab.press(each("escape", "p"))
+  (time, speed) = (text_of(tab, "#time"), speed_of(tab))
+  wait(2s)
+  expect text_of(tab, "#time") == time and speed > 50
+  tab.click("Carry on")
+  wait(1s)
+  expect text_of(tab, "#time") > time and speed_of(tab) < speed
+}
+
+test "leaving the tab pauses the game" {
+  tab = start_rally()
+  tab.hide()
+  tab.show()
+  expect tab.is_visible("A pause for tea")
+}
+
+test "a stage can be restarted, and a rally given up" {
+  tab = start_rally()
+  tab.key_down("up")
+  wait(6s)
+  tab.click("Pause")
+  tab.click("Restart this stage")
+  expect text_of(tab, "#time") == "0:00.00"
+    and text_of(tab, ".notice") == "3"
+    and tab.count(css(".praise")) == 0
+  tab.click("Pause")
+  tab.click("Give up the rally")
+  expect tab.value("Rally number") == "1"
+}
+
+test "letting go of one throttle key doesn't let go of the other" {
+  tab = start_rally()
+  tab.key_down("up")
+  tab.key_down("w")
+  tab.key_up("up")
+  wait(5s)
+  expect speed_of(tab) > 50
 }

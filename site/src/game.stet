@@ -1,24 +1,94 @@
 // The state of the game, and everything that changes it.
+import router
 import ./controls
-import ./rules/car { ticks_a_second }
+import ./demonstration
+import ./rules/car { Controls, ticks_a_second }
 import ./rules/rally { Rally }
+import ./rules/rival { Rival }
 import ./rules/run
+import ./rules/stage { RallyNumber }
 import ./rules/trail { Pose, Trail }
 import ./rules/vector { toward }
 
-pub var rally = Rally(1)
-pub var ghost: Trail = run.trail_of(:duchess, @rally.run().stage, @rally.code)
-pub live ghost_name = "The Duchess"
+pub type Screen = title | driving | paused
+
+pub var screen = Screen.title
+pub var rally = demonstration.under_way()
+pub var rival = Rival.duchess
+pub var ghost: Trail = demonstration.ghost(@rally)
+
+// This goes up whenever the car is put on a start line, so that the scene can start afresh.
+pub var starts = 0
 
 // Frames don't line up with ticks, so this part of a tick is left over from the last one.
 var spare_ticks = 0.0
+
+pub live ghost_name = if @screen == :title { demonstration.driver.title } else { @rival.title }
+
+pub fn show_title() {
+  @rally = demonstration.under_way()
+  @ghost = demonstration.ghost(@rally)
+  @screen = :title
+  @starts += 1
+}
+
+pub fn start_rally(number: RallyNumber, rival: Rival) {
+  @rally = Rally(number)
+  @rival = rival
+  router.replace("?rally={number}")
+  line_up()
+}
+
+pub fn restart_stage() {
+  @rally.restart_stage()
+  line_up()
+}
+
+fn line_up() {
+  @ghost = run.trail_of(@rival, @rally.run().stage, @rally.code)
+  @screen = :driving
+  @starts += 1
+  controls.release_all()
+}
+
+pub fn pause() {
+  if @screen == :driving { @screen = :paused }
+  controls.release_all()
+}
+
+pub fn resume() {
+  if @screen == :paused { @screen = :driving }
+}
+
+// A key that's let go in another window is never reported, and nobody is watching the road.
+task pause_when_away {
+  loop {
+    await Window.wait_for(["blur"])
+    pause()
+  }
+}
+
+pub fn is_moving() -> Bool {
+  match @screen {
+    :title => not Window.matches_media("(prefers-reduced-motion: reduce)")
+    :driving => true
+    else => false
+  }
+}
+
+pub fn hands_on_wheel() -> Controls {
+  if @screen == :title { demonstration.controls(@rally.run()) } else { controls.current }
+}
 
 pub fn advance(seconds: F64) {
   @spare_ticks += seconds * F64(ticks_a_second)
   while @spare_ticks >= 1.0 {
     @spare_ticks -= 1.0
-    @rally.tick(controls.current)
+    hands = hands_on_wheel()
+    @rally.tick(hands)
   }
+
+  if @rally.run().is_over() { show_title() }
 }
 
 // The car is drawn where it would be after the spare part of a tick, or it would judder.

@@ -37,3 +37,6 @@
 .progress i { position: absolute; top: 50%; width: 1rem; height: 1rem; border: 2px solid white; border-radius: 50%; translate: -50% -50% }
 .rival { background: #7fe3f5 }
 .player { background: var(--rouge) }
+
+.buttons { position: absolute; top: 1rem; right: 1rem; display: grid; gap: 0.4rem; pointer-events: auto }
+.buttons :global(button) { width: 2.6rem; height: 2.6rem; border: 0; background: rgb(28 24 26 / 65%); color: var(--paper) }

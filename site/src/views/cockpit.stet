@@ -1,4 +1,5 @@
 // What's shown over the road during a stage.
+import icons { Icon }
 import ../game
 import ../rules/car { ticks_a_second }
 import ../rules/road { Road, start_line }
@@ -19,6 +20,11 @@ pub view Cockpit() {
     <div class="dial gap" class.ahead={behind < 0}>
       <small>{game.ghost_name}</small>
       <strong id="gap">{times.gap(behind)}</strong>
+    </div>
+    <div class="buttons">
+      <button class="icon" aria-label="Pause" on.click={game.pause()}>
+        <Icon name={icons.pause}/>
+      </button>
     </div>
     <p class="notice" role="status">{notice(run)}</p>
     <div class="dial speed">

@@ -1,6 +1,5 @@
 // The canvas that fills the window, and the loop that moves the game on and paints it.
 import browser
-import ../controls
 import ../game
 import ../rules/vector { Vector }
 import ../scene/scene { Cars, Scene }
@@ -9,30 +8,37 @@ import ../scene/scene { Cars, Scene }
 const most_pixels = 2_600_000.0
 
 pub view Windscreen() {
-  <canvas role="img" aria-label="The road ahead, in fog" on.mount={await animate(element)}></canvas>
+  <canvas
+    key={game.starts}
+    role="img"
+    aria-label="The road ahead, in fog"
+    on.mount={await animate(element)}
+  ></canvas>
 }
 
 fn animate(canvas: HTMLCanvasElement) {
   pen = canvas.get_context("2d") else return
   var scene = Scene(game.rally.run())
-  var last_frame = await Window.next_frame()
+  var last_frame: F64? = none
   loop {
     scene.paint(pen, fit_to_window(canvas), game.rally.run(), cars())
     now = await Window.next_frame()
 
     // A long gap between frames counts as a short one.
-    seconds = min(now - last_frame, 250.0) / 1000.0
+    seconds = min(now - (last_frame else now), 250.0) / 1000.0
     last_frame = now
-    game.advance(seconds)
-    scene.advance(game.rally.run(), seconds)
+    if game.is_moving() {
+      game.advance(seconds)
+      scene.advance(game.rally.run(), seconds)
+    }
   }
 }
 
 fn cars() -> Cars {
-  is_braking = controls.current.brake or controls.current.handbrake
+  hands = game.hands_on_wheel()
   Cars {
     player: game.car_pose(),
-    is_braking,
+    is_braking: hands.brake or hands.handbrake,
     ghost: game.ghost_pose(),
     ghost_name: game.ghost_name,
   }

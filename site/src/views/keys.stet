@@ -1,0 +1,10 @@
+import widgets/shortcuts { KeyCaps }
+
+pub view Keys() {
+  <ul aria-label="Keys">
+    <li><KeyCaps keys="left"/><KeyCaps keys="right"/>"steer"</li>
+    <li><KeyCaps keys="up"/>"go"</li>
+    <li><KeyCaps keys="down"/>"brake"</li>
+    <li><KeyCaps keys="space"/>"handbrake"</li>
+  </ul>
+}

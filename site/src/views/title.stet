@@ -1,0 +1,68 @@
+// The first screen, where a rally and a ghost are chosen.
+import icons { Icon }
+import router
+import ../game
+import ../rules/rival { Rival }
+import ../rules/stage { RallyNumber }
+import ./calls { Calls }
+import ./keys { Keys }
+
+fn random_number() -> RallyNumber { 1 + Random.below(9999) }
+
+// A link can name the rally, so that friends can drive the same one.
+fn linked_number() -> RallyNumber? { RallyNumber.of(try (try router.query("rally")).to_int()) }
+
+pub view Title() {
+  var number: RallyNumber? = linked_number() else random_number()
+  var rival = game.rival
+
+  <div class="title">
+    <form class="paper" on.submit={if @number is some(number) { game.start_rally(number, @rival) }}>
+      <h1><small>"The Very Polite"</small> " Navigator"</h1>
+      <p>
+        "The fog is thick, and your navigator knows every bend. Sadly, his translator turns all his warnings into compliments."
+      </p>
+      <p>
+        "Your "
+        <b>"hair"</b>
+        " might mean left. "
+        <b>"The warmer the praise, the tighter the corner."</b>
+        " Every rally has its own code, and you have three stages to crack it."
+      </p>
+      <fieldset>
+        <legend>"A ghost to chase"</legend>
+        for choice in Rival.all {
+          <label>
+            <input
+              type="radio"
+              name="ghost"
+              aria-label={choice.title}
+              checked={@rival == choice}
+              on.change={@rival = choice}
+            />
+            <b>{choice.title}</b>
+            <small>{choice.manner}</small>
+          </label>
+        }
+      </fieldset>
+      <div class="go">
+        <label>"Rally number" <input inputmode="numeric" value={edit @number}/></label>
+        <button
+          type="button"
+          class="icon"
+          aria-label="Another rally"
+          title="Another rally"
+          on.click={@number = random_number()}
+        >
+          <Icon name={icons.dices}/>
+        </button>
+        <button class="primary" autofocus disabled={@number is none}>"Start the rally"</button>
+      </div>
+      if @number is none {
+        <p class="danger" role="alert">"Kindly choose a number from 1 to 9999."</p>
+      }
+      <Keys/>
+    </form>
+    <div class="sample" aria-hidden="true"><Calls/></div>
+  </div>
+}
