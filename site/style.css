@@ -32,3 +32,24 @@ canvas { position: absolute; inset: 0; width: 100%; height: 100% }
   color: var(--ink);
   box-shadow: 0 0.6rem 2.5rem rgb(20 15 10 / 35%);
 }
+
+/* Between stages, a spread of two pages lies over the stopped car. */
+.veil { position: absolute; inset: 0; display: grid; place-items: safe center; padding: clamp(0.5rem, 2vw, 1.25rem); overflow: auto; background: rgb(30 24 24 / 35%) }
+.spread { display: grid; grid-template-columns: minmax(0, 5fr) minmax(0, 7fr); gap: 1rem 2.2rem; width: min(70rem, 100%) }
+.spread > div { display: flex; flex-direction: column; gap: 0.7rem }
+.spread :is(h1, h2, p, dl, dd) { margin: 0 }
+.spread h1 { color: var(--rouge); font-size: 2.2rem; line-height: 1.1 }
+.spread h2 { font-size: 1.45rem; font-style: italic }
+.spread footer { display: flex; flex-wrap: wrap; gap: 0.5rem 0.8rem; align-items: center; justify-content: end; margin-top: auto }
+.spread footer button { height: 2.6rem; padding-inline: 1.3rem }
+
+.figures { display: flex; gap: 0.4rem 1rem; justify-content: space-between }
+.figures > div { display: block }
+.figures dt { color: var(--muted-foreground); font-size: 0.8rem }
+.figures dd { font-size: 1.5rem; font-weight: 700; font-variant-numeric: tabular-nums }
+.won { color: #226b35 }
+.lost { color: var(--rouge) }
+
+@media (max-width: 52rem) {
+  .spread { grid-template-columns: minmax(0, 1fr) }
+}

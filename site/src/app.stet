@@ -4,6 +4,7 @@ import ./controls
 import ./game
 import ./views/cockpit { Cockpit }
 import ./views/pause { Pause }
+import ./views/service { Service }
 import ./views/title { Title }
 import ./views/windscreen { Windscreen }
 
@@ -24,6 +25,7 @@ view Page() {
     match game.screen {
       :title => <Title/>
       :driving | :paused => <Cockpit/>
+      :service => <Service/>
     }
     if game.screen == :paused { <Pause/> }
   </main>

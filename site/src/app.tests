@@ -1,5 +1,5 @@
 import test_tabs { becomes_true, css, wait }
-import ./helpers { open_title, speed_of, start_rally, text_of }
+import ./helpers { finish_stage, flat_out, open_title, speed_of, start_rally, text_of }
 
 with test_tabs
 
@@ -56,7 +56,8 @@ test "a link names the rally, and a bad number can't be started" {
   number = tab.value("Rally number")
   tab.click("The Baron")
   tab.click("Start the rally")
-  expect tab.address() == "/?rally={number}" and text_of(tab, ".gap small") == "The Baron"
+  expect tab.address() == "/?rally={number}"
+    and text_of(tab, ".gap small") == "Level with the Baron"
 }
 
 test "a link with a bad number offers a rally anyway" {
@@ -104,4 +105,19 @@ test "letting go of one throttle key doesn't let go of the other" {
   tab.key_up("up")
   wait(5s)
   expect speed_of(tab) > 50
+}
+
+test "a stage ends with its time, the gap to the ghost and a map" {
+  set_time_limit(120s)
+  expect flat_out(:dawn).time() == 16764 and flat_out(:dawn).crashes == 12
+  tab = start_rally()
+  finish_stage(tab)
+
+  // The Duchess takes 84.12 seconds.
+  expect text_of(tab, ".figures dd") == "2:47.64|+83.52|12"
+  expect text_of(tab, "h1") == "Fawning Wood" and tab.is_visible("Behind the Duchess")
+  tab.press("space")
+  tab.click("On to stage 2")
+  expect text_of(tab, ".clock small") == "Stage 2 · Blushing Heath"
+    and text_of(tab, "#time") == "0:00.00"
 }

@@ -1,11 +1,12 @@
 // Behind the title, a car drives itself along a rally in which hair means left.
 import ./rules/car { Controls, ticks_a_second }
+import ./rules/ghost { Ghost }
 import ./rules/rally { Rally }
 import ./rules/rival { Rival }
 import ./rules/run { Run }
 import ./rules/trail { Trail }
 
-pub const driver = Rival.baron
+const driver = Rival.baron
 
 pub fn controls(run: Run) -> Controls { driver.controls(run.car, run.stage.road) }
 
@@ -21,7 +22,7 @@ pub fn under_way() -> Rally {
 }
 
 // The ghost makes the same drive with a head start, so it's always just in sight.
-pub fn ghost(rally: Rally) -> Trail {
+pub fn ghost(rally: Rally) -> Ghost {
   trail = run.trail_of(driver, rally.run().stage, rally.code)
-  Trail { ..trail, poses: trail.poses[3..] }
+  Ghost { name: driver.title, trails: [Trail { ..trail, poses: trail.poses[3..] }] }
 }

@@ -3,27 +3,25 @@ import router
 import ./controls
 import ./demonstration
 import ./rules/car { Controls, ticks_a_second }
+import ./rules/ghost { Ghost }
 import ./rules/rally { Rally }
 import ./rules/rival { Rival }
-import ./rules/run
 import ./rules/stage { RallyNumber }
-import ./rules/trail { Pose, Trail }
+import ./rules/trail { Pose }
 import ./rules/vector { toward }
 
-pub type Screen = title | driving | paused
+pub type Screen = title | driving | paused | service
 
 pub var screen = Screen.title
 pub var rally = demonstration.under_way()
 pub var rival = Rival.duchess
-pub var ghost: Trail = demonstration.ghost(@rally)
+pub var ghost = demonstration.ghost(@rally)
 
 // This goes up whenever the car is put on a start line, so that the scene can start afresh.
 pub var starts = 0
 
 // Frames don't line up with ticks, so this part of a tick is left over from the last one.
 var spare_ticks = 0.0
-
-pub live ghost_name = if @screen == :title { demonstration.driver.title } else { @rival.title }
 
 pub fn show_title() {
   @rally = demonstration.under_way()
@@ -35,6 +33,7 @@ pub fn show_title() {
 pub fn start_rally(number: RallyNumber, rival: Rival) {
   @rally = Rally(number)
   @rival = rival
+  @ghost = Ghost.of(rival, number)
   router.replace("?rally={number}")
   line_up()
 }
@@ -44,8 +43,12 @@ pub fn restart_stage() {
   line_up()
 }
 
+pub fn carry_on() {
+  @rally.start_next_stage()
+  line_up()
+}
+
 fn line_up() {
-  @ghost = run.trail_of(@rival, @rally.run().stage, @rally.code)
   @screen = :driving
   @starts += 1
   controls.release_all()
@@ -88,7 +91,9 @@ pub fn advance(seconds: F64) {
     @rally.tick(hands)
   }
 
-  if @rally.run().is_over() { show_title() }
+  if @rally.run().is_over() {
+    if @screen == :title { show_title() } else { @screen = :service }
+  }
 }
 
 // The car is drawn where it would be after the spare part of a tick, or it would judder.
@@ -102,4 +107,7 @@ pub fn car_pose() -> Pose {
   }
 }
 
-pub fn ghost_pose() -> Pose { @ghost.pose_at(F64(@rally.run().ticks) + @spare_ticks) }
+pub fn ghost_pose() -> Pose {
+  run = @rally.run()
+  @ghost.trail(run.stage.leg).pose_at(F64(run.ticks) + @spare_ticks)
+}

@@ -1,5 +1,8 @@
 // Helpers for the page's tests.
-import test_tabs { BrowserTab, css, open_blank_tab }
+import test_tabs { BrowserTab, becomes_true, css, open_blank_tab }
+import ./rules/car { Controls }
+import ./rules/run { Run }
+import ./rules/stage { Leg, Stage }
 
 // Every frame is really painted, so a small window and few frames keep the tests quick.
 pub fn open_title(address: Str) -> BrowserTab {
@@ -19,3 +22,18 @@ pub fn start_rally() -> BrowserTab {
 pub fn text_of(tab: BrowserTab, selector: Str) -> Text { tab.texts(css(selector)).join("|") }
 
 pub fn speed_of(tab: BrowserTab) -> Int { text_of(tab, "#speed").to_int() else panic("no speed") }
+
+// The walls do the steering.
+pub fn finish_stage(tab: BrowserTab) {
+  tab.set_frame_rate(4)
+  tab.key_down("up")
+  expect becomes_true(5m, () => tab.count(css(".spread")) == 1)
+  tab.key_up("up")
+}
+
+// What `finish_stage` should come to, if the throttle is down before the countdown ends.
+pub fn flat_out(leg: Leg) -> Run {
+  var run = Run(Stage(1, leg), stage.code_of(1))
+  while not run.is_over() { run.tick(Controls { throttle: true }) }
+  run
+}

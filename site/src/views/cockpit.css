@@ -19,7 +19,7 @@
 .dial small { color: inherit; font-size: 0.75rem; opacity: 0.85; white-space: nowrap }
 .dial strong { font-size: 1.7rem; font-variant-numeric: tabular-nums; line-height: 1.15 }
 .clock { grid-area: clock }
-.gap { grid-area: gap; min-width: 7.5rem }
+.gap { grid-area: gap; min-width: 9.5rem }
 .gap strong { color: #ffb0a3 }
 .gap.ahead strong { color: #aef0b4 }
 .speed { grid-area: speed; min-width: 5.5rem; text-align: right }

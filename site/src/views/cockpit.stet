@@ -9,7 +9,7 @@ import ./times
 
 pub view Cockpit() {
   run = game.rally.run()
-  behind = run.ticks_behind(game.ghost)
+  behind = run.ticks_behind(game.ghost.trail(run.stage.leg))
 
   <div class="cockpit">
     <div class="dial clock">
@@ -18,7 +18,7 @@ pub view Cockpit() {
     </div>
     <div class="navigator"><Calls/></div>
     <div class="dial gap" class.ahead={behind < 0}>
-      <small>{game.ghost_name}</small>
+      <small>{times.standing(behind, game.ghost.name)}</small>
       <strong id="gap">{times.gap(behind)}</strong>
     </div>
     <div class="buttons">

@@ -40,7 +40,7 @@ fn cars() -> Cars {
     player: game.car_pose(),
     is_braking: hands.brake or hands.handbrake,
     ghost: game.ghost_pose(),
-    ghost_name: game.ghost_name,
+    ghost_name: game.ghost.name,
   }
 }
 

@@ -1,0 +1,19 @@
+// Someone to chase through a rally.
+import ./rival { Rival }
+import ./run
+import ./stage { Leg, RallyNumber, Stage }
+import ./trail { Trail }
+
+// There's a trail for each stage, in order.
+pub data Ghost { name: Text, trails: List<Trail> }
+
+pub fn Ghost.of(rival: Rival, number: RallyNumber) -> Ghost {
+  code = stage.code_of(number)
+  Ghost {
+    name: rival.title,
+    trails: Leg.all.map(leg => run.trail_of(rival, Stage(number, leg), code)),
+  }
+}
+
+pub fn Ghost.trail(self, leg: Leg) -> read Trail { @trails[Int(leg)] }
+pub fn Ghost.time(self) -> Int { @trails.sum(trail => Int(trail.ticks)) }

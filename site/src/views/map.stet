@@ -1,0 +1,77 @@
+// A map of a stage, which picks out the parts of the road that one compliment stood for.
+import math { pi }
+import ../rules/compliment { Compliment }
+import ../rules/road { Road, start_line }
+import ../rules/run { Run }
+import ../rules/vector { Vector, toward }
+
+const width = 480.0
+const height = 380.0
+const margin = 34.0
+
+data Bounds { low: Vector, high: Vector }
+
+fn bounds_of(places: [Vector]) -> Bounds {
+  var low = places[0], high = places[0]
+  for place in places {
+    low = Vector { x: min(low.x, place.x), y: min(low.y, place.y) }
+    high = Vector { x: max(high.x, place.x), y: max(high.y, place.y) }
+  }
+
+  Bounds { low, high }
+}
+
+fn Bounds.zoom(self) -> F64 {
+  min((width - 2.0 * margin) / (@high.x - @low.x), (height - 2.0 * margin) / (@high.y - @low.y))
+}
+
+// The picture's y goes down, so it's flipped here, or left and right would change places.
+fn turned(road: Road, angle: F64) -> List<Vector> {
+  east = toward(angle)
+  road.points.map(point => Vector {
+    x: point.place.dot(east),
+    y: -point.place.dot(east.turned_left()),
+  })
+}
+
+// Where each meter of the road is on the map, which is turned so that the road is as large as it
+// can be.
+fn chart(road: Road) -> List<Vector> {
+  angles = List.filled_by(12, i => pi * (F64(i) / 12.0 - 0.5))
+  places = turned(road, angles.max_by(angle => bounds_of(turned(road, angle)).zoom()) else 0.0)
+  bounds = bounds_of(places)
+  middle = (bounds.low + bounds.high) / 2.0
+  places.map(place => (place - middle) * bounds.zoom() + Vector { x: width, y: height } / 2.0)
+}
+
+fn line_through(places: [Vector]) -> Text {
+  places.map(place => "{place.x.to_fixed(1)},{place.y.to_fixed(1)}").join(" ")
+}
+
+pub view StageMap(run: Run, chosen: Compliment?) {
+  live places = chart(run.stage.road)
+  finish = run.stage.road.finish_line()
+
+  <svg viewBox="0 0 {width} {height}" role="img" aria-label="A map of {run.stage.name}">
+    <polyline class="edge" points={line_through(@places[start_line..finish])}/>
+    <polyline class="gravel" points={line_through(@places[start_line..finish])}/>
+    for call in run.navigator.calls key call.note.start {
+      if chosen != some(call.compliment) { continue }
+      (from, to) = (@places[call.note.end - 1], @places[call.note.end])
+      <g class="meant">
+        <polyline points={line_through(@places[call.note.start..=call.note.end])}/>
+        <path
+          d="M0 -7L12 0L0 7z"
+          transform="translate({to.x} {to.y}) rotate({(to - from).heading().to_degrees()})"
+        />
+      </g>
+    }
+    <Flag place={@places[start_line]} label="Start"/>
+    <Flag place={@places[finish]} label="Finish"/>
+  </svg>
+}
+
+view Flag(place: Vector, label: Str) {
+  <circle cx={place.x} cy={place.y} r="5"/>
+  <text x={place.x} y={place.y - 11.0}>{label}</text>
+}
