@@ -39,7 +39,7 @@ canvas { position: absolute; inset: 0; width: 100%; height: 100% }
 .spread > div { display: flex; flex-direction: column; gap: 0.7rem }
 .spread :is(h1, h2, p, dl, dd) { margin: 0 }
 .spread h1 { color: var(--rouge); font-size: 2.2rem; line-height: 1.1 }
-.spread h2 { font-size: 1.45rem; font-style: italic }
+.spread h2 { font-size: 1.45rem; font-family: var(--font-heading); font-style: italic }
 .spread footer { display: flex; flex-wrap: wrap; gap: 0.5rem 0.8rem; align-items: center; justify-content: end; margin-top: auto }
 .spread footer button { height: 2.6rem; padding-inline: 1.3rem }
 
@@ -53,3 +53,10 @@ canvas { position: absolute; inset: 0; width: 100%; height: 100% }
 @media (max-width: 52rem) {
   .spread { grid-template-columns: minmax(0, 1fr) }
 }
+
+.slip { display: inline-block; padding: 0.15rem 0.6rem; border-radius: 0.15rem 0.6rem 0.6rem; box-shadow: 0 0 0 1px rgb(90 50 30 / 12%); font-size: 1.05rem; line-height: 1.3 }
+
+.spread table { --background: var(--paper); --border: var(--rule); width: 100% }
+.spread :is(th, td) { height: auto; padding: 0.25rem 0.4rem; background: none }
+.spread tr.chosen { background: #efe3c6 }
+.spread select { width: 100%; min-width: 8.5rem; height: 2rem; min-height: 0; padding-block: 0 }

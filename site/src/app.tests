@@ -121,3 +121,31 @@ test "a stage ends with its time, the gap to the ghost and a map" {
   expect text_of(tab, ".clock small") == "Stage 2 · Blushing Heath"
     and text_of(tab, "#time") == "0:00.00"
 }
+
+test "the notebook lists what was heard, and a guess shows on the next stage even if it's wrong" {
+  set_time_limit(120s)
+  tab = start_rally()
+  finish_stage(tab)
+  expect tab.texts(css(".slip")) == [
+    "Your dancing harms nobody.",
+    "Your dancing is quite charming.",
+    "Swans envy your dancing!",
+    "Your dancing has healed my soul!",
+    "Your handwriting is legible.",
+    "Your handwriting is so pretty.",
+    "Your handwriting is high art!",
+    "I want your handwriting on my tomb!",
+  ]
+
+  // The stage has two easy rights, and one tight one.
+  expect tab.count(css(".meant")) == 2
+  tab.focus("Meaning of “Swans envy your dancing!”")
+  expect tab.count(css(".meant")) == 1
+
+  tab.type("Meaning of “Swans envy your dancing!”", "Hairpin left")
+  tab.click("On to stage 2")
+  tab.key_down("up")
+  expect becomes_true(3m, () => tab.count(css(".pencil")) > 0)
+  expect text_of(tab, ".praise:has(.pencil) .words") == "Swans envy your dancing!"
+  expect text_of(tab, ".pencil") == "Hairpin left ?"
+}

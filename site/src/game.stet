@@ -3,6 +3,8 @@ import router
 import ./controls
 import ./demonstration
 import ./rules/car { Controls, ticks_a_second }
+import ./rules/compliment { Compliment }
+import ./rules/feature { Feature }
 import ./rules/ghost { Ghost }
 import ./rules/rally { Rally }
 import ./rules/rival { Rival }
@@ -42,6 +44,8 @@ pub fn restart_stage() {
   @rally.restart_stage()
   line_up()
 }
+
+pub fn guess(compliment: Compliment, feature: Feature?) { @rally.guess(compliment, feature) }
 
 pub fn carry_on() {
   @rally.start_next_stage()

@@ -3,7 +3,7 @@
   grid-template-columns: 4.6em minmax(0, 1fr);
   gap: 0.3em;
   align-items: start;
-  width: min(27em, 100%);
+  width: min(32em, 100%);
   font-size: clamp(1.05rem, min(2.3vw, 4.2vh), 2rem);
 }
 
@@ -25,6 +25,8 @@ li {
 
 /* The bend that the car is in makes way for the one that's coming. */
 li.reached:not(:last-child) { font-size: 0.66em }
+
+.pencil { display: flex; flex: none; padding: 0.3em 0.5em; background: #fff3a8; color: var(--ink); font-size: 0.62em; font-weight: 700; align-items: center; rotate: -3deg; box-shadow: 0 0.1em 0.25em rgb(0 0 0 / 25%) }
 
 small { flex: none; min-width: 3em; color: inherit; font: 600 max(0.5em, 0.7rem) var(--font-sans); text-align: right }
 

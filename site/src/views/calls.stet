@@ -2,6 +2,7 @@
 import ../game
 import ../rules/navigator { Call }
 import ./portrait { Portrait }
+import ./warning { Warning }
 import ./words { Words }
 
 pub view Calls() {
@@ -21,6 +22,9 @@ pub view Calls() {
 view Card(call: Call, meters_to_go: Int) {
   <li class="praise praise-{call.compliment.warmth.name}" class.reached={meters_to_go <= 0}>
     <Words compliment={call.compliment}/>
+    if game.rally.guesses.get(call.compliment) is some(guess) {
+      <span class="pencil"><Warning feature={guess}/>"?"</span>
+    }
     <small aria-hidden="true">
       if meters_to_go <= 0 { "now" } else { "{meters_to_go.ceil_div(10) * 10} m" }
     </small>

@@ -7,7 +7,7 @@ import ../rules/vector { Vector, toward }
 
 const width = 480.0
 const height = 380.0
-const margin = 34.0
+const margin = 48.0
 
 data Bounds { low: Vector, high: Vector }
 
@@ -66,12 +66,15 @@ pub view StageMap(run: Run, chosen: Compliment?) {
         />
       </g>
     }
-    <Flag place={@places[start_line]} label="Start"/>
-    <Flag place={@places[finish]} label="Finish"/>
+    <Flag place={@places[start_line]} along={@places[start_line + 1]} label="Start"/>
+    <Flag place={@places[finish]} along={@places[finish - 1]} label="Finish"/>
   </svg>
 }
 
-view Flag(place: Vector, label: Str) {
+// The label goes off the end of the road, away from `along`.
+view Flag(place: Vector, along: Vector, label: Str) {
+  away = toward((place - along).heading())
+
   <circle cx={place.x} cy={place.y} r="5"/>
-  <text x={place.x} y={place.y - 11.0}>{label}</text>
+  <text x={place.x + 27.0 * away.x} y={place.y + 16.0 * away.y + 5.0}>{label}</text>
 }

@@ -3,7 +3,7 @@ import ../rules/stage { Leg, Stage }
 test "a road fits on its map, and its left bends go anticlockwise there" {
   road = Stage(each(1..=4), each(Leg.all)).road
   places = chart(road)
-  expect places.all(place => 33.0 < place.x < 447.0 and 33.0 < place.y < 347.0)
+  expect places.all(place => 47.0 < place.x < 433.0 and 47.0 < place.y < 333.0)
   for note in road.notes {
     :bend(side, _) = note.feature else continue
     (a, b, c) = (places[note.start], places[note.start + 10], places[note.start + 20])

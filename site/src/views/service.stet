@@ -1,9 +1,12 @@
-// The stop after a stage, with its time and its map.
+// The stop after a stage, with its time, its map and the driver's notebook.
 import ../game
 import ./map { StageMap }
+import ./notebook { Notebook }
 import ./times
 
 pub view Service() {
+  var chosen = game.rally.compliments_heard().first()
+
   run = game.rally.run()
   behind = run.ticks_behind(game.ghost.trail(run.stage.leg))
 
@@ -25,9 +28,23 @@ pub view Service() {
           </div>
           <div><dt>"Walls greeted"</dt><dd>{run.crashes}</dd></div>
         </dl>
-        <StageMap run={run} chosen={none}/>
+        <StageMap run={run} chosen={@chosen}/>
+        <p class="muted hint">
+          "Point at a compliment to see which parts of the road it was about."
+        </p>
       </div>
       <div>
+        <hgroup>
+          <h2>"Your notebook"</h2>
+          if game.rally.next_leg() is none {
+            <p>"This is your last chance to change your guesses."</p>
+          } else {
+            <p>
+              "Pencil in a guess, and it'll show beside that compliment as you drive, right or wrong."
+            </p>
+          }
+        </hgroup>
+        <Notebook chosen={edit @chosen}/>
         <footer>
           if game.rally.next_leg() is some(leg) {
             <p>"Next: {leg.weather.lower_ascii()}."</p>

@@ -6,3 +6,8 @@ pub view Words(compliment: Compliment) {
 
   <span class="words">"{before} " <b>{compliment.topic.name}</b> {after else ""}</span>
 }
+
+// The same, on the color of its card.
+pub view Slip(compliment: Compliment) {
+  <span class="slip praise-{compliment.warmth.name}"><Words compliment={compliment}/></span>
+}
