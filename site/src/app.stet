@@ -4,6 +4,7 @@ import ./controls
 import ./game
 import ./views/cockpit { Cockpit }
 import ./views/pause { Pause }
+import ./views/phrase_book { PhraseBook }
 import ./views/service { Service }
 import ./views/title { Title }
 import ./views/windscreen { Windscreen }
@@ -26,6 +27,7 @@ view Page() {
       :title => <Title/>
       :driving | :paused => <Cockpit/>
       :service => <Service/>
+      :phrase_book => <PhraseBook/>
     }
     if game.screen == :paused { <Pause/> }
   </main>

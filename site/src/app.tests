@@ -1,5 +1,6 @@
 import test_tabs { becomes_true, css, wait }
 import ./helpers { finish_stage, flat_out, open_title, speed_of, start_rally, text_of }
+import ./rules/stage { Leg }
 
 with test_tabs
 
@@ -148,4 +149,45 @@ test "the notebook lists what was heard, and a guess shows on the next stage eve
   expect becomes_true(3m, () => tab.count(css(".pencil")) > 0)
   expect text_of(tab, ".praise:has(.pencil) .words") == "Swans envy your dancing!"
   expect text_of(tab, ".pencil") == "Hairpin left ?"
+}
+
+test "a whole rally ends with its times and a marked phrase book" {
+  set_time_limit(5m)
+  tab = start_rally()
+  finish_stage(tab)
+  tab.type("Meaning of “Swans envy your dancing!”", "Hairpin left")
+  tab.type("Meaning of “Your dancing harms nobody.”", "Easy right")
+  tab.type("Meaning of “Your handwriting is legible.”", "Easy left")
+  tab.click("On to stage 2")
+  finish_stage(tab)
+  tab.type("Meaning of “Your handwriting is legible.”", "No idea yet")
+  tab.click("On to stage 3")
+  finish_stage(tab)
+  tab.type("Meaning of “Your wit is coming along.”", "Jump")
+  tab.click("Open the phrase book")
+
+  expect Leg.all.map(leg => flat_out(leg).time()) == [16764, 14742, 17949]
+  expect tab.texts(css(".times td")).chunks(4).map(row => row.join(" | ")) == [
+    "Fawning Wood | 2:47.64 | 1:24.12 | +83.52",
+    "Blushing Heath | 2:27.42 | 1:18.04 | +69.38",
+    "Swooning Edge | 2:59.49 | 1:37.46 | +82.03",
+    "In all | 8:14.55 | 4:19.62 | +234.93",
+  ]
+  expect tab.texts(css(".book td")).chunks(3).map(row => row.join(" | ")) == [
+    "Your handwriting is legible. | Easy left | No guess",
+    "Your handwriting is so pretty. | Medium left | No guess",
+    "Your handwriting is high art! | Tight left | No guess",
+    "I want your handwriting on my tomb! | Hairpin left | No guess",
+    "Your dancing harms nobody. | Easy right | Quite so",
+    "Your dancing is quite charming. | Medium right | No guess",
+    "Swans envy your dancing! | Tight right | Hairpin left",
+    "Your dancing has healed my soul! | Hairpin right | No guess",
+    "Your wit is coming along. | Jump | Quite so",
+    "Your voice carries well. | Water splash | No guess",
+    "That cardigan really suits you. | Road narrows | No guess",
+  ]
+  expect text_of(tab, ".score strong") == "2 of 11" and text_of(tab, "h1") == "Behind the Duchess"
+
+  tab.click("A new rally")
+  expect tab.value("Rally number") != "1"
 }

@@ -12,7 +12,7 @@ import ./rules/stage { RallyNumber }
 import ./rules/trail { Pose }
 import ./rules/vector { toward }
 
-pub type Screen = title | driving | paused | service
+pub type Screen = title | driving | paused | service | phrase_book
 
 pub var screen = Screen.title
 pub var rally = demonstration.under_way()
@@ -48,8 +48,18 @@ pub fn restart_stage() {
 pub fn guess(compliment: Compliment, feature: Feature?) { @rally.guess(compliment, feature) }
 
 pub fn carry_on() {
-  @rally.start_next_stage()
-  line_up()
+  if @rally.is_over() {
+    @screen = :phrase_book
+  } else {
+    @rally.start_next_stage()
+    line_up()
+  }
+}
+
+// Without a number in the address, the title offers a random one.
+pub fn leave_rally() {
+  router.replace("?")
+  show_title()
 }
 
 fn line_up() {

@@ -33,7 +33,7 @@ pub view Notebook(edit chosen: Compliment?) {
         row={row}
         class.chosen={@chosen == some(compliment)}
         on.pointermove={@chosen = compliment}
-        on.click={@chosen = compliment}
+        on.pointerdown={@chosen = compliment}
         on.focusin={@chosen = compliment}
       >
         view cell(_, field) {

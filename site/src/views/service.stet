@@ -52,7 +52,7 @@ pub view Service() {
               "On to {leg.title.lower_ascii()}"
             </button>
           } else {
-            <button class="primary" on.click={game.show_title()}>"Done"</button>
+            <button class="primary" on.click={game.carry_on()}>"Open the phrase book"</button>
           }
         </footer>
       </div>

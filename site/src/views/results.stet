@@ -1,0 +1,63 @@
+// How the rally went, and the navigator's last word on it.
+import fields
+import extra/data_table { column }
+import ../game
+import ./portrait { Portrait }
+import ./times
+
+data Line { stage: Text, player: Text, ghost: Text, gap: Text }
+Line is fields.Fields
+
+fn line(stage: Str, player: Int, ghost: Int) -> Line {
+  Line {
+    stage,
+    player: times.stopwatch(player),
+    ghost: times.stopwatch(ghost),
+    gap: times.gap(player - ghost),
+  }
+}
+
+fn lines() -> List<Line> {
+  stages = game.rally.runs.map(
+    run => line(run.stage.name, run.time(), game.ghost.trail(run.stage.leg).ticks)
+  )
+  stages + [line("In all", game.rally.time(), game.ghost.time())]
+}
+
+pub view Results() {
+  live columns = [
+    column("stage", "Stage", sortable: false, cell_class: "wrap"),
+    column("player", "You", sortable: false, numeric: true),
+    column("ghost", game.ghost.name, sortable: false, numeric: true),
+    column("gap", "Gap", sortable: false, numeric: true),
+  ]
+  live table = data_table.table(lines(), line => line.stage, @columns, is_paged: false)
+  live book = game.rally.phrase_book()
+  live solved = @book.count(entry => entry.is_solved())
+  live behind = game.rally.time() - game.ghost.time()
+
+  <div>
+    <hgroup>
+      <p>"Rally {game.rally.number} complete"</p>
+      <h1 id="heading">{times.standing(@behind, game.ghost.name)}</h1>
+    </hgroup>
+    <data_table.Table table={@table} label="Times" class="times" cards={false}/>
+    <p class="score">
+      "You understood " <strong>"{@solved} of {@book.size}"</strong> " compliments."
+    </p>
+    <figure>
+      <Portrait warmth={none}/>
+      <blockquote class="words">{last_word(@behind < 0, @solved)}</blockquote>
+      <figcaption>"Your navigator, with the translator switched off"</figcaption>
+    </figure>
+  </div>
+}
+
+table last_word(has_won: Bool, solved: Int) -> Str {
+  true  | 11     => "Nobody has ever understood me before. I meant every word of it, you know."
+  true  | 6..=10 => "We won, and I was only screaming for about half of it. Well driven."
+  true  | _      => "You hadn't a clue what I was saying, had you? And we won. I need to lie down."
+  false | 11     => "So you understood every word, and drove like that on purpose."
+  false | 6..=10 => "You got the gist. The walls got the rest."
+  false | _      => "I said hairpin. I said it several times. You said “thank you”."
+}
