@@ -117,12 +117,14 @@ fn panel(stance: Stance, right: F64, left: F64, bottom: F64, top: F64) -> List<S
   )
 }
 
-// A ghost shines by its own light, and thins out rather than graying in the fog.
+// A ghost shines by its own light, and thins out rather than graying in the fog. It also thins
+// where it would hide the player's car.
 pub fn paint_ghost(painter: Painter, stance: Stance, name: Str) {
   (pen, camera) = (painter.pen, painter.camera)
   distance = (stance.pose.place - camera.focus).length()
   nearness = ((camera.depth(stance.pose.place) - 5.0) / 4.0).clamp(0.0, 1.0)
-  presence = nearness * ((painter.weather.sight - distance) / 12.0).clamp(0.0, 1.0)
+  apartness = (distance / 7.0).clamp(0.0, 1.0)
+  presence = nearness * apartness * ((painter.weather.sight - distance) / 12.0).clamp(0.0, 1.0)
   if presence == 0.0 { return }
 
   above = camera.project(stance.spot(0.0, 0.0, 2.6))
@@ -132,7 +134,7 @@ pub fn paint_ghost(painter: Painter, stance: Stance, name: Str) {
     paint_block(painter, stance, block, block.color.mixed(hex(0x7fe3f5), 0.8))
   }
 
-  pen.global_alpha = presence * (distance / 5.0).clamp(0.0, 1.0)
+  pen.global_alpha = presence * apartness
   pen.font = "italic 600 {(camera.height / 110.0 + 0.3 * above.scale).to_fixed(1)}px Georgia, serif"
   pen.text_align = :center
   pen.fill_style = if painter.weather.beam > 0.1 { spectral.css() } else { "#1d5866" }

@@ -61,7 +61,8 @@ pub fn paint(painter: Painter, road: Road, stretch: Stretch) {
 }
 
 fn paint_piece(painter: Painter, road: Road, meter: Int, fade: F64) {
-  shade = 0.975 + 0.05 * noise(meter, 1)
+  // A slope that faces the car catches the light, which is what shows a jump.
+  shade = 0.975 + 0.05 * noise(meter, 1) + 0.9 * (road.rise(meter + piece) - road.rise(meter))
   for (right, left, color) in strips {
     if color == water and road.rise(meter) >= 0.0 { continue }
     style = painter.weather.lit((color * shade).mixed(moor, fade)).css()

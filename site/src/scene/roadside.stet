@@ -1,7 +1,7 @@
 // Paints the walls along the road, and the banners over it.
 import browser
 import ../rules/road { Road }
-import ../rules/survey { usual_width }
+import ../rules/survey { Slice, usual_width }
 import ../rules/vector { Vector }
 import ./camera { Spot }
 import ./color { Color, hex }
@@ -18,7 +18,7 @@ pub fn wall_place(road: Road, meter: Int, side: F64, outward: F64 = 0.0) -> Vect
 }
 
 pub fn paint_wall(painter: Painter, road: Road, meter: Int, side: F64, fade: F64) {
-  height = 0.75 + 0.16 * noise(meter, 4)
+  height = 0.75 + 0.16 * noise(meter, 4) + 1.3 * max(road.rise(meter + 1), 0.0)
   footing = [
     wall_place(road, meter, side),
     wall_place(road, meter + piece, side),
@@ -44,14 +44,17 @@ pub fn paint_wall(painter: Painter, road: Road, meter: Int, side: F64, fade: F64
   painter.fill(top, painter.seen(color, haze).css(opacity: 1.0 - fade))
 }
 
-// The marshals have painted the stones wherever a car is likeliest to meet them.
 fn wall_color(road: Road, meter: Int, side: F64) -> Color {
-  slice = road.slices[meter]
-  if slice.width < usual_width or F64(slice.turn) * side < -30.0 {
-    return if meter / piece % 2 == 0 { red } else { cream }
-  }
+  stone = hex(0x8f9288).mixed(hex(0xaaa896), noise(meter, 5))
+  stripe = warning_paint(road.slices[meter], side) else return stone
+  if meter / piece % 2 == 0 { stripe } else { cream }
+}
 
-  hex(0x8f9288).mixed(hex(0xaaa896), noise(meter, 5))
+// The marshals have striped the walls at each hazard, and round the outside of sharp bends.
+fn warning_paint(slice: Slice, side: F64) -> Color? {
+  if slice.rise > 0 { return hex(0xf2b41c) }
+  if slice.rise < 0 { return hex(0x2f7fc2) }
+  if slice.width < usual_width or F64(slice.turn) * side < -30.0 { red } else { none }
 }
 
 pub fn paint_banner(painter: Painter, road: Road, meter: Int, words: Str, fade: F64) {

@@ -9,7 +9,7 @@ pub fn Weather.of(leg: Leg) -> Weather {
   (sky, fog, sun, light, beam) = match leg {
     :dawn => (0xa9c3c9, 0xe4e6da, 0xfff6d8, 0xffffff, 0.0)
     :dusk => (0x80698f, 0xe3ae93, 0xffe0a3, 0xf5c6b4, 0.05)
-    :night => (0x0b1226, 0x2c3b55, 0xc9d8f2, 0x6679a8, 0.11)
+    :night => (0x0b1226, 0x2c3b55, 0xc9d8f2, 0x7d8fbd, 0.11)
   }
 
   Weather {

@@ -3,7 +3,8 @@
   grid-template-columns: 4.6em minmax(0, 1fr);
   gap: 0.3em;
   align-items: start;
-  width: min(32em, 100%);
+  width: 100%;
+  padding-left: max(0em, 50% - 12.5em);
   font-size: clamp(1.05rem, min(2.3vw, 4.2vh), 2rem);
 }
 

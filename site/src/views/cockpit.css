@@ -13,7 +13,7 @@
   user-select: none;
 }
 
-.navigator { grid-area: navigator; padding-top: 3vh; display: flex; justify-content: center; min-height: 0 }
+.navigator { grid-area: navigator; padding-top: 3vh; min-height: 0 }
 
 .dial { display: grid; padding: 0.45rem 0.9rem; border-radius: 0.6rem; background: rgb(28 24 26 / 78%); color: var(--paper) }
 .dial small { color: inherit; font-size: 0.75rem; opacity: 0.85; white-space: nowrap }

@@ -25,7 +25,7 @@ fieldset small { margin: 0; font-size: 0.75rem }
 .go { display: grid; grid-template-columns: 6.5rem auto 1fr; gap: 0.5rem; align-items: end }
 .go :is(input, button) { min-width: 2.75rem; height: 2.75rem; font-size: 1.05rem }
 
-.sample { display: flex; justify-content: center; padding-top: 2vh }
+.sample { padding-top: 2vh }
 
 @media (max-width: 56rem) {
   .title { grid-template: minmax(9rem, 1fr) auto / minmax(0, 28rem); gap: 0; justify-content: center; padding: 0.75rem }
