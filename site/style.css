@@ -50,13 +50,18 @@ canvas { position: absolute; inset: 0; width: 100%; height: 100% }
 .won { color: #226b35 }
 .lost { color: var(--rouge) }
 
-@media (max-width: 52rem) {
-  .spread { grid-template-columns: minmax(0, 1fr) }
-}
-
 .slip { display: inline-block; padding: 0.15rem 0.6rem; border-radius: 0.15rem 0.6rem 0.6rem; box-shadow: 0 0 0 1px rgb(90 50 30 / 12%); font-size: 1.05rem; line-height: 1.3 }
 
-.spread table { --background: var(--paper); --border: var(--rule); width: 100% }
+.spread table { --background: var(--paper); --border: var(--rule); width: 100%; min-width: 0 !important; table-layout: auto }
+.spread :is(th, col) { width: auto !important; min-width: 0; white-space: normal }
 .spread :is(th, td) { height: auto; padding: 0.25rem 0.4rem; background: none }
 .spread tr.chosen { background: #efe3c6 }
 .spread select { width: 100%; min-width: 8.5rem; height: 2rem; min-height: 0; padding-block: 0 }
+
+@media (max-width: 52rem) {
+  .spread { display: flex; flex-direction: column; gap: 0.7rem }
+  .spread > div { display: contents }
+  .spread td { min-width: 0; padding-inline: 0.2rem; font-size: 0.8rem; white-space: normal }
+  .spread th { padding-inline: 0.2rem }
+  .slip { padding-inline: 0.4rem; font-size: 0.92rem }
+}

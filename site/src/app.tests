@@ -1,4 +1,4 @@
-import test_tabs { becomes_true, css, wait }
+import test_tabs { becomes_true, css, open_blank_tab, wait }
 import ./helpers { finish_stage, flat_out, open_title, speed_of, start_rally, text_of }
 import ./rules/stage { Leg }
 
@@ -188,6 +188,28 @@ test "a whole rally ends with its times and a marked phrase book" {
   ]
   expect text_of(tab, ".score strong") == "2 of 11" and text_of(tab, "h1") == "Behind the Duchess"
 
+  tab.resize(390, 800)
+  expect not tab.overflows_horizontally(css(".book"))
+    and not tab.overflows_horizontally(css(".times"))
+
   tab.click("A new rally")
   expect tab.value("Rally number") != "1"
+}
+
+test "on a phone, a thumb works the pedals and can slide from one to the other" {
+  tab = open_blank_tab()
+  tab.add_touch_screen()
+  tab.resize(390, 800)
+  tab.set_frame_rate(10)
+  tab.visit("/?rally=1")
+  expect not tab.overflows_horizontally(css(".title"))
+  tab.tap("Start the rally")
+  tab.finger_down(css("#pedals"), 130.0, 40.0)
+  wait(5s)
+  expect speed_of(tab) > 50
+  tab.finger_move(css("#pedals"), 20.0, 40.0)
+  wait(2s)
+  expect speed_of(tab) == 0 and tab.count(css(".held")) == 1
+  tab.finger_up()
+  expect tab.count(css(".held")) == 0
 }

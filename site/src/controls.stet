@@ -15,6 +15,8 @@ pub live current = Controls {
 
 pub fn is_held(control: Control) -> Bool { @held.any((_, other) => other == control) }
 
+pub fn is_holding(holder: Str) -> Bool { @held.has(holder) }
+
 pub fn hold(holder: Str, control: Control) { @held[holder] = control }
 pub fn release(holder: Str) { _ = @held.swap_remove(holder) }
 pub fn release_all() { @held = Map() }

@@ -32,3 +32,9 @@ li.reached:not(:last-child) { font-size: 0.66em }
 small { flex: none; min-width: 3em; color: inherit; font: 600 max(0.5em, 0.7rem) var(--font-sans); text-align: right }
 
 @keyframes arrive { from { scale: 0.6; opacity: 0 } }
+
+@media (max-width: 30rem) {
+  .calls { grid-template-columns: 3.6em minmax(0, 1fr) }
+  li { flex-wrap: wrap; padding-inline: 0.5em }
+  small { min-width: 0 }
+}

@@ -5,7 +5,7 @@
   grid-template:
     "navigator navigator navigator navigator" 1fr
     "notice    notice    notice    notice" 1fr
-    ".         .         .         ." 1fr
+    "pedals    pedals    pedals    pedals" 1fr
     "clock     gap       progress  speed" auto / auto auto 1fr auto;
   gap: 0.5rem;
   padding: 1rem;
@@ -14,6 +14,8 @@
 }
 
 .navigator { grid-area: navigator; padding-top: 3vh; min-height: 0 }
+
+.pedals { grid-area: pedals; align-self: end }
 
 .dial { display: grid; padding: 0.45rem 0.9rem; border-radius: 0.6rem; background: rgb(28 24 26 / 78%); color: var(--paper) }
 .dial small { color: inherit; font-size: 0.75rem; opacity: 0.85; white-space: nowrap }
@@ -40,3 +42,26 @@
 
 .buttons { position: absolute; top: 1rem; right: 1rem; display: grid; gap: 0.4rem; pointer-events: auto }
 .buttons :global(button) { width: 2.6rem; height: 2.6rem; border: 0; background: rgb(28 24 26 / 65%); color: var(--paper) }
+
+@media (max-width: 44rem), (max-height: 30rem) {
+  .cockpit { padding: 0.5rem }
+  .navigator { padding: 0 2.6rem 0 0 }
+  .buttons { top: 0.5rem; right: 0.5rem }
+  .dial { padding: 0.3rem 0.55rem }
+  .dial small { font-size: 0.65rem }
+  .dial strong { font-size: 1.15rem }
+  .gap, .speed { min-width: 3.2rem }
+}
+
+@media (max-width: 44rem) and (orientation: portrait) {
+  .cockpit {
+    grid-template:
+      "clock     gap       ." auto
+      "navigator navigator navigator" 2fr
+      "notice    notice    notice" 3fr
+      "progress  progress  speed" auto
+      "pedals    pedals    pedals" auto / auto 1fr auto;
+  }
+  .gap { justify-self: start }
+  .navigator { padding-top: 0.5rem }
+}

@@ -5,6 +5,7 @@ import ../rules/car { ticks_a_second }
 import ../rules/road { Road, start_line }
 import ../rules/run { Run }
 import ./calls { Calls }
+import ./pedals { Pedals }
 import ./times
 
 pub view Cockpit() {
@@ -26,6 +27,7 @@ pub view Cockpit() {
         <Icon name={icons.pause}/>
       </button>
     </div>
+    <div class="pedals"><Pedals/></div>
     <p class="notice" role="status">{notice(run)}</p>
     <div class="dial speed">
       <strong id="speed">{(run.car.speed * 3.6).to_fixed(0)}</strong>

@@ -5,6 +5,8 @@ import ../game
 import ./portrait { Portrait }
 import ./times
 
+const total = "In all"
+
 data Line { stage: Text, player: Text, ghost: Text, gap: Text }
 Line is fields.Fields
 
@@ -21,7 +23,7 @@ fn lines() -> List<Line> {
   stages = game.rally.runs.map(
     run => line(run.stage.name, run.time(), game.ghost.trail(run.stage.leg).ticks)
   )
-  stages + [line("In all", game.rally.time(), game.ghost.time())]
+  stages + [line(total, game.rally.time(), game.ghost.time())]
 }
 
 pub view Results() {
@@ -41,7 +43,11 @@ pub view Results() {
       <p>"Rally {game.rally.number} complete"</p>
       <h1 id="heading">{times.standing(@behind, game.ghost.name)}</h1>
     </hgroup>
-    <data_table.Table table={@table} label="Times" class="times" cards={false}/>
+    <data_table.Table table={@table} label="Times" class="times" cards={false}>
+      view cell(line, field) {
+        <span class.total={line.stage == total}>{@table.cell_text(line, field)}</span>
+      }
+    </data_table.Table>
     <p class="score">
       "You understood " <strong>"{@solved} of {@book.size}"</strong> " compliments."
     </p>
