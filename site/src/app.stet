@@ -2,6 +2,8 @@ import site
 import widgets/shortcuts
 import ./controls
 import ./game
+import ./sound/sound
+import ./sound/voice { BrowserVoice, Voice }
 import ./views/cockpit { Cockpit }
 import ./views/pause { Pause }
 import ./views/phrase_book { PhraseBook }
@@ -9,13 +11,16 @@ import ./views/service { Service }
 import ./views/title { Title }
 import ./views/windscreen { Windscreen }
 
+with Voice = BrowserVoice {}
+
 const config = site.Config { base: "./" }
 
-type Shortcut = pause
+type Shortcut = pause | sound
 
 const commands = [
   shortcuts.Command { id: Shortcut.pause, label: "Pause", keys: "escape" },
   shortcuts.Command { id: Shortcut.pause, label: "Pause", keys: "p" },
+  shortcuts.Command { id: Shortcut.sound, label: "Sound", keys: "m" },
 ]
 
 var listener = shortcuts.Listener()
@@ -42,6 +47,7 @@ fn press(event: KeyEvent) {
   } else if not event.repeat and @listener.press(event, commands) is some(shortcut) {
     match shortcut {
       :pause => game.pause()
+      :sound => sound.toggle()
     }
   }
 }

@@ -4,6 +4,7 @@ import ../game
 import ../rules/car { ticks_a_second }
 import ../rules/road { Road, start_line }
 import ../rules/run { Run }
+import ../sound/sound
 import ./calls { Calls }
 import ./pedals { Pedals }
 import ./times
@@ -25,6 +26,9 @@ pub view Cockpit() {
     <div class="buttons">
       <button class="icon" aria-label="Pause" on.click={game.pause()}>
         <Icon name={icons.pause}/>
+      </button>
+      <button class="icon" aria-label="Sound" aria-pressed={sound.is_on} on.click={sound.toggle()}>
+        <Icon name={if sound.is_on { icons.volume_2 } else { icons.volume_x }}/>
       </button>
     </div>
     <div class="pedals"><Pedals/></div>

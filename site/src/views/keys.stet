@@ -6,5 +6,7 @@ pub view Keys() {
     <li><KeyCaps keys="up"/>"go"</li>
     <li><KeyCaps keys="down"/>"brake"</li>
     <li><KeyCaps keys="space"/>"handbrake"</li>
+    <li><KeyCaps keys="p"/>"pause"</li>
+    <li><KeyCaps keys="m"/>"sound"</li>
   </ul>
 }
