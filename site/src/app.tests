@@ -193,8 +193,26 @@ test "a whole rally ends with its times and a marked phrase book" {
   expect not tab.overflows_horizontally(css(".book"))
     and not tab.overflows_horizontally(css(".times"))
 
+  expect tab.is_visible("Race your best")
   tab.click("A new rally")
   expect tab.value("Rally number") != "1"
+
+  // The drive is saved, and the same driving keeps level with it.
+  tab.visit("/?rally=1")
+  expect tab.is_visible("8:14.55")
+  tab.click("Your best")
+  tab.click("Start the rally")
+  tab.key_down("up")
+  wait(7s)
+  expect text_of(tab, ".gap small").ends_with("your best") and text_of(tab, "#gap").contains("0.0")
+  expect text_of(tab, ".clock small") == "Stage 1 · Fawning Wood" and tab.count(css(".pencil")) == 0
+
+  // There's no best for another rally, so the choice goes back to the Duchess.
+  tab.click("Pause")
+  tab.click("Give up the rally")
+  expect tab.is_checked("Your best")
+  tab.type("Rally number", "2")
+  expect tab.is_checked("The Duchess") and not tab.is_visible("Your best")
 }
 
 test "on a phone, a thumb works the pedals and can slide from one to the other" {
@@ -249,4 +267,13 @@ test "the handbrake key doesn't press the button that was last clicked" {
   tab.click("Sound")
   tab.press("space")
   expect tab.attribute("Sound", "aria-pressed") == "false"
+}
+
+test "records that can't be read don't stop a rally" {
+  tab = open_title("/?rally=1")
+  tab.store(:local, "records", `{"drives": [{"number": 1, "trails": []}]}`)
+  tab.reload()
+  expect not tab.is_visible("Your best")
+  tab.click("Start the rally")
+  expect text_of(tab, ".notice") == "3"
 }

@@ -2,12 +2,11 @@
 import router
 import ./controls
 import ./demonstration
+import ./opponents { Opponent }
 import ./rules/car { Controls, ticks_a_second }
 import ./rules/compliment { Compliment }
 import ./rules/feature { Feature }
-import ./rules/ghost { Ghost }
 import ./rules/rally { Rally }
-import ./rules/rival { Rival }
 import ./rules/stage { RallyNumber }
 import ./rules/trail { Pose }
 import ./rules/vector { toward }
@@ -16,7 +15,7 @@ pub type Screen = title | driving | paused | service | phrase_book
 
 pub var screen = Screen.title
 pub var rally = demonstration.under_way()
-pub var rival = Rival.duchess
+pub var opponent = opponents.usual
 pub var ghost = demonstration.ghost(@rally)
 
 // This goes up whenever the car is put on a start line, so that the scene can start afresh.
@@ -32,10 +31,10 @@ pub fn show_title() {
   @starts += 1
 }
 
-pub fn start_rally(number: RallyNumber, rival: Rival) {
+pub fn start_rally(number: RallyNumber, opponent: Opponent) {
   @rally = Rally(number)
-  @rival = rival
-  @ghost = Ghost.of(rival, number)
+  @opponent = opponent
+  @ghost = opponents.ghost_of(opponent, number)
   router.replace("?rally={number}")
   line_up()
 }
@@ -105,9 +104,13 @@ pub fn advance(seconds: F64) {
     @rally.tick(hands)
   }
 
-  if @rally.run().is_over() {
-    if @screen == :title { show_title() } else { @screen = :service }
-  }
+  if @rally.run().is_over() { end_stage() }
+}
+
+fn end_stage() {
+  if @screen == :title { return show_title() }
+  @screen = :service
+  if @rally.is_over() { opponents.record(@rally) }
 }
 
 // The car is drawn where it would be after the spare part of a tick, or it would judder.

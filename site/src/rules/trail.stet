@@ -5,7 +5,7 @@ import ./vector { Vector }
 
 pub const ticks_a_pose = 20
 
-pub data Pose { place: Vector, heading: F64, height: F64, meter: Int }
+pub data Pose { place: Vector, heading: F64, height: F64, meter: Size }
 pub Pose is Json
 
 pub fn Pose.of(car: Car) -> Pose {

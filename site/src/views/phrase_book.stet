@@ -3,6 +3,7 @@ import fields
 import icons { Icon }
 import extra/data_table { column }
 import ../game
+import ../opponents
 import ../rules/rally { Entry }
 import ./results { Results }
 import ./warning { Warning }
@@ -40,9 +41,14 @@ pub view PhraseBook() {
           }
         </data_table.Table>
         <footer>
-          <button on.click={game.start_rally(game.rally.number, game.rival)}>
+          <button on.click={game.start_rally(game.rally.number, game.opponent)}>
             "Drive it again"
           </button>
+          if game.opponent != :own_best and opponents.best_time(game.rally.number) is not none {
+            <button on.click={game.start_rally(game.rally.number, :own_best)}>
+              "Race your best"
+            </button>
+          }
           <button class="primary" on.click={game.leave_rally()}>"A new rally"</button>
         </footer>
       </div>

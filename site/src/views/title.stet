@@ -2,10 +2,12 @@
 import icons { Icon }
 import router
 import ../game
+import ../opponents
 import ../rules/rival { Rival }
 import ../rules/stage { RallyNumber }
 import ./calls { Calls }
 import ./keys { Keys }
+import ./times
 
 fn random_number() -> RallyNumber { 1 + Random.below(9999) }
 
@@ -14,10 +16,15 @@ fn linked_number() -> RallyNumber? { RallyNumber.of(try (try router.query("rally
 
 pub view Title() {
   var number: RallyNumber? = linked_number() else random_number()
-  var rival = game.rival
+  var wish = game.opponent
+  live best = if @number is some(number) { opponents.best_time(number) } else { none }
+  live opponent = if @wish == :own_best and @best is none { opponents.usual } else { @wish }
 
   <div class="title">
-    <form class="paper" on.submit={if @number is some(number) { game.start_rally(number, @rival) }}>
+    <form
+      class="paper"
+      on.submit={if @number is some(number) { game.start_rally(number, @opponent) }}
+    >
       <h1><small>"The Very Polite"</small> " Navigator"</h1>
       <p>
         "The fog is thick, and your navigator knows every bend. Sadly, his translator turns all his warnings into compliments."
@@ -31,18 +38,21 @@ pub view Title() {
       </p>
       <fieldset>
         <legend>"A ghost to chase"</legend>
-        for choice in Rival.all {
-          <label>
-            <input
-              type="radio"
-              name="ghost"
-              aria-label={choice.title}
-              checked={@rival == choice}
-              on.change={@rival = choice}
-            />
-            <b>{choice.title}</b>
-            <small>{choice.manner}</small>
-          </label>
+        for rival in Rival.all {
+          <Choice
+            title={rival.title}
+            note={rival.manner}
+            is_chosen={@opponent == :rival(rival)}
+            on.choose={@wish = :rival(rival)}
+          />
+        }
+        if @best is some(time) {
+          <Choice
+            title="Your best"
+            note={times.stopwatch(time)}
+            is_chosen={@opponent == :own_best}
+            on.choose={@wish = :own_best}
+          />
         }
       </fieldset>
       <div class="go">
@@ -65,4 +75,18 @@ pub view Title() {
     </form>
     <div class="sample" aria-hidden="true"><Calls/></div>
   </div>
+}
+
+view Choice(title: Str, note: Str, is_chosen: Bool, on.choose) {
+  <label>
+    <input
+      type="radio"
+      name="ghost"
+      aria-label={title}
+      checked={is_chosen}
+      on.change={on.choose()}
+    />
+    <b>{title}</b>
+    <small>{note}</small>
+  </label>
 }
