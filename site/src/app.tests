@@ -207,12 +207,12 @@ test "a whole rally ends with its times and a marked phrase book" {
   expect text_of(tab, ".gap small").ends_with("your best") and text_of(tab, "#gap").contains("0.0")
   expect text_of(tab, ".clock small") == "Stage 1 · Fawning Wood" and tab.count(css(".pencil")) == 0
 
-  // There's no best for another rally, so the choice goes back to the Duchess.
+  // There's no best for another rally, so the choice goes back to the Vicar.
   tab.click("Pause")
   tab.click("Give up the rally")
   expect tab.is_checked("Your best")
   tab.type("Rally number", "2")
-  expect tab.is_checked("The Duchess") and not tab.is_visible("Your best")
+  expect tab.is_checked("The Vicar") and not tab.is_visible("Your best")
 }
 
 test "on a phone, a thumb works the pedals and can slide from one to the other" {
@@ -276,4 +276,25 @@ test "records that can't be read don't stop a rally" {
   expect not tab.is_visible("Your best")
   tab.click("Start the rally")
   expect text_of(tab, ".notice") == "3"
+}
+
+test "the arrows steer the way that they point" {
+  (key, wall_x, gravel_x) = each(("left", 220.0, 600.0), ("right", 420.0, 40.0))
+  tab = start_rally()
+  tab.key_down("up")
+  wait(4500ms)
+  tab.key_down(key)
+  wait(700ms)
+  tab.key_up(key)
+  wait(2s)
+
+  // The car is now against that wall, so the gravel is all on its other side.
+  (beyond_wall, across_road) =
+    (tab.color_at(css("canvas"), wall_x, 390.0), tab.color_at(css("canvas"), gravel_x, 390.0))
+  expect beyond_wall.g > beyond_wall.r and across_road.r > across_road.g
+}
+
+test "no run of clicks and keys breaks the page" {
+  set_time_limit(120s)
+  open_title("/").run_random_steps(60)
 }

@@ -15,6 +15,7 @@ pub fn open_title(address: Str) -> BrowserTab {
 
 pub fn start_rally() -> BrowserTab {
   tab = open_title("/?rally=1")
+  tab.click("The Duchess")
   tab.click("Start the rally")
   tab
 }

@@ -8,7 +8,8 @@ import ./rules/stage { RallyNumber }
 
 pub type Opponent = rival(Rival) | own_best
 
-pub const usual = Opponent.rival(:duchess)
+// A first rally has a few crashes in it, and the Vicar stays within reach despite them.
+pub const usual = Opponent.rival(:vicar)
 
 live saved = storage.slot("records", Records {})
 

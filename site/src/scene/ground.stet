@@ -29,7 +29,7 @@ pub const piece = 2
 pub data Stretch { from: Int, to: Int, car_meter: Int, sight: Int }
 
 pub fn Stretch.new(road: Road, car_meter: Int, sight: Int) -> Stretch {
-  claim result.to <= car_meter + sight
+  claim result.to + piece <= car_meter + sight
 
   from = max(car_meter - 44, 0) / piece * piece
   Stretch { from, to: min(car_meter + sight, road.last_meter()) - piece, car_meter, sight }

@@ -11,7 +11,7 @@ pub view Calls() {
 
   <div class="calls">
     <Portrait warmth={@calls.last()?.compliment.warmth}/>
-    <ol role="log" aria-label="The navigator's calls">
+    <ol aria-live="polite" aria-label="The navigator's calls">
       for call in @calls key call.note.start {
         <Card call={call} meters_to_go={call.note.start - @meter}/>
       }

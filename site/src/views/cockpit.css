@@ -17,6 +17,8 @@
 
 .pedals { grid-area: pedals; align-self: end }
 
+.reminder { grid-area: notice; place-self: end center; padding: 0.5rem 1rem; border-radius: 0.6rem; background: var(--paper) }
+
 .dial { display: grid; padding: 0.45rem 0.9rem; border-radius: 0.6rem; background: rgb(28 24 26 / 78%); color: var(--paper) }
 .dial small { color: inherit; font-size: 0.75rem; opacity: 0.85; white-space: nowrap }
 .dial strong { font-size: 1.7rem; font-variant-numeric: tabular-nums; line-height: 1.15 }
@@ -42,6 +44,10 @@
 
 .buttons { position: absolute; top: 1rem; right: 1rem; display: grid; gap: 0.4rem; pointer-events: auto }
 .buttons :global(button) { width: 2.6rem; height: 2.6rem; border: 0; background: rgb(28 24 26 / 65%); color: var(--paper) }
+
+@media (hover: none) {
+  .reminder { display: none }
+}
 
 @media (max-width: 44rem), (max-height: 30rem) {
   .cockpit { padding: 0.5rem }

@@ -6,6 +6,7 @@ import ../rules/road { Road, start_line }
 import ../rules/run { Run }
 import ../sound/sound
 import ./calls { Calls }
+import ./keys { Keys }
 import ./pedals { Pedals }
 import ./times
 
@@ -33,6 +34,7 @@ pub view Cockpit() {
     </div>
     <div class="pedals"><Pedals/></div>
     <p class="notice" role="status">{notice(run)}</p>
+    if run.ticks < 0 { <div class="reminder"><Keys/></div> }
     <div class="dial speed">
       <strong id="speed">{(run.car.speed * 3.6).to_fixed(0)}</strong>
       <small>"km/h"</small>
