@@ -1,4 +1,4 @@
-// A small saloon with a picnic hamper on its roof, built of blocks.
+// A small red car with a picnic hamper on its roof, built of blocks.
 import browser
 import ../rules/trail { Pose }
 import ../rules/vector { Vector, toward }
@@ -11,6 +11,8 @@ const cream = hex(0xf6efdc)
 const glass = hex(0x2c4150)
 const rubber = hex(0x24211f)
 const wicker = hex(0xc99a52)
+const chrome = hex(0xd5d8da)
+const leather = hex(0x6b4423)
 const spectral = hex(0xc4f7ff)
 
 // A level rectangle on the car. Lengths go forward from its middle, and widths go to the left.
@@ -23,6 +25,8 @@ fn deck(height: F64, back: F64, front: F64, half_width: F64) -> Deck {
   Deck { height, back, front, right: -half_width, left: half_width }
 }
 
+fn tapered(bottom: Deck, top: Deck, color: Color) -> Block { Block { bottom, top, color } }
+
 fn upright(bottom: Deck, height: F64, color: Color) -> Block {
   Block { bottom, top: Deck { ..bottom, height }, color }
 }
@@ -33,36 +37,23 @@ fn pair(bottom: Deck, height: F64, color: Color) -> List<Block> {
   [upright(bottom, height, color), upright(mirrored, height, color)]
 }
 
+const front_wheel = Deck { height: 0.0, back: 0.75, front: 1.4, right: 0.7, left: 1.0 }
+const back_wheel = Deck { ..front_wheel, back: -1.45, front: -0.8 }
+const stripe = Deck { height: 0.92, back: 0.7, front: 1.58, right: 0.2, left: 0.42 }
+const strap = Deck { height: 1.78, back: -0.85, front: -0.1, right: 0.18, left: 0.27 }
+const bumpers = upright(deck(0.26, -1.82, 1.82, 0.82), 0.38, chrome)
+const body = tapered(deck(0.36, -1.7, 1.7, 0.9), deck(0.92, -1.64, 1.58, 0.85), paintwork)
+const windows = tapered(deck(0.92, -1.42, 0.72, 0.8), deck(1.42, -1.18, 0.4, 0.68), glass)
+const roof = tapered(deck(1.42, -1.24, 0.46, 0.73), deck(1.5, -1.16, 0.38, 0.66), cream)
+const hamper = upright(deck(1.5, -0.85, -0.1, 0.42), 1.78, wicker)
+
 // The camera looks down on the car, so blocks that are painted from the bottom up overlap rightly.
-const blocks: List<Block> = pair(
-  Deck { height: 0.0, back: 0.75, front: 1.4, right: 0.7, left: 1.0 },
-  0.55,
-  rubber,
-)
-  + pair(Deck { height: 0.0, back: -1.45, front: -0.8, right: 0.7, left: 1.0 }, 0.55, rubber)
-  + [
-    upright(deck(0.26, -1.82, 1.82, 0.82), 0.38, hex(0xd5d8da)),
-    Block {
-      bottom: deck(0.36, -1.7, 1.7, 0.9),
-      top: deck(0.92, -1.64, 1.58, 0.85),
-      color: paintwork,
-    },
-  ]
-  + pair(Deck { height: 0.92, back: 0.7, front: 1.58, right: 0.2, left: 0.42 }, 0.92, cream)
-  + [
-    Block { bottom: deck(0.92, -1.42, 0.72, 0.8), top: deck(1.42, -1.18, 0.4, 0.68), color: glass },
-    Block {
-      bottom: deck(1.42, -1.24, 0.46, 0.73),
-      top: deck(1.5, -1.16, 0.38, 0.66),
-      color: cream,
-    },
-    upright(deck(1.5, -0.85, -0.1, 0.42), 1.78, wicker),
-  ]
-  + pair(
-    Deck { height: 1.78, back: -0.85, front: -0.1, right: 0.18, left: 0.27 },
-    1.78,
-    hex(0x6b4423),
-  )
+const blocks: List<Block> = pair(front_wheel, 0.55, rubber)
+  + pair(back_wheel, 0.55, rubber)
+  + [bumpers, body]
+  + pair(stripe, stripe.height, cream)
+  + [windows, roof, hamper]
+  + pair(strap, strap.height, leather)
 
 // `lean` and `pitch` are how far the body rises for each meter to the left, and each meter forward.
 pub data Stance { pose: Pose, lean: F64 = 0.0, pitch: F64 = 0.0 }
