@@ -9,16 +9,15 @@ const moor = hex(0x55683c)
 const verge = hex(0x6d7f45)
 const gravel = hex(0xa8906c)
 const rut = hex(0x96805f)
-const water = hex(0x5f93ad)
+const water = hex(0x4f9ccf)
 
-// Each strip has its right and left edges, as `across` measures them. Only a ford has the last.
+// Each strip has its right and left edges, as `across` measures them.
 const strips = [
   (-2.0, -1.0, verge),
   (1.0, 2.0, verge),
   (-1.0, 1.0, gravel),
   (-0.42, -0.18, rut),
   (0.18, 0.42, rut),
-  (-4.0, 4.0, water),
 ]
 
 // The road is painted in pieces of this many meters.
@@ -53,6 +52,10 @@ pub fn paint(painter: Painter, road: Road, stretch: Stretch) {
 
   meters = stretch.pieces().reversed()
   for meter in meters { paint_piece(painter, road, meter, stretch.fade(meter)) }
+  for meter in meters {
+    if road.rise(meter + 1) < 0.0 { paint_water(painter, road, meter, stretch.fade(meter)) }
+  }
+
   paint_stones(
     painter,
     road,
@@ -64,10 +67,33 @@ fn paint_piece(painter: Painter, road: Road, meter: Int, fade: F64) {
   // A slope that faces the car catches the light, which is what shows a jump.
   shade = 0.975 + 0.05 * noise(meter, 1) + 0.9 * (road.rise(meter + piece) - road.rise(meter))
   for (right, left, color) in strips {
-    if color == water and road.rise(meter) >= 0.0 { continue }
     style = painter.weather.lit((color * shade).mixed(moor, fade)).css()
     painter.fill(band(road, meter, right, left), style)
   }
+}
+
+// A ford is a pond, which is widest where it's deepest.
+fn paint_water(painter: Painter, road: Road, meter: Int, fade: F64) {
+  (near, far) = (max(meter - 1, 0), meter + piece)
+  pond = [
+    shore(road, near, -1.0),
+    shore(road, near, 1.0),
+    shore(road, far, 1.0),
+    shore(road, far, -1.0),
+  ]
+  painter.fill(pond, painter.weather.lit(water.mixed(moor, fade)).css())
+  for ripple in 0..5 {
+    place = road.points[meter + ripple % piece].to_left(16.0 * noise(meter, 60 + ripple) - 8.0)
+    if not painter.camera.sees(place, 1.0) { continue }
+    pixel = painter.camera.project(Spot { place })
+    style = painter.weather.lit(hex(0xffffff)).css(opacity: 0.35 * (1.0 - fade))
+    painter.fill_oval(pixel.x, pixel.y, 0.6 * pixel.scale, 0.03 * pixel.scale, style)
+  }
+}
+
+fn shore(road: Road, meter: Int, side: F64) -> Spot {
+  reach = road.half_width(meter) + 24.0 * max(-road.rise(meter), 0.0).pow(0.3)
+  Spot { place: road.points[meter].to_left(side * reach) }
 }
 
 // A strip along one piece. Each piece overlaps the next a little, so that no seam shows.

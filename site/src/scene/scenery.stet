@@ -13,6 +13,7 @@ pub data Prop { kind: Kind, place: Vector, meter: Int, whim: F64 }
 pub fn plant(road: Road) -> List<Prop> {
   var rng = random.new(road.slices.size), props = List<Prop>()
   for meter in 0..road.slices.size by 2 {
+    if road.rise(meter) < 0.0 { continue }  // A ford's pond is here.
     for side in [-1.0, 1.0] {
       for (kind, beyond_wall) in choose(edit rng, road, meter, side) {
         place = road.points[meter].to_left(side * (road.wall_distance(meter) + beyond_wall))
@@ -49,7 +50,7 @@ fn choose(edit rng: Rng, road: Road, meter: Int, side: F64) -> List<(Kind, F64)>
 
 fn draws_a_crowd(road: Road, meter: Int) -> Bool {
   slice = road.slices[meter]
-  slice.turn.abs() > 50 or slice.rise != 0 or meter < 50 or (meter - road.finish_line()).abs() < 24
+  slice.turn.abs() > 50 or slice.rise > 0 or meter < 50 or (meter - road.finish_line()).abs() < 24
 }
 
 // Something that's well back from one part of the road might be in the middle of another.

@@ -30,6 +30,7 @@
 
 .notice {
   grid-area: notice;
+  align-self: center;
   margin: 0;
   color: white;
   font: italic 700 clamp(2.2rem, 11vmin, 6rem) / 1 var(--font-heading);

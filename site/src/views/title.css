@@ -15,7 +15,7 @@ p { margin: 0; font-size: 0.97rem; line-height: 1.45 }
 
 fieldset { display: grid; grid-auto-columns: 1fr; grid-auto-flow: column; gap: 0.4rem; margin: 0; padding: 0; border: 0 }
 legend { margin-bottom: 0.35rem; padding: 0; font-size: 0.875rem; font-weight: 500 }
-fieldset:has(label:nth-of-type(4)) { grid-template-rows: auto auto }
+fieldset:has(label:nth-of-type(4)) { grid-template-columns: 1fr 1fr; grid-auto-flow: row }
 fieldset label { position: relative; display: grid; gap: 0; align-content: start; padding: 0.5rem 0.3rem; border: 1px solid var(--rule); border-radius: 0.5rem; justify-items: center; text-align: center; cursor: pointer }
 fieldset label:has(:checked) { border-color: #1d5866; background: #d9f3f6; box-shadow: 0 0 0 1px #1d5866 }
 fieldset label:has(:focus-visible) { outline: 2px solid var(--rouge); outline-offset: 2px }
