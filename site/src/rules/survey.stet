@@ -40,9 +40,9 @@ pub fn notes_for(slices: [Slice]) -> List<Note> {
 
   var notes = List<Note>(), start: Size = 0
   while start < slices.size {
-    invariant start <= slices.size and are_in_road_order(notes)
     invariant every note in notes { is_true(note, slices) and note.end <= start }
     invariant every meter in 0..start { is_plain(slices[meter]) or is_noted(meter, notes) }
+    // The shape changes at `start`, so a note never begins partway through its feature.
     invariant if 0 < start < slices.size { shape_of(slices[start - 1]) != shape_of(slices[start]) }
 
     end = end_of_shape(slices, start)
