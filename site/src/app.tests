@@ -144,6 +144,10 @@ test "the notebook lists what was heard, and a guess shows on the next stage eve
   tab.focus("Meaning of “Swans envy your dancing!”")
   expect tab.count(css(".meant")) == 1
 
+  // That one takes up meters 487 to 537, and the map begins at meter 20.
+  whole_road = (tab.attribute(css(".gravel"), "points") else "").words().list()
+  expect tab.attribute(css(".meant polyline"), "points") == whole_road[467..=517].join(" ").utf8()
+
   tab.type("Meaning of “Swans envy your dancing!”", "Hairpin left")
   tab.click("On to stage 2")
   tab.key_down("up")
@@ -297,4 +301,24 @@ test "the arrows steer the way that they point" {
 test "no run of clicks and keys breaks the page" {
   set_time_limit(120s)
   open_title("/").run_random_steps(60)
+}
+
+test "the speedometer is in kilometers an hour, and the bar shows who's ahead" {
+  tab = start_rally()
+  wait(5s)
+  tab.key_down("up")
+  wait(3s)
+
+  // Three seconds of full throttle reach 40 * tanh(0.75), or 25.4 meters a second.
+  expect 89 <= speed_of(tab) <= 93
+  expect tab.bounding_box(css(".progress .rival")).x > tab.bounding_box(css(".progress .player")).x
+}
+
+test "the ghost is painted ahead of a car that's slow off the line" {
+  tab = start_rally()
+  wait(2s)
+  gravel = tab.color_at(css("canvas"), 320.0, 222.0)
+  wait(2500ms)
+  ghost = tab.color_at(css("canvas"), 320.0, 222.0)
+  expect gravel.r > gravel.b and ghost.b > ghost.r
 }

@@ -42,6 +42,7 @@ pub fn notes_for(slices: [Slice]) -> List<Note> {
   while start < slices.size {
     invariant every note in notes { is_true(note, slices) and note.end <= start }
     invariant every meter in 0..start { is_plain(slices[meter]) or is_noted(meter, notes) }
+
     // The shape changes at `start`, so a note never begins partway through its feature.
     invariant if 0 < start < slices.size { shape_of(slices[start - 1]) != shape_of(slices[start]) }
 
