@@ -79,8 +79,12 @@ test "a pause stops the clock and lets go of the keys" {
   expect text_of(tab, "#time") > time and speed_of(tab) < speed
 }
 
-test "leaving the tab pauses the game" {
-  tab = start_rally()
+test "leaving the tab pauses a stage, but not the title" {
+  tab = open_title("/")
+  tab.hide()
+  tab.show()
+  expect not tab.is_visible("A pause for tea")
+  tab.click("Start the rally")
   tab.hide()
   tab.show()
   expect tab.is_visible("A pause for tea")
