@@ -52,7 +52,7 @@ pub fn Navigator.follow(edit self, meter: Size, speed: Speed) {
   claim every i in old @calls.size..@calls.size {
     @calls[i].said_at == meter
       and @calls[i].speed == old @speed
-      and @calls[i].note.start - meter <= notice(speed)
+      and @calls[i].note.start - meter <= max(55, 20 + 3 * speed)
   }
 
   while @calls.size < @notes.size {
