@@ -1,8 +1,9 @@
 // Helpers for the page's tests.
-import test_tabs { BrowserTab, becomes_true, css, open_blank_tab }
+import test_tabs { BrowserTab, becomes_true, css, open_blank_tab, wait }
 import ./rules/car { Controls }
 import ./rules/run { Run }
 import ./rules/stage { Leg, Stage }
+import ./views/times
 
 // Every frame is really painted, so a small window and few frames keep the tests quick.
 pub fn open_title(address: Str) -> BrowserTab {
@@ -37,4 +38,24 @@ pub fn flat_out(leg: Leg) -> Run {
   var run = Run(Stage(1, leg), stage.code_of(1))
   while not run.is_over() { run.tick(Controls { throttle: true }) }
   run
+}
+
+// Drives a stage of rally 1 as `finish_stage` does. Every second, it calls `look` with the run that
+// the page should be showing, which is driven here until its stopwatch agrees with the page's.
+pub fn drive_flat_out(tab: BrowserTab, leg: Leg, look: fn(Run)) {
+  var run = Run(Stage(1, leg), stage.code_of(1))
+  tab.set_frame_rate(4)
+  tab.key_down("up")
+  while run.car.meter < run.stage.road.finish_line() - 40 {
+    wait(1s)
+    shown = text_of(tab, "#time")
+    while times.stopwatch(run.time()) != shown {
+      expect not run.is_over()
+      run.tick(Controls { throttle: true })
+    }
+
+    look(run)
+  }
+
+  tab.key_up("up")
 }

@@ -79,6 +79,10 @@ pub fn Navigator.calls_to_come(self) -> List<Call> {
     }
   }
 
+  // Nothing is on show but calls that were made, and whose features aren't yet behind the car.
+  claim every call in result { @calls.has(call) and @meter < call.note.end }
+  claim every call in @calls { result.has(call) or call.note.end <= @meter }
+
   claim every later in 0..result.size {
     every earlier in 0..later { result[earlier].note.end <= result[later].note.start }
   }
