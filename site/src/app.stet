@@ -13,6 +13,9 @@ import ./views/windscreen { Windscreen }
 
 with Voice = BrowserVoice {}
 
+// The voice says nothing but the navigator's calls.
+claim never uses Voice.say except [voice.speak_new_calls]
+
 const config = site.Config { base: "./" }
 
 type Shortcut = pause | sound

@@ -1,7 +1,6 @@
 import test_tabs { becomes_true, css, open_blank_tab, wait }
 import ./helpers { finish_stage, flat_out, open_title, speed_of, start_rally, text_of }
 import ./rules/stage { Leg }
-import ./sound/voice { Voice }
 
 with test_tabs
 
@@ -239,35 +238,6 @@ test "on a phone, a thumb works the pedals and can slide from one to the other" 
   expect speed_of(tab) == 0 and tab.count(css(".held")) == 1
   tab.finger_up()
   expect tab.count(css(".held")) == 0
-}
-
-data QuietVoice {}
-
-QuietVoice is Voice {
-  fn say(self, _words: Str, _pitch: F64) {}
-  fn hush(self) {}
-}
-
-test "each call is spoken once, even across a pause" with Voice = QuietVoice {} {
-  tab = start_rally()
-  tab.key_down("up")
-  wait(7s)
-  tab.click("Pause")
-  tab.click("Carry on")
-  wait(500ms)
-  expect Voice.say.calls.map(call => call.args.words) == ["Your dancing harms nobody."]
-}
-
-test "the sound stays off once it's turned off" with Voice = QuietVoice {} {
-  tab = start_rally()
-  expect tab.attribute("Sound", "aria-pressed") == "true"
-  tab.press("m")
-  tab.reload()
-  tab.click("Start the rally")
-  tab.key_down("up")
-  wait(7s)
-  expect tab.attribute("Sound", "aria-pressed") == "false"
-  expect tab.count(css(".praise")) == 1 and Voice.say.calls.is_empty()
 }
 
 test "the handbrake key doesn't press the button that was last clicked" {

@@ -3,7 +3,15 @@ import test_tabs { BrowserTab, becomes_true, css, open_blank_tab, wait }
 import ./rules/car { Controls }
 import ./rules/run { Run }
 import ./rules/stage { Leg, Stage }
+import ./sound/voice { Voice }
 import ./views/times
+
+pub data QuietVoice {}
+
+pub QuietVoice is Voice {
+  fn say(self, _words: Str, _pitch: F64) {}
+  fn hush(self) {}
+}
 
 // Every frame is really painted, so a small window and few frames keep the tests quick.
 pub fn open_title(address: Str) -> BrowserTab {

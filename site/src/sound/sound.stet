@@ -42,11 +42,7 @@ task play {
   loop {
     _ = await Window.next_frame()
     now = tally(game.rally.run())
-    if now.calls > before.calls {
-      compliment = game.rally.run().navigator.calls[now.calls - 1].compliment
-      Voice.say(compliment.words(), 0.9 + 0.17 * F64(Int(compliment.warmth)))
-    }
-
+    voice.speak_new_calls(game.rally.run().navigator, before.calls)
     if @synth is some(speaker) { make_noises(speaker, before, now) }
     before = now
   }

@@ -1,9 +1,26 @@
 // The translator's voice, which is a port so that a test can listen to it.
 import browser
+import ../rules/navigator { Navigator }
 
 pub port Voice {
   say(words: Str, pitch: F64)
   hush()
+}
+
+// `spoken` is how many calls the navigator had made at the last frame.
+pub fn speak_new_calls(navigator: Navigator, spoken: Int) {
+  require spoken >= 0
+
+  // Each call since then is said once, in its own words, and in road order.
+  claim Voice.say.calls.size == max(navigator.calls.size - spoken, 0)
+  claim every i, said in Voice.say.calls {
+    said.args.words == navigator.calls[spoken + i].compliment.words()
+  }
+
+  for i in spoken..navigator.calls.size {
+    compliment = navigator.calls[i].compliment
+    Voice.say(compliment.words(), 0.9 + 0.17 * F64(Int(compliment.warmth)))
+  }
 }
 
 pub data BrowserVoice {}
