@@ -1,7 +1,7 @@
 // The translator's code, which says what compliment each feature turns into.
 import random { Rng }
 import ./compliment { Compliment, Topic, Warmth }
-import ./feature { Feature, Severity }
+import ./feature { Feature, Severity, Side }
 
 // Each side has a topic, whose warmth tells how sharp the bend is. Each hazard has one compliment,
 // whose warmth is a red herring.
@@ -69,4 +69,10 @@ pub proof fn bends_follow_a_pattern(code: Code, a: Feature, b: Feature) {
       and (Int(code.translate(a).warmth) > Int(code.translate(b).warmth))
         == (Int(severity) > Int(other_severity))
   }
+}
+
+// The worst mistake would be to sound calm about a sharp bend. Only the sharp ones are exclaimed.
+pub proof fn sharp_bends_are_exclaimed(code: Code, side: Side, severity: Severity) {
+  claim code.translate(:bend(side, severity)).words().ends_with("!")
+    == (severity is :tight | :hairpin)
 }

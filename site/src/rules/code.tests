@@ -20,3 +20,41 @@ test "each compliment names its own topic, and no other" {
   expect Topic.all.filter(topic => compliment.words().contains(" {topic.name}"))
     == [compliment.topic]
 }
+
+// No proof can tell how warm some words are. So this is a reader's judgment of the ones that carry
+// the feeling, by the bend that each would lead a driver to expect. Judge a new compliment here.
+fn telling_words(severity: Severity) -> List<Text> {
+  match severity {
+    // These are barely praise at all.
+    :easy => [
+      "tidy", "well spaced", "carries well", "edible", "harms nobody", "coming along", "sensible",
+      "legible", "fits", "well kept",
+    ]
+    // A friend might say these.
+    :medium => [
+      "lovely", "kind", "pleasure", "enjoy", "charming", "cheers", "handsome", "pretty", "suits",
+      "delight",
+    ]
+    // These rank you above the rest of the world.
+    :tight => [
+      "magnificent", "outshine", "shame", "medal", "envy", "dazzling", "dream", "high art",
+      "triumph",
+    ]
+    // Whoever says these has lost his head.
+    :hairpin => [
+      "go to war", "drown", "Angels", "Bury me", "my soul", "the moon", "Marry me", "my tomb",
+      "Empires", "wept",
+    ]
+  }
+}
+
+test "whatever the topic, a bend's words are as warm as the bend is tight" {
+  (topic, side, severity) = (each(Topic.all), each(Side.all), each(Severity.all))
+  code = List
+      .filled_by(200, seed => code_for(seed))
+      .first_where(code => code.translate(:bend(side, :easy)).topic == topic)
+    else panic("no code has that topic")
+  words = code.translate(:bend(side, severity)).words()
+  expect Severity.all.filter(other => telling_words(other).any(word => words.contains(word)))
+    == [severity]
+}
