@@ -1,5 +1,6 @@
 import test_tabs { becomes_true, css, open_blank_tab, wait }
-import ./helpers { finish_stage, flat_out, open_title, speed_of, start_rally, text_of }
+import ./helpers { color_class, finish_stage, flat_out, open_title, speed_of, start_rally, text_of }
+import ./rules/feature { Severity }
 import ./rules/stage { Leg }
 
 with test_tabs
@@ -141,6 +142,12 @@ test "the notebook lists what was heard, and a guess shows on the next stage eve
     "Your handwriting is high art!",
     "I want your handwriting on my tomb!",
   ]
+
+  for severity in Severity.all {
+    slips = tab.texts(css(".slip"))
+    expect tab.texts(css(".slip.{color_class(severity)}"))
+      == [slips[Int(severity)], slips[4 + Int(severity)]]
+  }
 
   // The stage has two easy rights, and one tight one.
   expect tab.count(css(".meant")) == 2

@@ -1,6 +1,7 @@
 // Helpers for the page's tests.
 import test_tabs { BrowserTab, becomes_true, css, open_blank_tab, wait }
 import ./rules/car { Controls }
+import ./rules/feature { Severity }
 import ./rules/run { Run }
 import ./rules/stage { Leg, Stage }
 import ./sound/voice { Voice }
@@ -32,6 +33,14 @@ pub fn start_rally() -> BrowserTab {
 pub fn text_of(tab: BrowserTab, selector: Str) -> Text { tab.texts(css(selector)).join("|") }
 
 pub fn speed_of(tab: BrowserTab) -> Int { text_of(tab, "#speed").to_int() else panic("no speed") }
+
+// The class in style.css that colors the praise for such a bend.
+pub table color_class(severity: Severity) -> Str {
+  :easy    => "praise-civil"
+  :medium  => "praise-fond"
+  :tight   => "praise-glowing"
+  :hairpin => "praise-rapturous"
+}
 
 // The walls do the steering.
 pub fn finish_stage(tab: BrowserTab) {

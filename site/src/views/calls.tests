@@ -1,20 +1,19 @@
 import test_tabs { BrowserTab, css, wait }
-import ../helpers { drive_flat_out, start_rally }
+import ../helpers { color_class, drive_flat_out, start_rally }
 import ../rules/run { Run }
+import ../rules/survey { Note }
 
 with test_tabs
 
-// What each card should say, from the top down. This goes by the road, and not by `calls_to_come`.
-fn cards_due(run: Run) -> List<Text> {
-  var cards = List<Text>()
-  for note in run.stage.road.notes[..run.navigator.calls.size] {
-    if run.car.meter >= note.end { continue }
-    meters = note.start - run.car.meter
-    distance = if meters > 0 { "{(meters + 9) / 10}0 m" } else { "now" }
-    cards.push("{run.navigator.code.translate(note.feature).words()} {distance}")
-  }
+// The features that should have cards. This goes by the road, and not by `calls_to_come`.
+fn notes_due(run: Run) -> List<Note> {
+  run.stage.road.notes[..run.navigator.calls.size].filter(note => run.car.meter < note.end)
+}
 
-  cards
+fn card_for(run: Run, note: Note) -> Text {
+  meters = note.start - run.car.meter
+  distance = if meters > 0 { "{(meters + 9) / 10}0 m" } else { "now" }
+  "{run.navigator.code.translate(note.feature).words()} {distance}"
 }
 
 // A style sheet could still turn the list over, or push it out of the window.
@@ -27,15 +26,28 @@ fn expect_cards_to_run_down(tab: BrowserTab, width: F64, height: F64) {
   }
 }
 
-test "all through a stage, the cards are the calls to come, with the nearest at the top" {
+// Stage 1 has nothing but bends, and has every kind.
+fn expect_bends_to_show_their_severity(tab: BrowserTab, notes: [Note]) {
+  for i, note in notes {
+    :bend(_, severity) = note.feature else panic("stage 1 has only bends")
+    expect tab.count(css(".praise:nth-child({i + 1}).{color_class(severity)}")) == 1
+  }
+
+  // The navigator's face goes by his latest call.
+  is_sharp = notes.last()?.feature is some(:bend(_, :tight | :hairpin))
+  expect (tab.count(css(".frantic")) == 1) == is_sharp
+}
+
+test "all through a stage, the cards are the calls to come, nearest first and each in its color" {
   set_time_limit(3m)
   tab = start_rally()
   tab.resize(390, 700)
   var most_cards = 0
   drive_flat_out(tab, :dawn, run => {
     cards = tab.texts(css(".praise"))
-    expect cards == cards_due(run)
+    expect cards == notes_due(run).map(note => card_for(run, note))
     if not cards.is_empty() { expect_cards_to_run_down(tab, 390.0, 700.0) }
+    expect_bends_to_show_their_severity(tab, notes_due(run))
     most_cards = max(most_cards, cards.size)
   })
 
