@@ -1,5 +1,7 @@
 import test_tabs { becomes_true, css, open_blank_tab, wait }
-import ./helpers { color_class, finish_stage, flat_out, open_title, speed_of, start_rally, text_of }
+import ./helpers {
+  arrow_bearings, color_class, finish_stage, flat_out, open_title, speed_of, start_rally, text_of,
+}
 import ./rules/feature { Severity }
 import ./rules/stage { Leg }
 
@@ -164,6 +166,10 @@ test "the notebook lists what was heard, and a guess shows on the next stage eve
   expect becomes_true(3m, () => tab.count(css(".pencil")) > 0)
   expect text_of(tab, ".praise:has(.pencil) .words") == "Swans envy your dancing!"
   expect text_of(tab, ".pencil") == "Hairpin left ?"
+
+  // The sign is the guess's too, though the bend really goes right.
+  wait(1s)
+  expect arrow_bearings(tab, ".pencil") is [bearing] and bearing < -20.0
 }
 
 test "a whole rally ends with its times and a marked phrase book" {
@@ -202,6 +208,11 @@ test "a whole rally ends with its times and a marked phrase book" {
     "That cardigan really suits you. | Road narrows | No guess",
   ]
   expect text_of(tab, ".score strong") == "2 of 11" and text_of(tab, "h1") == "Behind the Duchess"
+
+  // The four lefts point left and the four rights point right, each further round than the last.
+  arrows = arrow_bearings(tab, ".book")
+  expect 0.0 > arrows[0] > arrows[1] > arrows[2] > arrows[3]
+  expect 0.0 < arrows[4] < arrows[5] < arrows[6] < arrows[7] and arrows.size == 8
 
   tab.resize(390, 800)
   expect not tab.overflows_horizontally(css(".book"))

@@ -42,6 +42,19 @@ pub table color_class(severity: Severity) -> Str {
   :hairpin => "praise-rapturous"
 }
 
+// For each bend's sign inside `selector`, how many degrees to the right its arrow has got, as seen
+// from the middle of the sign's foot. It's measured on the screen, so any mirroring counts.
+pub fn arrow_bearings(tab: BrowserTab, selector: Str) -> List<F64> {
+  heads = tab.bounding_boxes(css("{selector} .arrowhead"))
+  signs = tab.bounding_boxes(css("{selector} svg:has(.arrowhead)"))
+  List.filled_by(signs.size, i => {
+    (head, sign) = (heads[i], signs[i])
+    across = head.x + head.width / 2.0 - (sign.x + sign.width / 2.0)
+    up = sign.y + sign.height - (head.y + head.height / 2.0)
+    across.atan2(up).to_degrees()
+  })
+}
+
 // The walls do the steering.
 pub fn finish_stage(tab: BrowserTab) {
   tab.set_frame_rate(4)
