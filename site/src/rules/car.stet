@@ -68,7 +68,7 @@ pub fn Car.offset(self, road: Road) -> F64 {
 
 // Moves the car on by one tick.
 pub fn Car.drive(edit self, controls: Controls, road: Road) {
-  claim @meter <= old @meter + 1
+  claim @meter <= old @meter + 1 and @meter <= road.last_meter()
 
   @wheel += (controls.steer - @wheel).clamp(-7.0 * tick, 7.0 * tick)
   if @surface != :air {

@@ -20,6 +20,7 @@ pub type Run {
 }
   // The navigator reads this road's notes, and knows where the car really is.
   claim @navigator.notes == @stage.road.notes and @navigator.meter == @car.meter
+  claim @car.meter <= @stage.road.last_meter()
 
 pub fn Run.new(stage: Stage, code: Code) -> Run {
   claim result.navigator.code == code

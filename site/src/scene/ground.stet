@@ -4,6 +4,7 @@ import ../rules/road { Road }
 import ./camera { Spot }
 import ./color { Color, hex }
 import ./painter { Painter, noise }
+import ./stretch { Stretch, piece }
 
 const moor = hex(0x55683c)
 const verge = hex(0x6d7f45)
@@ -19,31 +20,6 @@ const strips = [
   (-0.42, -0.18, rut),
   (0.18, 0.42, rut),
 ]
-
-// The road is painted in pieces of this many meters.
-pub const piece = 2
-
-// The part of the road that's drawn. It ends where the driver's sight does, even where it doubles
-// back toward the car, so that no bend can be seen before it's called.
-pub data Stretch { from: Int, to: Int, car_meter: Int, sight: Int }
-
-pub fn Stretch.new(road: Road, car_meter: Int, sight: Int) -> Stretch {
-  claim result.to + piece <= car_meter + sight
-
-  from = max(car_meter - 44, 0) / piece * piece
-  Stretch { from, to: min(car_meter + sight, road.last_meter()) - piece, car_meter, sight }
-}
-
-// The meter at which each piece starts.
-pub fn Stretch.pieces(self) -> List<Int> {
-  List.filled_by((@to - @from) / piece + 1, i => @from + i * piece)
-}
-
-// This goes from 0 to 1 over the last few meters at either end.
-pub fn Stretch.fade(self, meter: Int) -> F64 {
-  left = min(@car_meter + @sight - piece - meter, meter - @car_meter + 44)
-  (1.0 - F64(left) / 12.0).clamp(0.0, 1.0)
-}
 
 pub fn paint(painter: Painter, road: Road, stretch: Stretch) {
   camera = painter.camera

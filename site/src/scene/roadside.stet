@@ -5,8 +5,8 @@ import ../rules/survey { Slice, usual_width }
 import ../rules/vector { Vector }
 import ./camera { Spot }
 import ./color { Color, hex }
-import ./ground { piece }
 import ./painter { Painter, noise }
+import ./stretch { piece }
 
 const thickness = 0.55
 const red = hex(0xc22f3d)

@@ -8,11 +8,12 @@ import ../rules/vector { Vector, turn_between }
 import ./air
 import ./camera { Camera }
 import ./car_model { Stance }
-import ./ground { Stretch }
+import ./ground
 import ./painter { Painter }
 import ./props
 import ./roadside
 import ./scenery { Prop }
+import ./stretch { Stretch, piece }
 import ./wake { Wake }
 import ./weather { Weather }
 
@@ -47,10 +48,16 @@ pub fn Scene.advance(edit self, run: Run, seconds: F64) {
 fn catch_up(rate: F64, seconds: F64) -> F64 { 1.0 - (-rate * seconds).exp() }
 
 pub fn Scene.paint(self, pen: CanvasRenderingContext2D, size: Vector, run: Run, cars: Cars) {
+  // No gravel, water or wall is painted further along the road than the stage's sight.
+  spec furthest = run.car.meter + run.stage.leg.sight - piece
+  claim before ground.paint_piece(_, _, meter, _) { meter <= furthest }
+  claim before ground.paint_water(_, _, meter, _) { meter <= furthest }
+  claim before roadside.paint_wall(_, _, meter, _, _) { meter <= furthest }
+
   camera = Camera(cars.player.place, @heading, size.x, size.y, @rush)
   painter = Painter { pen, camera, weather: Weather.of(run.stage.leg) }
   (road, car) = (run.stage.road, run.car)
-  stretch = Stretch(road, car.meter, run.stage.leg.sight)
+  stretch = Stretch(run)
   stance = Stance {
     pose: cars.player,
     lean: 0.16 * car.slip().clamp(-0.6, 0.6),
@@ -81,14 +88,26 @@ fn Scene.solids_from_back(
   road: Road,
   stretch: Stretch,
 ) -> List<Solid> {
+  claim every solid in result { is_within(solid, stretch) }
+
   var solids: List<(Solid, Vector)> = [(:ghost, cars.ghost.place), (:player, cars.player.place)]
-  for i, puff in @wake.puffs { solids.push((:puff(i), puff.spot.place)) }
+  for i, puff in @wake.puffs {
+    invariant every pair in solids { is_within(pair.0, stretch) }
+
+    solids.push((:puff(i), puff.spot.place))
+  }
 
   first = @props.partition_point(prop => prop.meter < stretch.car_meter - 110)
   last = @props.partition_point(prop => prop.meter < stretch.car_meter + 130)
-  for i in first..last { solids.push((:prop(i), @props[i].place)) }
+  for i in first..last {
+    invariant every pair in solids { is_within(pair.0, stretch) }
+
+    solids.push((:prop(i), @props[i].place))
+  }
 
   for meter in stretch.pieces() {
+    invariant every pair in solids { is_within(pair.0, stretch) }
+
     for side in [-1.0, 1.0] {
       solids.push((:wall(meter, side), roadside.wall_place(road, meter + 1, side)))
     }
@@ -99,6 +118,8 @@ fn Scene.solids_from_back(
     (road.finish_line(), "Jolly well done"),
   ]
   for (meter, words) in banners {
+    invariant every pair in solids { is_within(pair.0, stretch) }
+
     if stretch.from <= meter <= stretch.to {
       solids.push((:banner(meter, words), road.points[meter].place))
     }
@@ -108,4 +129,8 @@ fn Scene.solids_from_back(
     .filter(((_, place)) => camera.sees(place, 5.0))
     .sorted_by(((_, place)) => -camera.depth(place))
     .map(((solid, _)) => solid)
+}
+
+spec fn is_within(solid: Solid, stretch: Stretch) -> Bool {
+  if solid is :wall(meter, _) { meter <= stretch.to }
 }

@@ -1,0 +1,49 @@
+// The part of the road that's drawn. It ends where the driver's sight does, even where it doubles
+// back toward the car, so that no bend can be seen before it's called.
+import ../rules/run { Run }
+
+// The road is painted in pieces of this many meters.
+pub const piece = 2
+
+// The first piece starts at `from`, and the last no later than `to`.
+pub type Stretch {
+  pub readonly from: Int,
+  pub readonly to: Int,
+  pub readonly car_meter: Int,
+  sight: Int,
+}
+  claim @from <= @to
+
+pub fn Stretch.new(run: Run) -> Stretch {
+  // It goes as far as this stage's fog allows, and no further.
+  claim result.to + piece == min(run.car.meter + run.stage.leg.sight, run.stage.road.last_meter())
+
+  // Every feature that it reaches has been called.
+  claim every note in run.stage.road.notes {
+    if note.start <= result.to + piece {
+      any call in run.navigator.calls { call.note == note }
+    }
+  }
+
+  (car_meter, sight) = (run.car.meter, run.stage.leg.sight)
+  from = max(car_meter - 44, 0) / piece * piece
+  Stretch {
+    from,
+    to: min(car_meter + sight, run.stage.road.last_meter()) - piece,
+    car_meter,
+    sight,
+  }
+}
+
+// The meter at which each piece starts.
+pub fn Stretch.pieces(self) -> List<Int> {
+  claim every meter in result { @from <= meter <= @to }
+
+  List.filled_by((@to - @from) / piece + 1, i => @from + i * piece)
+}
+
+// This goes from 0 to 1 over the last few meters at either end.
+pub fn Stretch.fade(self, meter: Int) -> F64 {
+  left = min(@car_meter + @sight - piece - meter, meter - @car_meter + 44)
+  (1.0 - F64(left) / 12.0).clamp(0.0, 1.0)
+}
