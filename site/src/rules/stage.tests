@@ -1,4 +1,4 @@
-import ./feature { Severity, Side }
+import ./feature { Hazard, Severity, Side }
 import ./vector { Vector }
 
 test "a number always gives the same rally, and the next number gives another" {
@@ -37,4 +37,27 @@ test "a road's walls never run into another part of it" (number: RallyNumber, le
       expect gap > road.wall_distance(later) + road.wall_distance(earlier) + 2.0
     }
   }
+}
+
+test "wherever the road has no note, a tape measure finds it straight" (
+  number: RallyNumber,
+  leg: Leg,
+) {
+  road = Stage(number, leg).road
+  for meter in 1..road.last_meter() {
+    (before, here, after) =
+      (road.points[meter - 1].place, road.points[meter].place, road.points[meter + 1].place)
+    expect (after - here).length().is_near(1.0, 1e-6)
+    if road.notes.any(note => note.start <= meter <= note.end) { continue }
+    expect signed_radius(before, here, after).abs() > 249.0
+  }
+}
+
+test "every stage has every kind of bend, and all three hazards join from stage 2" (
+  number: RallyNumber,
+  leg: Leg,
+) {
+  kinds = Set.of(Stage(number, leg).road.notes.map(note => note.feature))
+  expect kinds.size == if leg == :dawn { 8 } else { 11 }
+  expect leg != :dawn or not Hazard.all.any(hazard => kinds.has(:hazard(hazard)))
 }

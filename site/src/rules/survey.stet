@@ -5,7 +5,11 @@ pub const usual_width = 900
 
 // One meter of road. It turns left by `turn` thousandths of a radian, so 1000 / turn is its radius
 // in meters. Its width, and its rise above the moor, are in centimeters.
+//
+// It does at most one of those things, since a meter has only one note, and a jump in the middle of
+// a bend would go uncalled.
 pub data Slice { turn: i16 = 0, width: Int = usual_width, rise: Int = 0 }
+  where (turn == 0 and rise == 0) or (width == usual_width and (turn == 0 or rise == 0))
 
 // The feature takes up the meters start..end.
 pub data Note { feature: Feature, start: Size, end: Size }
@@ -97,6 +101,27 @@ pub spec fn are_notes_for(notes: [Note], slices: [Slice]) -> Bool {
     and every meter in 0..slices.size { is_plain(slices[meter]) or is_noted(meter, notes) }
 }
 
+// Nothing takes the driver by surprise: whatever a meter has, a note of that very kind covers it.
+pub proof fn nothing_goes_unnoted(notes: [Note], slices: [Slice], meter: Size) {
+  require are_notes_for(notes, slices) and meter < slices.size
+  claim every hazard: Hazard {
+    if is_part_of(slices[meter], :hazard(hazard)) {
+      any note in notes {
+        note.start <= meter < note.end and note.feature == :hazard(hazard)
+      }
+    }
+  }
+
+  claim if has_radius_under(slices[meter], 250) {
+    any note in notes {
+      note.start <= meter < note.end
+        and note.feature is :bend(side, severity)
+        and (side == :left) == (slices[meter].turn > 0)
+        and Int(severity) >= grade(slices[meter])
+    }
+  }
+}
+
 spec fn is_noted(meter: Int, notes: [Note]) -> Bool {
   any note in notes { note.start <= meter < note.end }
 }
@@ -118,17 +143,15 @@ spec fn is_part_of(slice: Slice, feature: Feature) -> Bool {
   match feature {
     :bend(:left, _) => slice.turn > 0 and has_radius_under(slice, 250)
     :bend(:right, _) => slice.turn < 0 and has_radius_under(slice, 250)
-    :hazard(:jump) => is_straight(slice) and slice.rise > 0
-    :hazard(:ford) => is_straight(slice) and slice.rise < 0
-    :hazard(:narrows) => is_straight(slice) and slice.rise == 0 and slice.width < 900
+    :hazard(:jump) => slice.rise > 0
+    :hazard(:ford) => slice.rise < 0
+    :hazard(:narrows) => slice.width < 900
   }
 }
 
 spec fn is_plain(slice: Slice) -> Bool {
-  is_straight(slice) and slice.rise == 0 and slice.width >= 900
+  not has_radius_under(slice, 250) and slice.rise == 0 and slice.width >= 900
 }
-
-spec fn is_straight(slice: Slice) -> Bool { not has_radius_under(slice, 250) }
 
 // A hairpin's radius is under 20 meters, a tight bend's under 33, and a medium one's under 60.
 spec fn grade(slice: Slice) -> Int {
