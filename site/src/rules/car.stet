@@ -51,7 +51,7 @@ pub data Car {
 }
 
 pub fn Car.new(road: Road, meter: Size = start_line) -> Car {
-  claim result.meter == meter
+  claim result.meter == meter and identical(result.speed, 0.0)
 
   point = road.points[meter]
   Car { place: point.place, meter, heading: point.heading, course: point.heading }

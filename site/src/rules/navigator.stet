@@ -38,6 +38,7 @@ spec fn is_in_good_time(call: Call) -> Bool {
 
 pub fn Navigator.new(road: Road, code: Code) -> Navigator {
   claim result.notes == road.notes and result.code == code and result.meter == start_line
+  claim result.speed == 0 and result.calls.is_empty()
 
   Navigator { code, notes: road.notes, calls: [], meter: start_line, speed: 0 }
 }

@@ -21,19 +21,39 @@ pub type Run {
   // The navigator reads this road's notes, and knows where the car really is.
   claim @navigator.notes == @stage.road.notes and @navigator.meter == @car.meter
   claim @car.meter <= @stage.road.last_meter()
+  // The navigator knows the car's real speed, rounded up.
+  claim @navigator.speed == @car.speed.ceil().to_int_clamped(0, 100)
+  // Nobody finishes without having had every call.
+  claim if @finish_ticks is not none { @navigator.calls.size == @stage.road.notes.size }
 
 pub fn Run.new(stage: Stage, code: Code) -> Run {
-  claim result.navigator.code == code
+  claim result.navigator.code == code and identical(result.stage, stage)
+  claim result.time() == 0 and result.finish_ticks is none and result.navigator.calls.is_empty()
 
   car = Car(stage.road)
   Run { stage, car, navigator: Navigator(stage.road, code), poses: [Pose.of(car)] }
 }
 
 pub fn Run.tick(edit self, controls: Controls) {
-  claim @navigator.code == old @navigator.code
+  claim @navigator.code == old @navigator.code and identical(@stage, old @stage)
 
-  // The navigator is told the car's real speed, rounded up.
-  claim if old @ticks >= 0 { @navigator.speed == @car.speed.ceil().to_int_clamped(0, 100) }
+  // No call is taken back. A new one is made where the car is now, and isn't made before it's due.
+  claim @navigator.calls.starts_with(old @navigator.calls)
+  claim every i in old @navigator.calls.size..@navigator.calls.size {
+    call = @navigator.calls[i]
+    call.said_at == @car.meter
+      and call.speed == old @navigator.speed
+      and call.note.start - @car.meter <= max(55, 20 + 3 * @navigator.speed)
+  }
+
+  // The car waits for the countdown, and then the stopwatch counts every tick until the finish.
+  claim if old @ticks < 0 { identical(@car, old @car) }
+  claim if old @finish_ticks is none {
+    @time() == max(old @ticks + 1, 0)
+      and (@finish_ticks is not none) == (@ticks > 0 and @car.meter >= @stage.road.finish_line())
+  } else {
+    @finish_ticks == old @finish_ticks
+  }
 
   @ticks += 1
   if @ticks <= 0 { return }
