@@ -15,8 +15,14 @@ pub type Rally {
 }
   claim 1 <= @runs.size <= 3
   claim every run in @runs { run.navigator.code == @code }
+  // The stages come in order, and none is left until it's over.
+  claim every i, run in @runs {
+    Int(run.stage.leg) == i and (i == @runs.size - 1 or run.is_over())
+  }
 
 pub fn Rally.new(number: RallyNumber) -> Rally {
+  claim result.number == number and result.runs.size == 1 and result.guesses.is_empty()
+
   code = stage.code_of(number)
   Rally { number, code, runs: [Run(Stage(number, :dawn), code)] }
 }
@@ -28,19 +34,32 @@ pub fn Rally.time(self) -> Int { @runs.sum(run => run.time()) }
 
 pub fn Rally.tick(edit self, controls: Controls) {
   claim @code == old @code
+  claim @keeps_all_but_the_last_run_of(old self)
 
   @runs[@runs.size - 1].tick(controls)
 }
 
 pub fn Rally.restart_stage(edit self) {
   claim @code == old @code
+  claim @keeps_all_but_the_last_run_of(old self)
+  claim identical(@run().stage, old @run().stage) and @run().time() == 0
 
   @runs[@runs.size - 1] = Run(@run().stage, @code)
+}
+
+spec fn Rally.keeps_all_but_the_last_run_of(self, before: Rally) -> Bool {
+  @number == before.number
+    and identical(@guesses, before.guesses)
+    and @runs.size == before.runs.size
+    and every i in 0..@runs.size - 1 { identical(@runs[i], before.runs[i]) }
 }
 
 // Does nothing until the stage before it is over.
 pub fn Rally.start_next_stage(edit self) {
   claim @code == old @code
+  claim @number == old @number and identical(@guesses, old @guesses)
+  claim @runs.size == if old @run().is_over() { min(old @runs.size + 1, 3) } else { old @runs.size }
+  claim every i, run in old @runs { identical(@runs[i], run) }
 
   leg = @next_leg() else return
   if @run().is_over() { @runs.push(Run(Stage(@number, leg), @code)) }
@@ -48,6 +67,10 @@ pub fn Rally.start_next_stage(edit self) {
 
 pub fn Rally.guess(edit self, compliment: Compliment, feature: Feature?) {
   claim @code == old @code
+  claim @number == old @number and identical(@runs, old @runs)
+  claim every other: Compliment {
+    @guesses.get(other) == if other == compliment { feature } else { old @guesses.get(other) }
+  }
 
   if feature is some(guess) {
     @guesses[compliment] = guess
@@ -56,12 +79,27 @@ pub fn Rally.guess(edit self, compliment: Compliment, feature: Feature?) {
   }
 }
 
+spec fn Rally.has_heard(self, compliment: Compliment) -> Bool {
+  any run in @runs {
+    any call in run.navigator.calls { call.compliment == compliment }
+  }
+}
+
 pub fn Rally.times_heard(self, compliment: Compliment) -> Int {
+  claim (result > 0) == @has_heard(compliment)
+
   @runs.sum(run => run.navigator.calls.count(call => call.compliment == compliment))
 }
 
 // What the driver has heard so far. It's sorted by the words, so its order gives nothing away.
 pub fn Rally.compliments_heard(self) -> List<Compliment> {
+  claim every compliment in result { @has_heard(compliment) }
+  claim every run in @runs {
+    every call in run.navigator.calls { result.has(call.compliment) }
+  }
+
+  claim every i in 1..result.size { Int(result[i - 1].topic) <= Int(result[i].topic) }
+
   all_features
     .map(feature => @code.translate(feature))
     .filter(compliment => @times_heard(compliment) > 0)
@@ -82,6 +120,10 @@ pub fn Rally.phrase_book(self) -> List<Entry> {
       }
     }
   }
+
+  // Each warning is there once, with the guess that was made about its own compliment.
+  claim every feature: Feature { result.count(entry => entry.meaning == feature) == 1 }
+  claim every entry in result { entry.guess == @guesses.get(entry.compliment) }
 
   all_features.map(meaning => {
     compliment = @code.translate(meaning)
