@@ -21,6 +21,15 @@ pub fn Records.best(self, number: RallyNumber) -> read Drive? {
 }
 
 pub fn Records.add(edit self, drive: Drive) {
+  // A drive is kept, as the latest, if it's the first or the fastest and is within 20 minutes.
+  spec is_record = drive.time() <= 120_000
+    and if (old self).best(drive.number) is some(best) { drive.time() < best.time() }
+  claim if is_record { identical(@drives[0], drive) } else { identical(self, old self) }
+
+  // The other rallies' records stay as they were, except that only the latest seven have room.
+  spec others = (old @drives).filter(other => other.number != drive.number)
+  claim if is_record { identical(@drives[1..], others[..min(others.size, 7)]) }
+
   if drive.time() > longest_kept { return }
   if @best(drive.number) is some(best) and best.time() <= drive.time() { return }
   @drives.retain(other => other.number != drive.number)

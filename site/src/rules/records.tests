@@ -1,4 +1,6 @@
-import ./trail { Pose }
+import ./run
+import ./stage { Stage }
+import ./trail { Pose, ticks_a_pose }
 import ./vector { Vector }
 
 fn drive(number: RallyNumber, stage_ticks: u32) -> Drive {
@@ -20,4 +22,34 @@ test "the oldest record makes way for a ninth, and a very slow drive isn't kept"
   for number in 1..=9 { records.add(drive(number, 40_000)) }
   records.add(drive(10, 40_001))
   expect records.drives.map(it => it.number) == [9, 8, 7, 6, 5, 4, 3, 2]
+}
+
+// Nobody's best is lost to a slower drive.
+test "a rally's record is the fastest of its drives, in whatever order they came" (
+  drives: List<(Bool, u16)>,
+) {
+  var records = Records {}
+  for (is_first, ticks) in drives {
+    records.add(drive(if is_first { 1 } else { 2 }, ticks))
+  }
+
+  for (is_first, number) in [(true, 1), (false, 2)] {
+    times = drives.filter(it => it.0 == is_first and it.1 <= 40_000).map(it => 3 * Int(it.1))
+    expect records.best(number)?.time() == times.min()
+  }
+}
+
+test "eight of the slowest drives fit in a browser's five million characters, and read back" {
+  // Each stage takes a third of the 20 minutes, and the car then needs three seconds to stop.
+  ghost = run.trail_of(:baron, Stage(1, :night), stage.code_of(1))
+  poses =
+    List.filled_by(40_300 / ticks_a_pose + 1, i => ghost.poses[ghost.poses.size - 1 - i % 100])
+  var records = Records {}
+  for number in 1..=9 {
+    records.add(Drive { number, trails: List.filled(3, Trail { poses, ticks: 40_000 }) })
+  }
+
+  saved = json.encode(records)
+  expect records.drives.size == 8 and saved.size < 5_000_000
+  expect json.decode<Records>(saved) == records
 }
