@@ -187,12 +187,12 @@ test "a whole rally ends with its times and a marked phrase book" {
   tab.type("Meaning of “Your wit is coming along.”", "Jump")
   tab.click("Open the phrase book")
 
-  expect Leg.all.map(leg => flat_out(leg).time()) == [16764, 14742, 17949]
+  expect Leg.all.map(leg => flat_out(leg).time()) == [16764, 14748, 17951]
   expect tab.texts(css(".times td")).chunks(4).map(row => row.join(" | ")) == [
     "Fawning Wood | 2:47.64 | 1:24.12 | +83.52",
-    "Blushing Heath | 2:27.42 | 1:18.04 | +69.38",
-    "Swooning Edge | 2:59.49 | 1:37.46 | +82.03",
-    "In all | 8:14.55 | 4:19.62 | +234.93",
+    "Blushing Heath | 2:27.48 | 1:18.00 | +69.48",
+    "Swooning Edge | 2:59.51 | 1:37.42 | +82.09",
+    "In all | 8:14.63 | 4:19.54 | +235.09",
   ]
   expect tab.texts(css(".book td")).chunks(3).map(row => row.join(" | ")) == [
     "Your handwriting is legible. | Easy left | No guess",
@@ -224,7 +224,7 @@ test "a whole rally ends with its times and a marked phrase book" {
 
   // The drive is saved, and the same driving keeps level with it.
   tab.visit("/?rally=1")
-  expect tab.is_visible("8:14.55")
+  expect tab.is_visible("8:14.63")
   tab.click("Your best")
   tab.click("Start the rally")
   tab.key_down("up")

@@ -70,6 +70,13 @@ pub fn Car.offset(self, road: Road) -> F64 {
 pub fn Car.drive(edit self, controls: Controls, road: Road) {
   claim @meter <= old @meter + 1 and @meter <= road.last_meter()
 
+  // There's no splash but in a water splash, which the navigator calls.
+  claim if @surface == :water {
+    any note in road.notes {
+      note.feature == :hazard(:ford) and note.start <= @meter < note.end
+    }
+  }
+
   @wheel += (controls.steer - @wheel).clamp(-7.0 * tick, 7.0 * tick)
   if @surface != :air {
     @turn(controls)
@@ -142,7 +149,7 @@ fn Car.rise_and_fall(edit self, road: Road) {
 
   @surface = if @height > ground + 0.15 {
     :air
-  } else if ground < 0.0 {
+  } else if road.slices[@meter].rise < 0 {
     :water
   } else if @offset(road).abs() > road.half_width(@meter) {
     :grass

@@ -111,3 +111,16 @@ test "however it's driven, a car stays within the walls, and its meter is the ne
     }
   }
 }
+
+// Between two meters, the ground at the foot of a jump dips a little below the moor.
+test "a car splashes all through a ford, and not at the foot of a jump" {
+  road = Stage(1, :dusk).road
+  var car = Car(road), wet = Set<Int>()
+  while car.meter < road.finish_line() {
+    car.drive(Rival.vicar.controls(car, road), road)
+    if car.surface == :water { wet.add(car.meter) }
+  }
+
+  // The jumps start at meters 120 and 403.
+  expect wet == Set.of(List.filled_by(16, i => 1209 + i))
+}
