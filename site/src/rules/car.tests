@@ -124,3 +124,32 @@ test "a car splashes all through a ford, and not at the foot of a jump" {
   // The jumps start at meters 120 and 403.
   expect wet == Set.of(List.filled_by(16, i => 1209 + i))
 }
+
+test "a hard knock stalls the engine for a moment, and a scrape doesn't" {
+  (angle, is_hard) = each((0.8, true), (-0.8, true), (0.08, false))
+  road = straight()
+  var car = Car { ..Car(road), heading: angle, course: angle, speed: 20.0 }
+  while car.knock == 0.0 { car.drive(Controls { throttle: true }, road) }
+  expect (after(30, Controls { throttle: true }, car, road).speed
+      == after(30, Controls {}, car, road).speed)
+    == is_hard
+  expect after(150, Controls { throttle: true }, car, road).speed
+    > after(150, Controls {}, car, road).speed
+}
+
+// This measures to every meter nearby, where the car only ever looks at the one that it's on.
+test "all along a stage, a car's meter is within one of the nearest" {
+  road = Stage(each(1..=2), each(Leg.all)).road
+  steering = each(-0.3, 0.0, 0.3)
+  var car = Car(road)
+  for _ in 0..60_000 {
+    if car.meter >= road.finish_line() { break }
+    car.drive(Controls { steer: steering, throttle: true }, road)
+    from = max(car.meter - 60, 0)
+    distances = road.points[from..car.meter + 60].map(point => (point.place - car.place).length())
+    nearest = from + (distances.find(distances.min() else 0.0) else 0)
+    expect (nearest - car.meter).abs() <= 1
+  }
+
+  expect car.meter >= road.finish_line()
+}

@@ -1,0 +1,53 @@
+import test_tabs { BrowserTab, css, open_blank_tab, wait }
+import ./helpers { speed_of, start_rally, text_of }
+
+test for_key {
+  "KeyW" => some(:throttle)
+  "KeyA" => some(:left)
+  "KeyS" => some(:brake)
+  "KeyD" => some(:right)
+  "KeyQ" => none
+}
+
+test "the brake and the handbrake slow the car far more than lifting off does" with test_tabs {
+  // Coasting loses 2 meters a second each second, and these add 12 and 11.
+  (key, loss) = each(("q", 7), ("down", 50), ("s", 50), ("space", 47))
+  tab = start_rally()
+  tab.key_down("up")
+  wait(6s)
+  tab.key_up("up")
+  before = speed_of(tab)
+  tab.key_down(key)
+  wait(1s)
+  expect (before - speed_of(tab) - loss).abs() <= 1
+}
+
+test "a thumb steers the way that its half of the pad points, until it's interrupted"
+    with test_tabs {
+  (part, nth) = each((0.2, 1), (0.8, 2))
+  tab = open_blank_tab()
+  tab.add_touch_screen()
+  tab.resize(640, 400)
+  tab.set_frame_rate(10)
+  tab.visit("/?rally=1")
+  tab.tap("Start the rally")
+  tab.key_down("up")
+  wait(4500ms)
+  tab.finger_down(css("#wheel"), part * tab.bounding_box(css("#wheel")).width, 40.0)
+  wait(700ms)
+  expect tab.count(css("#wheel .held:nth-child({nth})")) == 1
+  tab.cancel_touch()
+  expect tab.count(css("#wheel .held")) == 0
+  wait(2s)
+  expect wall_beside_car(tab) == if nth == 1 { "left" } else { "right" }
+}
+
+// Once the car is against a wall, the gravel is all on its other side.
+fn wall_beside_car(tab: BrowserTab) -> Str {
+  [left, right] = [40.0, 600.0].map(x => tab.color_at(css("canvas"), x, 390.0)) else panic("two")
+  match (left.r > left.g, right.r > right.g) {
+    (false, true) => "left"
+    (true, false) => "right"
+    else => "neither"
+  }
+}
