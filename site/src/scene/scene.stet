@@ -91,23 +91,13 @@ fn Scene.solids_from_back(
   claim every solid in result { is_within(solid, stretch) }
 
   var solids: List<(Solid, Vector)> = [(:ghost, cars.ghost.place), (:player, cars.player.place)]
-  for i, puff in @wake.puffs {
-    invariant every pair in solids { is_within(pair.0, stretch) }
-
-    solids.push((:puff(i), puff.spot.place))
-  }
+  for i, puff in @wake.puffs { solids.push((:puff(i), puff.spot.place)) }
 
   first = @props.partition_point(prop => prop.meter < stretch.car_meter - 110)
   last = @props.partition_point(prop => prop.meter < stretch.car_meter + 130)
-  for i in first..last {
-    invariant every pair in solids { is_within(pair.0, stretch) }
-
-    solids.push((:prop(i), @props[i].place))
-  }
+  for i in first..last { solids.push((:prop(i), @props[i].place)) }
 
   for meter in stretch.pieces() {
-    invariant every pair in solids { is_within(pair.0, stretch) }
-
     for side in [-1.0, 1.0] {
       solids.push((:wall(meter, side), roadside.wall_place(road, meter + 1, side)))
     }
