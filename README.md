@@ -33,31 +33,54 @@ without a handbrake.
 
 ## The rules that it keeps
 
-These are proved, for every road and every way of driving. The files are in site/src/rules.
+These are proved, for every road and every way of driving. A file with no folder is in
+site/src/rules.
 
 | Rule | Where |
 |-|-|
 | Within a rally, two calls have the same words exactly when they stand for the same feature, on whichever stage. | code.stet, rally.stet |
-| Two bends share a topic exactly when they go the same way, and the tighter of two has the warmer grade of praise. | code.stet |
+| Two bends share a topic exactly when they go the same way, and the tighter of two has the warmer grade of praise. A bend's words end in an exclamation mark exactly when it's tight or a hairpin. | code.stet |
 | The notes are true to the road's turn, height and width at every meter. Every bend and hazard has a note, with its real start and end, and a bend is graded by its sharpest meter. | survey.stet, road.stet |
-| The calls are those notes in road order, with none skipped or repeated. | navigator.stet, run.stet |
-| Each call is made at least 55 meters before its feature, which is further along the road than the fog lets you see. It's also more than three seconds ahead, at the speed that the car had a hundredth of a second earlier. | navigator.stet, run.stet, stage.stet |
-| No call is early: it waits until its feature is within 55 meters, or within 20 meters and three seconds' driving. | navigator.stet |
-| From 55 meters before a feature until its end, its call is in the list that the page is given to show. | navigator.stet |
-| The phrase book has every compliment from the rally's runs, and only beside the warning that it stood for. | rally.stet |
+| The car is only ever in water where the notes have a water splash. | car.stet |
+| The calls are those notes in road order, with none skipped, repeated or taken back. Nobody finishes a stage without having had them all. | navigator.stet, run.stet |
+| Each call is made at least 55 meters before its feature. It's also more than three seconds ahead, at the speed that the car had a hundredth of a second earlier. | navigator.stet, run.stet |
+| No call is early: it waits until its feature is within 55 meters, or within 20 meters and three seconds' driving. | navigator.stet, run.stet |
+| No piece of gravel, water or wall is painted further along the road than the stage's fog lets you see, and every feature that near has been called. | site/src/scene/scene.stet, stretch.stet beside it |
+| The list that the page is given to show has just the calls whose features aren't yet behind the car, with the nearest first. So a call is in it from 55 meters before its feature until the end of it. | navigator.stet |
+| Told how many calls it has spoken, the voice is handed each later one once, in its own words and in road order. Nothing else on the page hands it anything to say. | site/src/sound/voice.stet, site/src/app.stet |
+| The car waits for the countdown, and the stopwatch counts every tick from then until the finish line. | run.stet |
+| The stages come in order, and the next can't start until the last is over. Restarting one keeps its road, the earlier stages and the guesses. | rally.stet |
+| The notebook's list has just the compliments from the rally's runs, in the order of their topics. | rally.stet |
+| The phrase book has each warning once, and every compliment from the rally's runs, only beside the warning that it stood for and your latest guess at it. | rally.stet |
+| A drive is kept exactly when it's the first or the fastest of its rally, and took no more than 20 minutes. The latest seven records of other rallies stay as they were. | records.stet |
 
-These are only tested:
+One rule is checked whenever a meter of road is made: it can't have two features, such as a jump in
+a bend. The proof about the notes relies on that.
 
-- The road on the ground follows those measurements, and doesn't run into itself.
-- The meter of road that the navigator is given is the one nearest to the car, and the car stays
-  between the walls.
+The proofs stop at the road's measurements, and at what's handed to the screen, the canvas and the
+voice. They also count any speed over 100 meters a second as 100. These are only tested:
+
+- The road on the ground follows those measurements, is straight where it has no note, and doesn't
+  run into itself. Every stage has every kind of bend, and the hazards join from stage 2.
+- The meter of road that the navigator is given is within one of the nearest to the car. The car
+  stays between the walls, and never does more than 40 meters a second.
 - A driver who never lifts still has over two seconds from each call to its bend.
-- The handling, the ghosts, the times and the saved records.
-- What the page shows and says. The page tests drive a whole rally, and read back its cards, times,
+- Warmer grades of praise really read as warmer. code.tests holds one reader's judgment of all 40
+  compliments, so a new one has to be judged there.
+- The cards. A test reads them every second through a stage on a phone's screen, for their words,
+  distances, order, places and color classes. The colors themselves are read from style.css.
+- The voice is asked as each call is made, through a stage and into the next, and across a pause, a
+  restart and a spell with the sound off.
+- Each bend's sign points its own way on the screen, and further round for a tighter bend.
+- The fog thickens until it hides everything at the stage's sight, and the road reaches that far.
+- The handling, the keys and pads, the ghosts, the gaps to them, and saving the records.
+- The rest of what the page shows. The page tests drive a whole rally, and read back its times,
   notebook and phrase book. They check only a few pixels of the canvas.
 
-No test listens to the engine or the real voice, and the handling was tuned against simulated
-drivers and not by hand.
+No test listens to the engine or the real voice, which cuts one call short to start the next. None
+checks the pictures on the hazards' signs. Trees, spectators and the ghost fade by their distance
+from the car and not along the road, so where the road doubles back, they can show before their
+part of it is called. The handling was tuned against simulated drivers and not by hand.
 
 ## The code
 
