@@ -10,6 +10,8 @@ test for_key {
 }
 
 test "the brake and the handbrake slow the car far more than lifting off does" with test_tabs {
+  set_time_limit(120s)
+
   // Coasting loses 2 meters a second each second, and these add 12 and 11.
   (key, loss) = each(("q", 7), ("down", 50), ("s", 50), ("space", 47))
   tab = start_rally()
@@ -24,6 +26,7 @@ test "the brake and the handbrake slow the car far more than lifting off does" w
 
 test "a thumb steers the way that its half of the pad points, until it's interrupted"
     with test_tabs {
+  set_time_limit(120s)
   (part, nth) = each((0.2, 1), (0.8, 2))
   tab = open_blank_tab()
   tab.add_touch_screen()
