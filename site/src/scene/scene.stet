@@ -48,11 +48,15 @@ pub fn Scene.advance(edit self, run: Run, seconds: F64) {
 fn catch_up(rate: F64, seconds: F64) -> F64 { 1.0 - (-rate * seconds).exp() }
 
 pub fn Scene.paint(self, pen: CanvasRenderingContext2D, size: Vector, run: Run, cars: Cars) {
-  // No gravel, water or wall is painted further along the road than the stage's sight.
+  // Nothing that shows where the road goes, or what's on it, is painted further along it than the
+  // stage's sight.
   spec furthest = run.car.meter + run.stage.leg.sight - piece
   claim before ground.paint_piece(_, _, meter, _) { meter <= furthest }
   claim before ground.paint_water(_, _, meter, _) { meter <= furthest }
   claim before roadside.paint_wall(_, _, meter, _, _) { meter <= furthest }
+  claim before roadside.paint_banner(_, _, meter, _, _) { meter <= furthest }
+  claim before car_model.paint_ghost(stance: painted) { painted.pose.meter <= furthest }
+  claim before props.paint(prop: prop) { prop.kind != :spectator or prop.meter <= furthest }
 
   camera = Camera(cars.player.place, @heading, size.x, size.y, @rush)
   painter = Painter { pen, camera, weather: Weather.of(run.stage.leg) }
@@ -88,7 +92,7 @@ fn Scene.solids_from_back(
   road: Road,
   stretch: Stretch,
 ) -> List<Solid> {
-  claim every solid in result { is_within(solid, stretch) }
+  claim every solid in result { is_within(solid, stretch, cars, @props) }
 
   var solids: List<(Solid, Vector)> = [(:ghost, cars.ghost.place), (:player, cars.player.place)]
   for i, puff in @wake.puffs { solids.push((:puff(i), puff.spot.place)) }
@@ -108,7 +112,7 @@ fn Scene.solids_from_back(
     (road.finish_line(), "Jolly well done"),
   ]
   for (meter, words) in banners {
-    invariant every pair in solids { is_within(pair.0, stretch) }
+    invariant every pair in solids { is_within(pair.0, stretch, cars, @props) }
 
     if stretch.from <= meter <= stretch.to {
       solids.push((:banner(meter, words), road.points[meter].place))
@@ -121,6 +125,12 @@ fn Scene.solids_from_back(
     .map(((solid, _)) => solid)
 }
 
-spec fn is_within(solid: Solid, stretch: Stretch) -> Bool {
-  if solid is :wall(meter, _) { meter <= stretch.to }
+spec fn is_within(solid: Solid, stretch: Stretch, cars: Cars, planted: [Prop]) -> Bool {
+  match solid {
+    :wall(meter, _) | :banner(meter, _) => meter <= stretch.to
+    :ghost => cars.ghost.meter <= stretch.to
+    :prop(i) =>
+      0 <= i < planted.size and (planted[i].kind != :spectator or planted[i].meter <= stretch.to)
+    :player | :puff(_) => true
+  }
 }
