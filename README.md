@@ -45,7 +45,7 @@ site/src/rules.
 | The calls are those notes in road order, with none skipped, repeated or taken back. Nobody finishes a stage without having had them all. | navigator.stet, run.stet |
 | Each call is made at least 55 meters before its feature. It's also more than three seconds ahead, at the speed that the car had a hundredth of a second earlier. | navigator.stet, run.stet |
 | No call is early: it waits until its feature is within 55 meters, or within 20 meters and three seconds' driving. | navigator.stet, run.stet |
-| No piece of gravel, water or wall is painted further along the road than the stage's fog lets you see, and every feature that near has been called. | site/src/scene/scene.stet, stretch.stet beside it |
+| No piece of gravel, water or wall, and no banner, spectator or ghost, is painted further along the road than the stage's fog lets you see, and every feature that near has been called. | site/src/scene/scene.stet, stretch.stet beside it |
 | The list that the page is given to show has just the calls whose features aren't yet behind the car, with the nearest first. So a call is in it from 55 meters before its feature until the end of it. | navigator.stet |
 | Told how many calls it has spoken, the voice is handed each later one once, in its own words and in road order. Nothing else on the page hands it anything to say. | site/src/sound/voice.stet, site/src/app.stet |
 | The car waits for the countdown, and the stopwatch counts every tick from then until the finish line. | run.stet |
@@ -78,9 +78,8 @@ voice. They also count any speed over 100 meters a second as 100. These are only
   notebook and phrase book. They check only a few pixels of the canvas.
 
 No test listens to the engine or the real voice, which cuts one call short to start the next. None
-checks the pictures on the hazards' signs. Trees, spectators and the ghost fade by their distance
-from the car and not along the road, so where the road doubles back, they can show before their
-part of it is called. The handling was tuned against simulated drivers and not by hand.
+checks the pictures on the hazards' signs. Trees, bushes, boulders and sheep fade by their distance
+from the car and not along the road, since they don't mark any feature. The handling was tuned against simulated drivers and not by hand.
 
 ## The code
 

@@ -110,12 +110,13 @@ fn panel(stance: Stance, right: F64, left: F64, bottom: F64, top: F64) -> List<S
 
 // A ghost shines by its own light, and thins out rather than graying in the fog. It also thins
 // where it would hide the player's car.
-pub fn paint_ghost(painter: Painter, stance: Stance, name: Str) {
+pub fn paint_ghost(painter: Painter, stance: Stance, name: Str, fade: F64) {
   (pen, camera) = (painter.pen, painter.camera)
   distance = (stance.pose.place - camera.focus).length()
   nearness = ((camera.depth(stance.pose.place) - 5.0) / 4.0).clamp(0.0, 1.0)
   apartness = (distance / 7.0).clamp(0.0, 1.0)
-  presence = nearness * apartness * ((painter.weather.sight - distance) / 12.0).clamp(0.0, 1.0)
+  clearness = ((painter.weather.sight - distance) / 12.0).clamp(0.0, 1.0 - fade)
+  presence = nearness * apartness * clearness
   if presence == 0.0 { return }
 
   above = camera.project(stance.spot(0.0, 0.0, 2.6))

@@ -28,12 +28,12 @@ fn Cutout.shape(self, corners: [(F64, F64)], color: Color) {
   pen.fill()
 }
 
-pub fn paint(painter: Painter, prop: Prop, seconds: F64) {
+pub fn paint(painter: Painter, prop: Prop, seconds: F64, fade: F64) {
   haze = painter.haze_at(prop.place)
   nearness = (painter.camera.depth(prop.place) - 2.0) / 4.0
 
   // Far things fade into the sky, and near ones get out of the camera's way.
-  opacity = min((1.0 - haze) * 9.0, nearness).clamp(0.0, 1.0)
+  opacity = min((1.0 - haze) * 9.0, nearness).clamp(0.0, 1.0 - fade)
   if opacity == 0.0 { return }
 
   foot = painter.camera.project(Spot { place: prop.place })

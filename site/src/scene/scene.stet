@@ -75,9 +75,15 @@ pub fn Scene.paint(self, pen: CanvasRenderingContext2D, size: Vector, run: Run, 
   for solid in @solids_from_back(camera, cars, road, stretch) {
     match solid {
       :player => car_model.paint_car(painter, stance, road.rise(car.meter), cars.is_braking)
-      :ghost => car_model.paint_ghost(painter, Stance { pose: cars.ghost }, cars.ghost_name)
+      :ghost => {
+        fade = stretch.fade(cars.ghost.meter)
+        car_model.paint_ghost(painter, Stance { pose: cars.ghost }, cars.ghost_name, fade)
+      }
       :puff(i) => @wake.puffs[i].paint(painter)
-      :prop(i) => props.paint(painter, @props[i], F64(run.ticks) / F64(ticks_a_second))
+      :prop(i) => {
+        fade = if @props[i].is_a_clue() { stretch.fade(@props[i].meter) } else { 0.0 }
+        props.paint(painter, @props[i], F64(run.ticks) / F64(ticks_a_second), fade)
+      }
       :wall(meter, side) => roadside.paint_wall(painter, road, meter, side, stretch.fade(meter))
       :banner(meter, words) =>
         roadside.paint_banner(painter, road, meter, words, stretch.fade(meter))
@@ -94,12 +100,17 @@ fn Scene.solids_from_back(
 ) -> List<Solid> {
   claim every solid in result { is_within(solid, stretch, cars, @props) }
 
-  var solids: List<(Solid, Vector)> = [(:ghost, cars.ghost.place), (:player, cars.player.place)]
+  var solids: List<(Solid, Vector)> = []
+  if stretch.has(cars.ghost.meter) { solids.push((:ghost, cars.ghost.place)) }
+  solids.push((:player, cars.player.place))
   for i, puff in @wake.puffs { solids.push((:puff(i), puff.spot.place)) }
 
   first = @props.partition_point(prop => prop.meter < stretch.car_meter - 110)
   last = @props.partition_point(prop => prop.meter < stretch.car_meter + 130)
-  for i in first..last { solids.push((:prop(i), @props[i].place)) }
+  for i in first..last {
+    if @props[i].is_a_clue() and not stretch.has(@props[i].meter) { continue }
+    solids.push((:prop(i), @props[i].place))
+  }
 
   for meter in stretch.pieces() {
     for side in [-1.0, 1.0] {
@@ -114,7 +125,7 @@ fn Scene.solids_from_back(
   for (meter, words) in banners {
     invariant every pair in solids { is_within(pair.0, stretch, cars, @props) }
 
-    if stretch.from <= meter <= stretch.to {
+    if stretch.has(meter) {
       solids.push((:banner(meter, words), road.points[meter].place))
     }
   }

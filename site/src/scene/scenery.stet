@@ -9,6 +9,9 @@ pub type Kind = pine | birch | gorse | boulder | sheep | spectator
 // others of its kind.
 pub data Prop { kind: Kind, place: Vector, meter: Int, whim: F64 }
 
+// Crowds gather at hairpins and jumps, so one that's seen too soon gives its feature away.
+pub fn Prop.is_a_clue(self) -> Bool { @kind == :spectator }
+
 // The props are in road order.
 pub fn plant(road: Road) -> List<Prop> {
   var rng = random.new(road.slices.size), props = List<Prop>()

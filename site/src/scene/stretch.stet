@@ -35,6 +35,8 @@ pub fn Stretch.new(run: Run) -> Stretch {
   }
 }
 
+pub fn Stretch.has(self, meter: Int) -> Bool { @from <= meter <= @to }
+
 // The meter at which each piece starts.
 pub fn Stretch.pieces(self) -> List<Int> {
   claim every meter in result { @from <= meter <= @to }
