@@ -19,6 +19,9 @@ pub fn speak_new_calls(navigator: Navigator, spoken: Int) {
 
   for i in spoken..navigator.calls.size {
     compliment = navigator.calls[i].compliment
+
+    // A call can't wait its turn, so it cuts off the one before.
+    Voice.hush()
     Voice.say(compliment.words(), 0.9 + 0.17 * F64(Int(compliment.warmth)))
   }
 }
@@ -26,7 +29,6 @@ pub fn speak_new_calls(navigator: Navigator, spoken: Int) {
 pub data BrowserVoice {}
 
 pub BrowserVoice is Voice {
-  // A call can't wait its turn, so it cuts off the one before.
   fn say(self, words: Str, pitch: F64) {
     if not window.supports("speechSynthesis") { return }
     speech = SpeechSynthesisUtterance(words)
@@ -38,7 +40,6 @@ pub BrowserVoice is Voice {
     voices = window.speech_synthesis.get_voices().filter(voice => voice.local_service)
     speech.voice = voices.first_where(voice => voice.lang == "en-GB")
       else voices.first_where(voice => voice.lang.starts_with("en"))
-    window.speech_synthesis.cancel()
     window.speech_synthesis.speak(speech)
   }
 
