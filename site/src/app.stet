@@ -16,6 +16,9 @@ with Voice = BrowserVoice {}
 // The voice says nothing but the navigator's calls.
 claim never uses Voice.say except [voice.speak_new_calls]
 
+// Nothing cuts it short while the driver is listening.
+claim never uses Voice.hush except [voice.hush_unless]
+
 const config = site.Config { base: "./" }
 
 type Shortcut = pause | sound

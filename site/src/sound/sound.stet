@@ -21,7 +21,7 @@ task switch_on_and_off {
   restart on @is_audible
 
   if @is_audible and @synth is none and window.supports("AudioContext") { @synth = Synth() }
-  if not @is_audible { Voice.hush() }
+  voice.hush_unless(@is_audible)
   speaker = @synth else return
   speaker.set_audible(@is_audible)
   await speaker.wake()

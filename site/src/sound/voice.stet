@@ -26,6 +26,12 @@ pub fn speak_new_calls(navigator: Navigator, spoken: Int) {
   }
 }
 
+pub fn hush_unless(is_audible: Bool) {
+  claim Voice.hush.calls.size == if is_audible { 0 } else { 1 }
+
+  if not is_audible { Voice.hush() }
+}
+
 pub data BrowserVoice {}
 
 pub BrowserVoice is Voice {
