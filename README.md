@@ -47,7 +47,7 @@ site/src/rules.
 | No call is early: it waits until its feature is within 55 meters, or within 20 meters and three seconds' driving. | navigator.stet, run.stet |
 | No piece of gravel, water or wall, and no banner, spectator or ghost, is painted further along the road than the stage's fog lets you see, and every feature that near has been called. | site/src/scene/scene.stet, stretch.stet beside it |
 | The list that the page is given to show has just the calls whose features aren't yet behind the car, with the nearest first. So a call is in it from 55 meters before its feature until the end of it. | navigator.stet |
-| Told how many calls it has spoken, the voice is handed each later one once, in its own words and in road order. Nothing else on the page hands it anything to say. | site/src/sound/voice.stet, site/src/app.stet |
+| Told how many calls it has spoken, the voice is handed each later one once, in its own words and in road order. Nothing else on the page hands it anything to say, and nothing hushes it while it's meant to be heard. | site/src/sound/voice.stet, site/src/app.stet |
 | The car waits for the countdown, and the stopwatch counts every tick from then until the finish line. | run.stet |
 | The stages come in order, and the next can't start until the last is over. Restarting one keeps its road, the earlier stages and the guesses. | rally.stet |
 | The notebook's list has just the compliments from the rally's runs, in the order of their topics. | rally.stet |
@@ -71,13 +71,15 @@ voice. They also count any speed over 100 meters a second as 100. These are only
   distances, order, places and color classes. The colors themselves are read from style.css.
 - The voice is asked as each call is made, through a stage and into the next, and across a pause, a
   restart and a spell with the sound off.
+- Calls that come close together wait their turn to be spoken. At 16 letters a second, each is over
+  before its feature. A slower voice can run late, but the cards don't wait for it.
 - Each bend's sign points its own way on the screen, and further round for a tighter bend.
 - The fog thickens until it hides everything at the stage's sight, and the road reaches that far.
 - The handling, the keys and pads, the ghosts, the gaps to them, and saving the records.
 - The rest of what the page shows. The page tests drive a whole rally, and read back its times,
   notebook and phrase book. They check only a few pixels of the canvas.
 
-No test listens to the engine or the real voice, which cuts one call short to start the next. None
+No test listens to the engine or the real voice. None
 checks the pictures on the hazards' signs. Trees, bushes, boulders and sheep fade by their distance
 from the car and not along the road, since they don't mark any feature. The handling was tuned against simulated drivers and not by hand.
 

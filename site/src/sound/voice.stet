@@ -3,6 +3,7 @@ import browser
 import ../rules/navigator { Navigator }
 
 pub port Voice {
+  // The words wait their turn, since the topic that says left or right may be a call's last word.
   say(words: Str, pitch: F64)
   hush()
 }
@@ -19,9 +20,6 @@ pub fn speak_new_calls(navigator: Navigator, spoken: Int) {
 
   for i in spoken..navigator.calls.size {
     compliment = navigator.calls[i].compliment
-
-    // A call can't wait its turn, so it cuts off the one before.
-    Voice.hush()
     Voice.say(compliment.words(), 0.9 + 0.17 * F64(Int(compliment.warmth)))
   }
 }
