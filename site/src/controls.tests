@@ -54,3 +54,12 @@ fn wall_beside_car(tab: BrowserTab) -> Str {
     else => "neither"
   }
 }
+
+test "the game stays paused when Escape is held down for long enough to repeat" with test_tabs {
+  tab = start_rally()
+  tab.key_down("escape")
+  wait(500ms)
+  tab.key_repeat("escape")
+  tab.key_up("escape")
+  expect tab.is_visible("A pause for tea")
+}
