@@ -55,11 +55,17 @@ fn wall_beside_car(tab: BrowserTab) -> Str {
   }
 }
 
-test "the game stays paused when Escape is held down for long enough to repeat" with test_tabs {
+test "a key that's still down from the drive doesn't end a pause, until it's pressed afresh"
+    with test_tabs {
+  set_time_limit(120s)
+  key = each("escape", "p", "space", "enter", "up", "down", "left", "right")
   tab = start_rally()
-  tab.key_down("escape")
+  tab.key_down(key)
+  if not tab.is_visible("A pause for tea") { tab.click("Pause") }
   wait(500ms)
-  tab.key_repeat("escape")
-  tab.key_up("escape")
+  tab.key_repeat(key)
+  tab.key_up(key)
   expect tab.is_visible("A pause for tea")
+  tab.press(key)
+  expect tab.is_visible("A pause for tea") == (key is not ("escape" | "space" | "enter"))
 }
