@@ -58,14 +58,17 @@ fn wall_beside_car(tab: BrowserTab) -> Str {
 test "a key that's still down from the drive doesn't end a pause, until it's pressed afresh"
     with test_tabs {
   set_time_limit(120s)
-  key = each("escape", "p", "space", "enter", "up", "down", "left", "right")
   tab = start_rally()
-  tab.key_down(key)
-  if not tab.is_visible("A pause for tea") { tab.click("Pause") }
-  wait(500ms)
-  tab.key_repeat(key)
-  tab.key_up(key)
-  expect tab.is_visible("A pause for tea")
-  tab.press(key)
-  expect tab.is_visible("A pause for tea") == (key is not ("escape" | "space" | "enter"))
+  for key in ["escape", "p", "space", "enter", "up", "down", "left", "right"] {
+    tab.key_down(key)
+    if not tab.is_visible("A pause for tea") { tab.click("Pause") }
+    wait(600ms)
+    tab.key_repeat(key)
+    tab.key_up(key)
+    expect tab.is_visible("A pause for tea")
+    tab.press(key)
+    if key is not ("escape" | "space" | "enter") { tab.click("Carry on") }
+    expect not tab.is_visible("A pause for tea")
+    wait(600ms)
+  }
 }

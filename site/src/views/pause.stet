@@ -3,11 +3,21 @@ import ../game
 import ./keys { Keys }
 
 pub view Pause() {
-  <dialog.Dialog class="paper pause" aria-label="Paused" on.close={game.resume()}>
+  <dialog.Dialog
+    class="paper pause"
+    aria-label="Paused"
+    on.close={game.resume()}
+    on.keydown={ignore_if_held(event)}
+  >
     <h2>"A pause for tea"</h2>
     <button class="primary" autofocus on.click={game.resume()}>"Carry on"</button>
     <button on.click={game.restart_stage()}>"Restart this stage"</button>
     <button on.click={game.show_title()}>"Give up the rally"</button>
     <Keys/>
   </dialog.Dialog>
+}
+
+// Escape or the handbrake may still be down from the drive, and their repeats would end the pause.
+fn ignore_if_held(event: KeyEvent) {
+  if event.repeat and event.key is "Escape" | " " { event.prevent_default() }
 }
