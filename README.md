@@ -28,7 +28,7 @@ without a handbrake.
 - **After the rally,** the phrase book gives every compliment's meaning, and marks your guesses.
 - **You chase a ghost:** the Vicar, the Duchess, the Baron, or your own best drive of that rally.
   The browser keeps your best for eight rallies, if it took no more than 20 minutes. A rally that's
-  under way doesn't survive a reload.
+  under way isn't saved, so the browser asks before you reload or leave it.
 - **Hitting a wall hard stalls the engine.** If you face the wrong way, the marshals turn you round.
 
 ## The rules that it keeps

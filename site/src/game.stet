@@ -84,6 +84,18 @@ task pause_when_away {
   }
 }
 
+// Until the phrase book is open, leaving the page would lose the stages, the guesses and the book.
+table has_rally_to_lose(screen: Screen) -> Bool {
+  :driving or :paused or :service => true
+  :title or :phrase_book          => false
+}
+
+task ask_before_leaving {
+  run while has_rally_to_lose(@screen)
+
+  await router.ask_before_leaving("Give up the rally?")
+}
+
 pub fn is_moving() -> Bool {
   match @screen {
     :title => not Window.matches_media("(prefers-reduced-motion: reduce)")
