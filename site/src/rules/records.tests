@@ -24,6 +24,15 @@ test "the oldest record makes way for a ninth, and a very slow drive isn't kept"
   expect records.drives.map(it => it.number) == [9, 8, 7, 6, 5, 4, 3, 2]
 }
 
+test "a best that has just been raced, and not beaten, isn't the one that makes way" {
+  var records = Records {}
+  for number in 1..=8 { records.add(drive(number, 900)) }
+  records.add(drive(1, each(900, 950, 40_001)))
+  records.add(drive(9, 900))
+  expect records.drives.map(it => it.number) == [9, 1, 8, 7, 6, 5, 4, 3]
+  expect records.best(1)?.time() == 2700
+}
+
 // Nobody's best is lost to a slower drive.
 test "a rally's record is the fastest of its drives, in whatever order they came" (
   drives: List<(Bool, u16)>,
