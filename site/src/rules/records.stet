@@ -21,14 +21,22 @@ pub fn Records.best(self, number: RallyNumber) -> read Drive? {
 }
 
 pub fn Records.add(edit self, drive: Drive) {
-  // A drive is kept, as the latest, if it's the first or the fastest and is within 20 minutes.
+  // A drive is kept if it's the first or the fastest, and is within 20 minutes.
+  spec earlier = (old @drives).first_where(other => other.number == drive.number)
   spec is_record = drive.time() <= 120_000
-    and if (old self).best(drive.number) is some(best) { drive.time() < best.time() }
-  claim if is_record { identical(@drives[0], drive) } else { identical(self, old self) }
+    and if earlier is some(best) { drive.time() < best.time() }
+  claim if is_record { identical(@drives[0], drive) }
+
+  // A best that wasn't beaten becomes the latest too, so it's the last to make way.
+  claim if not is_record {
+    if earlier is some(best) { identical(@drives[0], best) } else { identical(self, old self) }
+  }
 
   // The other rallies' records stay as they were, except that only the latest seven have room.
   spec others = (old @drives).filter(other => other.number != drive.number)
-  claim if is_record { identical(@drives[1..], others[..min(others.size, 7)]) }
+  claim if is_record or earlier is not none {
+    identical(@drives[1..], others[..min(others.size, 7)])
+  }
 
   if drive.time() > longest_kept { return }
   if @best(drive.number) is some(best) and best.time() <= drive.time() { return }
