@@ -27,8 +27,9 @@ without a handbrake.
   They appear beside their compliments as you drive, right or wrong.
 - **After the rally,** the phrase book gives every compliment's meaning, and marks your guesses.
 - **You chase a ghost:** the Vicar, the Duchess, the Baron, or your own best drive of that rally.
-  The browser keeps your best for eight rallies, if it took no more than 20 minutes. A rally that's
-  under way isn't saved, so the browser asks before you reload or leave it.
+  The browser keeps your best for each of the last eight rallies that you finished, if it took no
+  more than 20 minutes. A rally that's under way isn't saved, so the browser asks before you reload
+  or leave it.
 - **Hitting a wall hard stalls the engine.** If you face the wrong way, the marshals turn you round.
 
 ## The rules that it keeps
@@ -52,7 +53,7 @@ site/src/rules.
 | The stages come in order, and the next can't start until the last is over. Restarting one keeps its road, the earlier stages and the guesses. | rally.stet |
 | The notebook's list has just the compliments from the rally's runs, in the order of their topics. | rally.stet |
 | The phrase book has each warning once, and every compliment from the rally's runs, only beside the warning that it stood for and your latest guess at it. | rally.stet |
-| A drive is kept exactly when it's the first or the fastest of its rally, and took no more than 20 minutes. The latest seven records of other rallies stay as they were. | records.stet |
+| A drive is kept exactly when it's the first or the fastest of its rally, and took no more than 20 minutes. Otherwise the rally's best stays, and becomes the latest record. The latest seven records of other rallies stay as they were. | records.stet |
 
 One rule is checked whenever a meter of road is made: it can't have two features, such as a jump in
 a bend. The proof about the notes relies on that.

@@ -38,9 +38,10 @@ pub fn Records.add(edit self, drive: Drive) {
     identical(@drives[1..], others[..min(others.size, 7)])
   }
 
-  if drive.time() > longest_kept { return }
-  if @best(drive.number) is some(best) and best.time() <= drive.time() { return }
+  standing = copy @best(drive.number)
+  is_beaten = standing.map(it => drive.time() < it.time()) else true
+  kept = if is_beaten and drive.time() <= longest_kept { drive } else { standing else return }
   @drives.retain(other => other.number != drive.number)
-  @drives.insert(0, drive)
+  @drives.insert(0, kept)
   @drives.truncate(most_rallies)
 }
