@@ -50,7 +50,7 @@ site/src/rules.
 | The list that the page is given to show has just the calls whose features aren't yet behind the car, with the nearest first. So a call is in it from 55 meters before its feature until the end of it. | navigator.stet |
 | Told how many calls it has spoken, the voice is handed each later one once, in its own words and in road order. Nothing else on the page hands it anything to say, and nothing hushes it while it's meant to be heard. | site/src/sound/voice.stet, site/src/app.stet |
 | The car waits for the countdown, and the stopwatch counts every tick from then until the finish line. | run.stet |
-| The stages come in order, and the next can't start until the last is over. Restarting one keeps its road, the earlier stages and the guesses. | rally.stet |
+| A rally's number decides its code and all three roads. The stages come in order, and the next can't start until the car has finished the last. Restarting one keeps its road, the earlier stages and the guesses. | rally.stet |
 | The notebook's list has just the compliments from the rally's runs, in the order of their topics. | rally.stet |
 | The phrase book has each warning once, and every compliment from the rally's runs, only beside the warning that it stood for and your latest guess at it. | rally.stet |
 | A drive is kept exactly when it's the first or the fastest of its rally, and took no more than 20 minutes. Otherwise the rally's best stays, and becomes the latest record. The latest seven records of other rallies stay as they were. | records.stet |
@@ -76,7 +76,8 @@ voice. They also count any speed over 100 meters a second as 100. These are only
   before its feature. A slower voice can run late, but the cards don't wait for it.
 - Each bend's sign points its own way on the screen, and further round for a tighter bend.
 - The fog thickens until it hides everything at the stage's sight, and the road reaches that far.
-- The handling, the keys and pads, the ghosts, the gaps to them, and saving the records.
+- The handling, the keys and pads, the ghosts and that they drive your roads, the gaps to them, and
+  saving the records.
 - The rest of what the page shows. The page tests drive a whole rally, and read back its times,
   notebook and phrase book. They check only a few pixels of the canvas.
 

@@ -19,6 +19,10 @@ pub type Rally {
   claim every i, run in @runs {
     Int(run.stage.leg) == i and (i == @runs.size - 1 or run.is_over())
   }
+  claim every run in @runs[..@runs.size - 1] { run.finish_ticks is not none }
+  // The number decides the code and the roads, so a friend or a ghost drives the same rally.
+  claim @code == stage.code_of(@number)
+  claim every run in @runs { identical(run.stage, Stage(@number, run.stage.leg)) }
 
 pub fn Rally.new(number: RallyNumber) -> Rally {
   claim result.number == number and result.runs.size == 1 and result.guesses.is_empty()
