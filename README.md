@@ -58,8 +58,9 @@ site/src/rules.
 One rule is checked whenever a meter of road is made: it can't have two features, such as a jump in
 a bend. The proof about the notes relies on that.
 
-The proofs stop at the road's measurements, and at what's handed to the screen, the canvas and the
-voice. They also count any speed over 100 meters a second as 100. These are only tested:
+The proofs stop at the road's measurements, at what's handed to the screen and the voice, and at
+which meter each painter is asked to paint. They also count any speed over 100 meters a second as
+100. These are only tested:
 
 - The road on the ground follows those measurements, is straight where it has no note, and doesn't
   run into itself. Every stage has every kind of bend, and the hazards join from stage 2.
@@ -72,18 +73,32 @@ voice. They also count any speed over 100 meters a second as 100. These are only
   distances, order, places and color classes. The colors themselves are read from style.css.
 - The voice is asked as each call is made, through a stage and into the next, and across a pause, a
   restart and a spell with the sound off.
-- Calls that come close together wait their turn to be spoken. At 16 letters a second, each is over
-  before its feature. A slower voice can run late, but the cards don't wait for it.
+- Calls that come close together wait their turn to be spoken. On two crowded stages, a voice of 16
+  letters a second ends each before its feature. A slower one can run late, but the cards can't.
 - Each bend's sign points its own way on the screen, and further round for a tighter bend.
 - The fog thickens until it hides everything at the stage's sight, and the road reaches that far.
 - The handling, the keys and pads, the ghosts and that they drive your roads, the gaps to them, and
   saving the records.
+- A pause outlasts a key that's still held, and the browser asks before a rally is left.
 - The rest of what the page shows. The page tests drive a whole rally, and read back its times,
   notebook and phrase book. They check only a few pixels of the canvas.
 
-No test listens to the engine or the real voice. None
-checks the pictures on the hazards' signs. Trees, bushes, boulders and sheep fade by their distance
-from the car and not along the road, since they don't mark any feature. The handling was tuned against simulated drivers and not by hand.
+No test listens to the engine or the real voice, or checks the pictures on the hazards' signs.
+Trees, bushes, boulders and sheep fade by their distance from the car and not along the road, since
+they don't mark any feature. The handling was tuned against simulated drivers and not by hand.
+
+## Questions for the owner
+
+The spec doesn't settle these, so each says what's built today.
+
+- **Should a rally survive a reload?** The browser asks first, but a phone may not, and may discard
+  a tab that's in the background. The finished stages and the guesses could be saved instead.
+- **Should "Give up the rally" ask first?** It drops the stages and the guesses in one press.
+- **Should the page say that a hazard's warmth means nothing?** It says only that warmer praise is a
+  tighter corner, so a jump can sound like a hairpin, and a player has to work that out.
+- **Should a touch screen have a handbrake?** It has the brake alone.
+- **Are eight records of 20 minutes enough?** A ninth drops the oldest, and a drive that took
+  longer isn't kept, both without a word. The limits come from the browser's five megabytes.
 
 ## The code
 
