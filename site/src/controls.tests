@@ -1,5 +1,5 @@
 import test_tabs { BrowserTab, css, open_blank_tab, wait }
-import ./helpers { speed_of, start_rally, text_of }
+import ./helpers { open_title, speed_of, start_rally, text_of }
 
 test for_key {
   "KeyW" => some(:throttle)
@@ -71,4 +71,11 @@ test "a key that's still down from the drive doesn't end a pause, until it's pre
     expect not tab.is_visible("A pause for tea")
     wait(600ms)
   }
+}
+
+test "M on the title turns the sound off for the rally" with test_tabs {
+  tab = open_title("/?rally=1")
+  tab.press("m")
+  tab.click("Start the rally")
+  expect tab.attribute("Sound", "aria-pressed") == "false"
 }
