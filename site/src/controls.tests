@@ -79,3 +79,40 @@ test "M on the title turns the sound off for the rally" with test_tabs {
   tab.click("Start the rally")
   expect tab.attribute("Sound", "aria-pressed") == "false"
 }
+
+// Without a setting, the sound is on.
+fn is_sound_on(tab: BrowserTab) -> Bool { tab.stored(:local, "sound") != "false" }
+
+// Wherever the focus is, a press of M switches the sound once, and the list says how it stands.
+fn expect_m_to_work(tab: BrowserTab, place: Str) {
+  for is_on in [false, true] {
+    tab.key_down("m")
+    tab.key_repeat("m")
+    tab.key_up("m")
+    expect is_sound_on(tab) == is_on
+    expect tab.texts(css("{place} [aria-label=Keys] li")).last()
+      == if is_on { "M sound is on" } else { "M sound is off" }
+  }
+}
+
+test "M switches the sound wherever it's listed, but not in a field" with test_tabs {
+  set_time_limit(120s)
+  tab = open_title("/?rally=1")
+  for control in ["Start the rally", "Another rally", "The Baron"] {
+    tab.focus(control)
+    expect_m_to_work(tab, ".title")
+  }
+
+  tab.press("ctrl+m")
+  tab.press_in("Rally number", "m")
+  expect is_sound_on(tab) and tab.value("Rally number").contains("m")
+
+  tab.type("Rally number", "1")
+  tab.click("Start the rally")
+  expect_m_to_work(tab, ".reminder")
+  tab.click("Pause")
+  for control in ["Carry on", "Restart this stage", "Give up the rally"] {
+    tab.focus(control)
+    expect_m_to_work(tab, ".pause")
+  }
+}
