@@ -1,7 +1,7 @@
 import site
 import widgets/shortcuts
 import ./controls
-import ./game
+import ./game { Screen }
 import ./sound/sound
 import ./sound/voice { BrowserVoice, Voice }
 import ./views/cockpit { Cockpit }
@@ -23,11 +23,15 @@ const config = site.Config { base: "./" }
 
 type Shortcut = pause | sound
 
-const commands = [
-  shortcuts.Command { id: Shortcut.pause, label: "Pause", keys: "escape" },
-  shortcuts.Command { id: Shortcut.pause, label: "Pause", keys: "p" },
-  shortcuts.Command { id: Shortcut.sound, label: "Sound", keys: "m" },
-]
+const escape_key = shortcuts.Command { id: Shortcut.pause, label: "Pause", keys: "escape" }
+const pause_key = shortcuts.Command { id: Shortcut.pause, label: "Pause", keys: "p" }
+const sound_key = shortcuts.Command { id: Shortcut.sound, label: "Sound", keys: "m" }
+
+table commands_on(screen: Screen) -> List<shortcuts.Command<Shortcut>> {
+  :driving                 => [escape_key, pause_key, sound_key]
+  :title or :paused        => [sound_key]
+  :service or :phrase_book => []
+}
 
 var listener = shortcuts.Listener()
 
@@ -40,17 +44,18 @@ view Page() {
       :service => <Service/>
       :phrase_book => <PhraseBook/>
     }
-    if game.screen == :paused { <Pause/> }
+    if game.screen == :paused { <Pause on.key={press(value)}/> }
   </main>
 }
 
-// The keys belong to the car only while it's being driven.
 fn press(event: KeyEvent) {
-  if game.screen != :driving or event.ctrl or event.meta or event.alt { return }
-  if controls.for_key(event.code) is some(control) {
+  if event.ctrl or event.meta or event.alt { return }
+
+  // The keys belong to the car only while it's being driven.
+  if game.screen == :driving and controls.for_key(event.code) is some(control) {
     event.prevent_default()
     controls.hold(event.code, control)
-  } else if not event.repeat and @listener.press(event, commands) is some(shortcut) {
+  } else if not event.repeat and @listener.press(event, commands_on(game.screen)) is some(shortcut) {
     match shortcut {
       :pause => game.pause()
       :sound => sound.toggle()

@@ -1,4 +1,5 @@
 import widgets/shortcuts { KeyCaps }
+import ../sound/sound
 
 pub view Keys() {
   <ul aria-label="Keys">
@@ -7,6 +8,6 @@ pub view Keys() {
     <li><KeyCaps keys="down"/>"brake"</li>
     <li><KeyCaps keys="space"/>"handbrake"</li>
     <li><KeyCaps keys="p"/>"pause"</li>
-    <li><KeyCaps keys="m"/>"sound"</li>
+    <li><KeyCaps keys="m"/>"sound is {if sound.is_on { "on" } else { "off" }}"</li>
   </ul>
 }

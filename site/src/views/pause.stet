@@ -2,12 +2,16 @@ import widgets/dialog
 import ../game
 import ./keys { Keys }
 
-pub view Pause() {
+// A key's event doesn't leave a dialog, so `on.key` passes it on.
+pub view Pause(on.key: KeyEvent) {
   <dialog.Dialog
     class="paper pause"
     aria-label="Paused"
     on.close={game.resume()}
-    on.keydown={ignore_if_held(event)}
+    on.keydown={
+      ignore_if_held(event)
+      on.key(event)
+    }
   >
     <h2>"A pause for tea"</h2>
     <button class="primary" autofocus on.click={game.resume()}>"Carry on"</button>
