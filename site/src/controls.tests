@@ -116,3 +116,15 @@ test "M switches the sound wherever it's listed, but not in a field" with test_t
     expect_m_to_work(tab, ".pause")
   }
 }
+
+test "P ends the pause that it started, and the game goes on with the sound as it was left"
+    with test_tabs {
+  tab = open_title("/?rally=1")
+  tab.press("m")
+  tab.click("Start the rally")
+  tab.press("p")
+  tab.press("m")
+  expect text_of(tab, ".pause li:last-child") == "M sound is on"
+  tab.press("p")
+  expect not tab.is_visible("A pause for tea") and tab.attribute("Sound", "aria-pressed") == "true"
+}
