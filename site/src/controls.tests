@@ -67,7 +67,7 @@ test "a key that's still down from the drive doesn't end a pause, until it's pre
     tab.key_up(key)
     expect tab.is_visible("A pause for tea")
     tab.press(key)
-    if key is not ("escape" | "space" | "enter") { tab.click("Carry on") }
+    if key is not ("escape" | "p" | "space" | "enter") { tab.click("Carry on") }
     expect not tab.is_visible("A pause for tea")
     wait(600ms)
   }
@@ -127,4 +127,30 @@ test "P ends the pause that it started, and the game goes on with the sound as i
   expect text_of(tab, ".pause li:last-child") == "M sound is on"
   tab.press("p")
   expect not tab.is_visible("A pause for tea") and tab.attribute("Sound", "aria-pressed") == "true"
+}
+
+test "each fresh press of a pause key starts or ends the pause, and its repeats never do"
+    with test_tabs {
+  set_time_limit(120s)
+  tab = start_rally()
+  for start in ["p", "escape"] {
+    for end in ["p", "escape"] {
+      for control in ["Carry on", "Restart this stage", "Give up the rally"] {
+        hold_down(tab, start, is_paused: true)
+        tab.focus(control)
+        hold_down(tab, end, is_paused: false)
+      }
+    }
+  }
+}
+
+fn hold_down(tab: BrowserTab, key: Str, is_paused: Bool) {
+  tab.key_down(key)
+  for _ in 0..2 {
+    expect tab.is_visible("A pause for tea") == is_paused
+    tab.key_repeat(key)
+  }
+
+  tab.key_up(key)
+  expect tab.is_visible("A pause for tea") == is_paused
 }
