@@ -15,9 +15,9 @@ one has been tried only in Chromium.
 ## How to play
 
 Steer with ← and →, go with ↑ and brake with ↓, or use W, A, S and D. Space is the handbrake, P or
-Escape pauses, and M turns the sound and the voice off or on. M also works on the title and in the
-pause, unless you're typing in a field, and the list of keys says whether the sound is on. A touch
-screen gets pads for your thumbs, without a handbrake.
+Escape starts or ends a pause, and M turns the sound and the voice off or on. M also works on the
+title and in the pause, unless you're typing in a field, and the list of keys says whether the sound
+is on. A touch screen gets pads for your thumbs, without a handbrake.
 
 - **A rally is three stages,** at dawn, dusk and midnight. Its number decides the roads and the
   code, and is in the address, so you can send a rally to a friend.

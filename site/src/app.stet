@@ -29,7 +29,8 @@ const sound_key = shortcuts.Command { id: Shortcut.sound, label: "Sound", keys: 
 
 table commands_on(screen: Screen) -> List<shortcuts.Command<Shortcut>> {
   :driving                 => [escape_key, pause_key, sound_key]
-  :title or :paused        => [sound_key]
+  :paused => [pause_key, sound_key]  // The dialog sees to Escape.
+  :title => [sound_key]
   :service or :phrase_book => []
 }
 
@@ -57,7 +58,7 @@ fn press(event: KeyEvent) {
     controls.hold(event.code, control)
   } else if not event.repeat and @listener.press(event, commands_on(game.screen)) is some(shortcut) {
     match shortcut {
-      :pause => game.pause()
+      :pause => if game.screen == :paused { game.resume() } else { game.pause() }
       :sound => sound.toggle()
     }
   }
