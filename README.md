@@ -76,6 +76,8 @@ which meter each painter is asked to paint. They also count any speed over 100 m
   restart and a spell with the sound off.
 - Calls that come close together wait their turn to be spoken. On two crowded stages, a voice of 16
   letters a second ends each before its feature. A slower one can run late, but the cards can't.
+- A call never cuts off the one before it. test/speech.mjs drives the built page flat out through
+  two stages of rally 80, and the browser's own speech must be asked to speak, and never to stop.
 - Each bend's sign points its own way on the screen, and further round for a tighter bend.
 - The fog thickens until it hides everything at the stage's sight, and the road reaches that far.
 - The handling, the keys and pads, the ghosts and that they drive your roads, the gaps to them, and
