@@ -23,15 +23,30 @@ is on. A touch screen gets pads for your thumbs, without a handbrake.
   code, and is in the address, so you can send a rally to a friend.
 - **One topic means left and another means right.** The warmer the praise, the tighter the bend.
   From stage 2, three more compliments stand for a jump, a water splash and a narrow road, and their
-  warmth means nothing.
+  warmth means nothing. The notebook says so after stages 1 and 2, but not which they are.
 - **Between stages,** a map shows what each compliment was about, and you can pencil in guesses.
   They appear beside their compliments as you drive, right or wrong.
 - **After the rally,** the phrase book gives every compliment's meaning, and marks your guesses.
 - **You chase a ghost:** the Vicar, the Duchess, the Baron, or your own best drive of that rally.
   The browser keeps your best for each of the last eight rallies that you finished, if it took no
-  more than 20 minutes. A rally that's under way isn't saved, so the browser asks before you reload
-  or leave it.
+  more than 20 minutes. The results say so when a drive took longer.
 - **Hitting a wall hard stalls the engine.** If you face the wrong way, the marshals turn you round.
+
+## An unfinished rally
+
+- **The browser keeps one,** from its first notebook screen until its phrase book is opened. It has
+  the number, the ghost, the finished stages and the guesses, and is saved whenever they change.
+- **"Carry on with rally N"** is then on the title, whatever the address. It opens the notebook
+  screen after the last finished stage, so a stage that was under way is driven again. The rally
+  counts for "Your best" like any other. The ghost is the one that you set out against, even if your
+  best has changed since.
+- **"Give up the rally" asks first** once the car has crossed stage 1's finish line, and so does
+  "Start the rally" while a rally is saved. The question names the rally, and starts on the answer
+  that keeps it. Agreeing drops that rally's save, and declining changes nothing.
+- **The browser asks before you leave** only during a stage, paused or not, or between stages if
+  saving failed. The game plays on if it does fail, and a save that can't be read is ignored.
+- **With two tabs, the latest save wins.** Giving up a rally, or opening its phrase book, leaves the
+  save alone if it has another number.
 
 ## The rules that it keeps
 
@@ -89,19 +104,6 @@ which meter each painter is asked to paint. They also count any speed over 100 m
 No test listens to the engine or the real voice, or checks the pictures on the hazards' signs.
 Trees, bushes, boulders and sheep fade by their distance from the car and not along the road, since
 they don't mark any feature. The handling was tuned against simulated drivers and not by hand.
-
-## Questions for the owner
-
-The spec doesn't settle these, so each says what's built today.
-
-- **Should a rally survive a reload?** The browser asks first, but a phone may not, and may discard
-  a tab that's in the background. The finished stages and the guesses could be saved instead.
-- **Should "Give up the rally" ask first?** It drops the stages and the guesses in one press.
-- **Should the page say that a hazard's warmth means nothing?** It says only that warmer praise is a
-  tighter corner, so a jump can sound like a hairpin, and a player has to work that out.
-- **Should a touch screen have a handbrake?** It has the brake alone.
-- **Are eight records of 20 minutes enough?** A ninth drops the oldest, and a drive that took
-  longer isn't kept, both without a word. The limits come from the browser's five megabytes.
 
 ## The code
 
