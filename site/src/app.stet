@@ -29,8 +29,8 @@ const sound_key = shortcuts.Command { id: Shortcut.sound, label: "Sound", keys: 
 
 table commands_on(screen: Screen) -> List<shortcuts.Command<Shortcut>> {
   :driving                 => [escape_key, pause_key, sound_key]
-  :paused => [pause_key, sound_key]  // The dialog sees to Escape.
-  :title => [sound_key]
+  :paused                  => [pause_key, sound_key]  // The dialog sees to Escape.
+  :title                   => [sound_key]
   :service or :phrase_book => []
 }
 
@@ -56,7 +56,8 @@ fn press(event: KeyEvent) {
   if game.screen == :driving and controls.for_key(event.code) is some(control) {
     event.prevent_default()
     controls.hold(event.code, control)
-  } else if not event.repeat and @listener.press(event, commands_on(game.screen)) is some(shortcut) {
+  } else if not event.repeat
+      and @listener.press(event, commands_on(game.screen)) is some(shortcut) {
     match shortcut {
       :pause => if game.screen == :paused { game.resume() } else { game.pause() }
       :sound => sound.toggle()

@@ -2,10 +2,11 @@
 import router
 import ./controls
 import ./demonstration
-import ./opponents { Opponent }
+import ./opponents
 import ./rules/car { Controls, ticks_a_second }
 import ./rules/compliment { Compliment }
 import ./rules/feature { Feature }
+import ./rules/ghost { Opponent }
 import ./rules/rally { Rally }
 import ./rules/stage { RallyNumber }
 import ./rules/trail { Pose }

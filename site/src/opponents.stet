@@ -1,12 +1,9 @@
 // Who there is to chase: the rivals, and the player's own best drives, which the browser keeps.
 import storage
-import ./rules/ghost { Ghost }
+import ./rules/ghost { Ghost, Opponent }
 import ./rules/rally { Rally }
 import ./rules/records { Drive, Records }
-import ./rules/rival { Rival }
 import ./rules/stage { RallyNumber }
-
-pub type Opponent = rival(Rival) | own_best
 
 // A first rally has a few crashes in it, and the Vicar stays within reach despite them.
 pub const usual = Opponent.rival(:vicar)
@@ -23,5 +20,5 @@ pub fn record(rally: Rally) {
 pub fn ghost_of(opponent: Opponent, number: RallyNumber) -> Ghost {
   if opponent is :rival(rival) { return Ghost.of(rival, number) }
   best = @saved.value.best(number) else return ghost_of(usual, number)
-  Ghost { name: "Your best", trails: best.trails }
+  Ghost { name: opponent.title(), trails: best.trails }
 }

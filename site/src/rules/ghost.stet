@@ -4,6 +4,12 @@ import ./run
 import ./stage { Leg, RallyNumber, Stage }
 import ./trail { Trail }
 
+pub type Opponent = rival(Rival) | own_best
+
+pub fn Opponent.title(self) -> Str {
+  if self is :rival(rival) { rival.title } else { "Your best" }
+}
+
 // There's a trail for each stage, in order.
 pub data Ghost { name: Text, trails: List<Trail> }
 

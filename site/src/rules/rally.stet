@@ -3,7 +3,7 @@ import ./car { Controls }
 import ./code { Code }
 import ./compliment { Compliment }
 import ./feature { Feature, all_features }
-import ./run { Run }
+import ./run { Outcome, Run }
 import ./stage { Leg, RallyNumber, Stage }
 
 // `runs` has one for each stage so far, and the last is the one that's being driven.
@@ -29,6 +29,23 @@ pub fn Rally.new(number: RallyNumber) -> Rally {
 
   code = stage.code_of(number)
   Rally { number, code, runs: [Run(Stage(number, :dawn), code)] }
+}
+
+// The rally as it stands at the end of the last of these stages.
+pub fn Rally.after(
+  number: RallyNumber,
+  outcomes: [Outcome],
+  take guesses: Map<Compliment, Feature>,
+) -> Rally {
+  require 1 <= outcomes.size <= 3
+  claim result.number == number and identical(result.guesses, guesses)
+  claim result.runs.size == outcomes.size
+  claim every i, run in result.runs { run.is_over() and identical(run.outcome(), outcomes[i]) }
+
+  code = stage.code_of(number)
+  runs =
+    List.filled_by(outcomes.size, i => Run.finished(Stage(number, Leg.all[i]), code, outcomes[i]))
+  Rally { number, code, runs, guesses }
 }
 
 pub fn Rally.run(self) -> read Run { @runs[@runs.size - 1] }

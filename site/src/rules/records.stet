@@ -7,6 +7,8 @@ import ./trail { Trail }
 const most_rallies = 8
 const longest_kept = 20 * 60 * 100
 
+pub fn is_too_long(ticks: Int) -> Bool { ticks > longest_kept }
+
 pub data Drive { number: RallyNumber, trails: List<Trail> } where trails.size == 3
 pub Drive is Json
 
@@ -40,7 +42,7 @@ pub fn Records.add(edit self, drive: Drive) {
 
   standing = copy @best(drive.number)
   is_beaten = standing.map(it => drive.time() < it.time()) else true
-  kept = if is_beaten and drive.time() <= longest_kept { drive } else { standing else return }
+  kept = if is_beaten and not is_too_long(drive.time()) { drive } else { standing else return }
   @drives.retain(other => other.number != drive.number)
   @drives.insert(0, kept)
   @drives.truncate(most_rallies)

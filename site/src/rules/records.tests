@@ -1,4 +1,7 @@
-import ./run
+import ./ghost { Ghost }
+import ./rally { Rally }
+import ./run { Outcome }
+import ./save { Save }
 import ./stage { Stage }
 import ./trail { Pose, ticks_a_pose }
 import ./vector { Vector }
@@ -48,7 +51,7 @@ test "a rally's record is the fastest of its drives, in whatever order they came
   }
 }
 
-test "eight of the slowest drives fit in a browser's five million characters, and read back" {
+test "eight of the slowest drives and a saved rally fit in a browser's five million characters" {
   // Each stage takes a third of the 20 minutes, and the car then needs three seconds to stop.
   ghost = run.trail_of(:baron, Stage(1, :night), stage.code_of(1))
   poses =
@@ -61,4 +64,10 @@ test "eight of the slowest drives fit in a browser's five million characters, an
   saved = json.encode(records)
   expect records.drives.size == 8 and saved.size < 5_000_000
   expect json.decode<Records>(saved) == records
+
+  // The largest save is of such a drive, in chase of another.
+  trails = records.drives[0].trails
+  rally = Rally.after(9, trails.map(trail => Outcome { trail, crashes: 999 }), Map())
+  save = Save.of(rally, :own_best, Ghost { name: "Your best", trails })
+  expect save.stages[2].trail == trails[2] and saved.size + json.encode(save).size < 5_000_000
 }

@@ -3,6 +3,7 @@ import ./car { Car, Controls, ticks_a_second }
 import ./code { Code }
 import ./navigator { Navigator }
 import ./rival { Rival }
+import ./road { start_line }
 import ./stage { Stage }
 import ./trail { Pose, Trail, ticks_a_pose }
 
@@ -32,6 +33,30 @@ pub fn Run.new(stage: Stage, code: Code) -> Run {
 
   car = Car(stage.road)
   Run { stage, car, navigator: Navigator(stage.road, code), poses: [Pose.of(car)] }
+}
+
+// All that a finished run has to show, beyond what follows from its stage.
+pub data Outcome { trail: Trail, crashes: u32 }
+
+pub fn Run.outcome(self) -> Outcome { Outcome { trail: @trail(), crashes: u32(@crashes) } }
+
+// A run that's already over. The car stands at the finish, and the navigator has made every call.
+pub fn Run.finished(stage: Stage, code: Code, outcome: Outcome) -> Run {
+  claim result.navigator.code == code and identical(result.stage, stage)
+  claim result.is_over() and identical(result.outcome(), outcome)
+
+  finish = stage.road.finish_line()
+  var navigator = Navigator(stage.road, code)
+  for meter in start_line..=finish { navigator.follow(meter, 0) }
+  Run {
+    stage,
+    car: Car(stage.road, meter: finish),
+    navigator,
+    ticks: Int(outcome.trail.ticks) + stopping_ticks,
+    finish_ticks: outcome.trail.ticks,
+    crashes: outcome.crashes,
+    poses: outcome.trail.poses,
+  }
 }
 
 pub fn Run.tick(edit self, controls: Controls) {

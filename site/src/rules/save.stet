@@ -1,0 +1,77 @@
+// What's kept of a rally between stages, so that it can be carried on after a reload.
+import json { Json }
+import ./compliment { Compliment }
+import ./feature { Feature }
+import ./ghost { Ghost, Opponent }
+import ./rally { Rally }
+import ./records
+import ./run { Outcome, Run }
+import ./stage { RallyNumber }
+import ./trail { Trail }
+
+// The roads and the code follow from the number. The ghost's trails don't, since finishing the last
+// stage may replace the very best that was being chased.
+pub data Save {
+  number: RallyNumber,
+  opponent: Opponent,
+  ghost_trails: List<Trail>,
+  stages: List<Outcome>,
+  guesses: Map<Compliment, Feature>,
+} where ghost_trails.size == 3 and 1 <= stages.size <= 3
+
+pub Save is Json
+
+pub fn Save.of(rally: Rally, opponent: Opponent, ghost: Ghost) -> Save {
+  require rally.run().is_over()
+  claim result.opponent == opponent and identical(result.ghost().trails, ghost.trails)
+
+  // A drive that's too long will never be a ghost, and could fill the room that the records need.
+  needs_poses = not records.is_too_long(rally.time())
+  stages =
+    rally.runs.map(run => if needs_poses { run.outcome() } else { without_poses(run.outcome()) })
+  Save {
+    number: rally.number,
+    opponent,
+    ghost_trails: ghost.trails,
+    stages,
+    guesses: rally.guesses,
+  }
+}
+
+fn without_poses(outcome: Outcome) -> Outcome {
+  Outcome { ..outcome, trail: Trail { ..outcome.trail, poses: [outcome.trail.poses[0]] } }
+}
+
+pub fn Save.rally(self) -> Rally { Rally.after(@number, @stages, @guesses) }
+pub fn Save.ghost(self) -> Ghost { Ghost { name: @opponent.title(), trails: @ghost_trails } }
+
+pub proof fn a_rally_carries_on_as_it_was(before: Rally, opponent: Opponent, ghost: Ghost) {
+  require before.run().is_over()
+  claim if Save.of(before, opponent, ghost) returns save {
+    if save.rally() returns after {
+      after.number == before.number
+        and after.code == before.code
+        and identical(after.guesses, before.guesses)
+        and after.run().is_over()
+        and after.runs.size == before.runs.size
+        and every i, run in before.runs {
+          are_alike(after.runs[i], run)
+            // A drive that could still be a record has its whole trail.
+            and (before.runs.sum(it => it.time()) > 120_000
+              or identical(after.runs[i].trail(), run.trail()))
+        }
+    }
+  }
+}
+
+// Just the same calls have been heard, so the notebook and its map give away nothing new.
+spec fn are_alike(one: Run, other: Run) -> Bool {
+  identical(one.stage, other.stage)
+    and one.time() == other.time()
+    and one.crashes == other.crashes
+    and one.navigator.calls.size == other.navigator.calls.size
+    and every i, call in one.navigator.calls {
+      call.note == other.navigator.calls[i].note
+        and call.compliment == other.navigator.calls[i].compliment
+    }
+}

@@ -1,0 +1,47 @@
+import ./car { Controls }
+
+fn finish_stage(edit rally: Rally) {
+  while not rally.run().is_over() { rally.tick(Controls { throttle: true }) }
+}
+
+fn reloaded(rally: Rally) -> Rally {
+  text = json.encode(Save.of(rally, :rival(:baron), Ghost.of(:baron, rally.number)))
+  json.decode<Save>(text).rally()
+}
+
+test "a rally that's reloaded after each stage goes just as one that isn't" {
+  var straight = Rally(each(1, 4321))
+  var broken = copy straight
+  for _ in 0..3 {
+    straight.start_next_stage()
+    broken.start_next_stage()
+    finish_stage(edit straight)
+    finish_stage(edit broken)
+    heard = straight.compliments_heard()
+    unguessed = heard.filter(it => not straight.guesses.has(it))
+    straight.guess(unguessed[0], :bend(:left, :tight))
+    broken.guess(unguessed[0], :bend(:left, :tight))
+    broken = reloaded(broken)
+    expect broken.compliments_heard() == heard and broken.guesses == straight.guesses
+    expect broken.runs.map(run => run.outcome()) == straight.runs.map(run => run.outcome())
+  }
+
+  expect broken.is_over() and broken.phrase_book() == straight.phrase_book()
+  expect broken.guesses.size == 3 and broken.runs[0].crashes > 0
+}
+
+test "a saved ghost comes back with its name and its trails" {
+  var rally = Rally(1)
+  finish_stage(edit rally)
+  ghost = Ghost.of(:duchess, 1)
+  expect Save.of(rally, :rival(:duchess), ghost).ghost() == ghost
+  expect Save.of(rally, :own_best, ghost).ghost() == Ghost { ..ghost, name: "Your best" }
+}
+
+test "an hour on the start line doesn't make a save any larger" {
+  var rally = Rally(1)
+  for _ in 0..360_300 { rally.tick(Controls {}) }
+  finish_stage(edit rally)
+  expect reloaded(rally).run().trail().poses.size == 1
+  expect reloaded(rally).time() == rally.time() > 360_000
+}
