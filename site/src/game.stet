@@ -8,9 +8,11 @@ import ./rules/compliment { Compliment }
 import ./rules/feature { Feature }
 import ./rules/ghost { Opponent }
 import ./rules/rally { Rally }
+import ./rules/save { Save }
 import ./rules/stage { RallyNumber }
 import ./rules/trail { Pose }
 import ./rules/vector { toward }
+import ./unfinished
 
 pub type Screen = title | driving | paused | service | phrase_book
 
@@ -19,7 +21,8 @@ pub var rally = demonstration.under_way()
 pub var opponent = opponents.usual
 pub var ghost = demonstration.ghost(@rally)
 
-// This goes up whenever the car is put on a start line, so that the scene can start afresh.
+// This goes up whenever the car is put on another road or a start line, so that the scene can start
+// afresh.
 pub var starts = 0
 
 // Frames don't line up with ticks, so this part of a tick is left over from the last one.
@@ -40,16 +43,32 @@ pub fn start_rally(number: RallyNumber, opponent: Opponent) {
   line_up()
 }
 
+// Opens the notebook screen after the last stage that was saved.
+pub fn reopen(save: Save) {
+  @rally = save.rally()
+  @opponent = save.opponent
+  @ghost = save.ghost()
+  router.replace("?rally={save.number}")
+  @screen = :service
+  @starts += 1
+}
+
+fn save_rally() { unfinished.keep(Save.of(@rally, @opponent, @ghost)) }
+
 pub fn restart_stage() {
   @rally.restart_stage()
   line_up()
 }
 
-pub fn guess(compliment: Compliment, feature: Feature?) { @rally.guess(compliment, feature) }
+pub fn guess(compliment: Compliment, feature: Feature?) {
+  @rally.guess(compliment, feature)
+  save_rally()
+}
 
 pub fn carry_on() {
   if @rally.is_over() {
     @screen = :phrase_book
+    unfinished.drop(@rally.number)
   } else {
     @rally.start_next_stage()
     line_up()
@@ -85,16 +104,17 @@ task pause_when_away {
   }
 }
 
-// Until the phrase book is open, leaving the page would lose the stages, the guesses and the book.
-table has_rally_to_lose(screen: Screen) -> Bool {
-  :driving or :paused or :service => true
-  :title or :phrase_book          => false
+// A stage that's under way is never saved.
+table has_something_to_lose(screen: Screen, has_saving_failed: Bool) -> Bool {
+  :driving or :paused | _    => true
+  :service            | true => true
+  _                   | _    => false
 }
 
 task ask_before_leaving {
-  run while has_rally_to_lose(@screen)
+  run while has_something_to_lose(@screen, unfinished.has_failed)
 
-  await router.ask_before_leaving("Give up the rally?")
+  await router.ask_before_leaving("Leave the rally?")
 }
 
 pub fn is_moving() -> Bool {
@@ -124,6 +144,7 @@ fn end_stage() {
   if @screen == :title { return show_title() }
   @screen = :service
   if @rally.is_over() { opponents.record(@rally) }
+  save_rally()
 }
 
 // The car is drawn where it would be after the spare part of a tick, or it would judder.

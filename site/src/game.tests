@@ -1,18 +1,173 @@
-import test_tabs { css }
-import ./helpers { finish_stage, open_title }
+import json
+import test_tabs { BrowserTab, css, role, wait }
+import ./helpers { finish_stage, open_title, rally_after, store_rally, text_of }
+import ./rules/ghost { Ghost }
+import ./rules/records { Drive, Records }
+import ./rules/trail { Trail }
 
 with test_tabs
 
-test "a reload between stages asks before it throws away the times and the guesses" {
-  set_time_limit(120s)
-  tab = helpers.start_rally()
-  finish_stage(tab)
-  tab.type("Meaning of “Swans envy your dancing!”", "Tight right")
-  tab.reload()
-  expect tab.browser_messages() == ["Leave site?"] and tab.count(css(".title")) == 1
+const swans = "Meaning of “Swans envy your dancing!”"
+
+// What the title offers to carry on with.
+fn offer(tab: BrowserTab) -> Text {
+  expect tab.is_visible("Start the rally")
+  text_of(tab, ".carry-on")
 }
 
-test "the browser asks before the page is left just when a rally is under way" {
+// Opens the notebook screen after this many stages of rally 1.
+fn open_notebook(stages: Int) -> BrowserTab {
+  tab = open_title("/")
+  store_rally(tab, rally_after(1, stages))
+  tab.click("Carry on with rally 1")
+  tab
+}
+
+// The map's road, and the parts of it that the swans stood for.
+fn map_of(tab: BrowserTab) -> List<Text?> {
+  tab.focus(swans)
+  [tab.attribute(css(".gravel"), "points"), tab.attribute(css(".meant polyline"), "points")]
+}
+
+test "a rally survives a reload at any point, and then counts for your best" {
+  set_time_limit(8m)
+  tab = helpers.start_rally()
+  finish_stage(tab)
+  tab.type(swans, "Tight right")
+  (notebook, map) = (tab.screen(), map_of(tab))
+  tab.reload()
+  expect tab.browser_messages() == [] and offer(tab) == "Carry on with rally 1"
+  tab.click("Carry on with rally 1")
+  expect tab.screen() == notebook and map_of(tab) == map
+  expect text_of(tab, ".figures dd") == "2:47.64|+83.52|12" and tab.value(swans) == "Tight right"
+
+  // A stage that was under way is driven again.
+  tab.click("On to stage 2")
+  tab.key_down("up")
+  wait(10s)
+  tab.key_up("up")
+  tab.visit("/?rally=2")
+  expect tab.browser_messages() == ["Leave site?"] and tab.value("Rally number") == "2"
+  tab.click("Carry on with rally 1")
+  expect tab.address() == "/?rally=1" and tab.screen() == notebook
+  tab.click("On to stage 2")
+  expect text_of(tab, ".notice") == "3" and text_of(tab, "#time") == "0:00.00"
+  finish_stage(tab)
+  tab.click("On to stage 3")
+  finish_stage(tab)
+
+  tab.reload()
+  tab.click("Carry on with rally 1")
+  tab.click("Open the phrase book")
+  expect tab.texts(css(".book td"))[18..21]
+    == ["Swans envy your dancing!", "Tight right", "Quite so"]
+  expect tab.texts(css(".times td")).chunks(4).map(row => row[1])
+    == ["2:47.64", "2:27.48", "2:59.51", "8:14.63"]
+
+  tab.reload()
+  expect offer(tab) == "" and tab.is_visible("8:14.63") and tab.browser_messages().size == 1
+  records = json.decode<Records>(tab.stored(:local, "records") else panic("no records"))
+  expect records.drives[0].trails.map(it => it.poses[..700].list())
+    == rally_after(1, 3).runs.map(run => run.trail().poses[..700].list())
+}
+
+test "the gap to your best stays, though the last stage has just replaced that best" {
+  set_time_limit(3m)
+  tab = open_title("/")
+  trails = rally_after(1, 3).runs.map(run => Trail { ..run.trail(), ticks: 20_000 })
+  tab.store(:local, "records", json.encode(Records { drives: [Drive { number: 1, trails }] }))
+  save = Save.of(rally_after(1, 2), :own_best, Ghost { name: "Your best", trails })
+  tab.store(:unsent, "rally", json.encode(save))
+  tab.click("Carry on with rally 1")
+  tab.click("On to stage 3")
+  finish_stage(tab)
+  tab.reload()
+  expect tab.is_visible("8:14.63")
+  tab.click("Carry on with rally 1")
+  expect text_of(tab, ".figures dd").contains("2:59.51|−20.49")
+  tab.click("Open the phrase book")
+  expect text_of(tab, "h1") == "Ahead of your best" and not tab.is_visible("Race your best")
+  expect tab.texts(css(".times .total")) == ["In all", "8:14.63", "10:00.00", "−105.37"]
+}
+
+test "a guess that's changed or rubbed out is saved at once" {
+  set_time_limit(120s)
+  tab = open_notebook(1)
+  for (choice, kept) in [("Jump", "Jump"), ("Easy left", "Easy left"), ("No idea yet", "")] {
+    tab.type(swans, choice)
+    tab.reload()
+    tab.click("Carry on with rally 1")
+    expect tab.value(swans) == kept
+  }
+}
+
+test "a save that can't be read is ignored, and costs no record" {
+  set_time_limit(120s)
+  finished = rally_after(1, 3)
+  trails = finished.runs.map(run => run.trail())
+  records = json.encode(Records { drives: [Drive { number: 1, trails }] })
+  good = json.encode(Save.of(finished, :own_best, Ghost { name: "Your best", trails }))
+  tab = open_title("/?rally=1")
+  tab.store(:local, "records", records)
+  for nonsense in [
+    "tea",
+    good[..good.size / 2],
+    good.replace(`"number":1`, `"number":0`),
+    good.replace(`"stages":[`, `"stages":[],"other":[`),
+    good.replace(`"ghost_trails":[`, `"ghost_trails":[],"other":[`),
+    good.replace(`"poses":[`, `"poses":[],"other":[`),
+  ] {
+    tab.store(:unsent, "rally", nonsense)
+    tab.reload()
+    expect offer(tab) == "" and tab.is_visible("8:14.63")
+  }
+
+  tab.click("Start the rally")
+  expect text_of(tab, ".notice") == "3" and tab.stored(:local, "records") == records
+}
+
+test "if saving fails the game plays on, and the browser asks until it works again" {
+  set_time_limit(120s)
+  tab = open_notebook(1)
+  tab.set_storage_full(true)
+  tab.type(swans, "Jump")
+  expect tab.value(swans) == "Jump" and tab.count(role(:alert)) == 1
+  (is_mended, leaves_during_stage) = each((false, false), (false, true), (true, false))
+  if is_mended {
+    tab.set_storage_full(false)
+    tab.type(swans, "Tight right")
+    expect tab.count(role(:alert)) == 0
+  }
+
+  if leaves_during_stage {
+    tab.click("On to stage 2")
+    expect text_of(tab, ".notice") == "3" and tab.count(role(:alert)) == 0
+  }
+
+  tab.reload()
+  expect tab.browser_messages() == if is_mended { [] } else { ["Leave site?"] }
+  expect offer(tab) == "Carry on with rally 1"
+}
+
+test "with two tabs, the latest save wins, and a phrase book drops only its own rally" {
+  set_time_limit(120s)
+  first = open_notebook(3)
+  second = open_title("/")
+  store_rally(second, rally_after(4321, 1))
+  second.click("Carry on with rally 4321")
+  watcher = open_title("/")
+  guess = "Meaning of “{rally_after(4321, 1).compliments_heard()[0].words()}”"
+
+  first.type(swans, "Jump")
+  expect offer(watcher) == "Carry on with rally 1"
+  second.type(guess, "Jump")
+  expect offer(watcher) == "Carry on with rally 4321"
+  first.click("Open the phrase book")
+  watcher.click("Carry on with rally 4321")
+  expect watcher.value(guess) == "Jump" and first.has_text(css(".book"), "Swans")
+}
+
+test "the browser asks before the page is left during a stage, and not on the title" {
   set_time_limit(120s)
   (clicks, is_under_way): (List<Text>, Bool) = each(
     ([], false),

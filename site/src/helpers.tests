@@ -1,9 +1,13 @@
 // Helpers for the page's tests.
+import json
 import test_tabs { BrowserTab, becomes_true, css, open_blank_tab, wait }
 import ./rules/car { Controls }
 import ./rules/feature { Severity }
+import ./rules/ghost { Ghost }
+import ./rules/rally { Rally }
 import ./rules/run { Run }
-import ./rules/stage { Leg, Stage }
+import ./rules/save { Save }
+import ./rules/stage { Leg, RallyNumber, Stage }
 import ./sound/voice { Voice }
 import ./views/times
 
@@ -88,4 +92,21 @@ pub fn drive_flat_out(tab: BrowserTab, leg: Leg, look: fn(Run)) {
   }
 
   tab.key_up("up")
+}
+
+// A rally after this many stages that were driven flat out.
+pub fn rally_after(number: RallyNumber, stages: Int) -> Rally {
+  var rally = Rally(number)
+  for _ in 0..stages {
+    rally.start_next_stage()
+    while not rally.run().is_over() { rally.tick(Controls { throttle: true }) }
+  }
+
+  rally
+}
+
+// Saves a rally against the Duchess, as another tab would. It's far quicker than driving the page.
+pub fn store_rally(tab: BrowserTab, rally: Rally) {
+  save = Save.of(rally, :rival(:duchess), Ghost.of(:duchess, rally.number))
+  tab.store(:unsent, "rally", json.encode(save))
 }

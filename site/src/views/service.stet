@@ -1,5 +1,6 @@
 // The stop after a stage, with its time, its map and the driver's notebook.
 import ../game
+import ../unfinished
 import ./map { StageMap }
 import ./notebook { Notebook }
 import ./times
@@ -45,6 +46,9 @@ pub view Service() {
           }
         </hgroup>
         <Notebook chosen={edit @chosen}/>
+        if unfinished.has_failed {
+          <p class="danger" role="alert">"This browser couldn't save the rally, so kindly stay."</p>
+        }
         <footer>
           if game.rally.next_leg() is some(leg) {
             <p>"Next: {leg.weather.lower_ascii()}."</p>

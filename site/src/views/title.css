@@ -23,6 +23,8 @@ fieldset input { position: absolute; inset: 0; width: 100%; height: 100%; margin
 fieldset b { font-family: var(--font-heading); font-size: 1rem }
 fieldset small { margin: 0; font-size: 0.75rem }
 
+.carry-on { width: 100%; height: 2.75rem; border: 1px solid var(--rouge); background: none; color: var(--rouge); font-size: 1.05rem }
+
 .go { display: grid; grid-template-columns: 6.5rem auto 1fr; gap: 0.5rem; align-items: end }
 .go :is(input, button) { min-width: 2.75rem; height: 2.75rem; font-size: 1.05rem }
 

@@ -5,6 +5,7 @@ import ../game
 import ../opponents
 import ../rules/rival { Rival }
 import ../rules/stage { RallyNumber }
+import ../unfinished
 import ./calls { Calls }
 import ./keys { Keys }
 import ./times
@@ -36,6 +37,11 @@ pub view Title() {
         <b>"The warmer the praise, the tighter the corner."</b>
         " Every rally has its own code, and you have three stages to crack it."
       </p>
+      if unfinished.saved is some(save) {
+        <button type="button" class="carry-on" on.click={game.reopen(save)}>
+          <Icon name={icons.notebook_pen}/>"Carry on with rally {save.number}"
+        </button>
+      }
       <fieldset>
         <legend>"A ghost to chase"</legend>
         for rival in Rival.all {
