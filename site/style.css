@@ -33,6 +33,10 @@ canvas { position: absolute; inset: 0; width: 100%; height: 100% }
   box-shadow: 0 0.6rem 2.5rem rgb(20 15 10 / 35%);
 }
 
+/* A question sits high, so that a second tap on the button that asked it can't answer it. */
+dialog.confirm { margin-top: 6vh; background: var(--paper); color: var(--ink) }
+dialog.confirm h2 { font-family: var(--font-heading); font-size: 1.4rem; font-style: italic }
+
 /* Between stages, a spread of two pages lies over the stopped car. */
 .veil { position: absolute; inset: 0; display: grid; place-items: safe center; padding: clamp(0.5rem, 2vw, 1.25rem); overflow: auto; background: rgb(30 24 24 / 35%) }
 .spread { display: grid; grid-template-columns: minmax(0, 5fr) minmax(0, 7fr); gap: 1rem 2.2rem; width: min(70rem, 100%) }

@@ -1,9 +1,12 @@
 import site
+import widgets/dialog
 import widgets/shortcuts
 import ./controls
 import ./game { Screen }
+import ./rules/rally { Rally }
 import ./sound/sound
 import ./sound/voice { BrowserVoice, Voice }
+import ./unfinished
 import ./views/cockpit { Cockpit }
 import ./views/pause { Pause }
 import ./views/phrase_book { PhraseBook }
@@ -18,6 +21,9 @@ claim never uses Voice.say except [voice.speak_new_calls]
 
 // Nothing cuts it short while the driver is listening.
 claim never uses Voice.hush except [voice.hush_unless]
+
+// A save is dropped only if the player agrees, or once its last stage is over.
+claim before unfinished.drop(_) { dialog.confirm returned true or Rally.is_over returned true }
 
 const config = site.Config { base: "./" }
 
@@ -46,6 +52,7 @@ view Page() {
       :phrase_book => <PhraseBook/>
     }
     if game.screen == :paused { <Pause on.key={press(value)}/> }
+    <dialog.ConfirmDialog/>
   </main>
 }
 

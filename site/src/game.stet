@@ -28,7 +28,7 @@ pub var starts = 0
 // Frames don't line up with ticks, so this part of a tick is left over from the last one.
 var spare_ticks = 0.0
 
-pub fn show_title() {
+fn show_title() {
   @rally = demonstration.under_way()
   @ghost = demonstration.ghost(@rally)
   @screen = :title
@@ -41,6 +41,28 @@ pub fn start_rally(number: RallyNumber, opponent: Opponent) {
   @ghost = opponents.ghost_of(opponent, number)
   router.replace("?rally={number}")
   line_up()
+}
+
+pub action start_from_title(number: RallyNumber, opponent: Opponent) {
+  skip if running
+
+  if unfinished.saved?.number is some(saved) {
+    question = "Start afresh, and lose rally {saved}?"
+    if not await unfinished.ask_to_drop(saved, question, "Start afresh") { return }
+  }
+
+  start_rally(number, opponent)
+}
+
+pub action give_up() {
+  skip if running
+
+  if @rally.has_finished_a_stage() {
+    number = @rally.number
+    if not await unfinished.ask_to_drop(number, "Give up rally {number}?", "Give it up") { return }
+  }
+
+  show_title()
 }
 
 // Opens the notebook screen after the last stage that was saved.
@@ -67,8 +89,8 @@ pub fn guess(compliment: Compliment, feature: Feature?) {
 
 pub fn carry_on() {
   if @rally.is_over() {
-    @screen = :phrase_book
     unfinished.drop(@rally.number)
+    @screen = :phrase_book
   } else {
     @rally.start_next_stage()
     line_up()

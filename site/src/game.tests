@@ -1,5 +1,5 @@
 import json
-import test_tabs { BrowserTab, css, role, wait }
+import test_tabs { BrowserTab, becomes_true, css, role, wait }
 import ./helpers { finish_stage, open_title, rally_after, store_rally, text_of }
 import ./rules/ghost { Ghost }
 import ./rules/records { Drive, Records }
@@ -180,4 +180,108 @@ test "the browser asks before the page is left during a stage, and not on the ti
   for button in clicks { tab.click(button) }
   tab.visit("/?rally=2")
   expect tab.browser_messages() == if is_under_way { ["Leave site?"] } else { [] }
+}
+
+test "giving up in stage 1 doesn't ask, and leaves another tab's save alone" {
+  tab = helpers.start_rally()
+  store_rally(tab, rally_after(1, 1))
+  tab.click("Pause")
+  tab.click("Give up the rally")
+  expect offer(tab) == "Carry on with rally 1"
+}
+
+test "giving up asks as soon as the car has crossed the first finish line" {
+  set_time_limit(3m)
+  tab = helpers.start_rally()
+  tab.set_frame_rate(4)
+  tab.key_down("up")
+  expect becomes_true(5m, () => text_of(tab, ".notice") == "Finish")
+  tab.click("Pause")
+  tab.click("Give up the rally")
+  tab.click("Keep rally 1")
+  tab.click("Carry on")
+  expect becomes_true(5s, () => tab.is_visible("On to stage 2"))
+
+  // It's saved before any guess is made.
+  tab.reload()
+  expect offer(tab) == "Carry on with rally 1"
+}
+
+test "giving up a later stage asks, and only agreeing loses the rally" {
+  set_time_limit(120s)
+  tab = open_notebook(1)
+  tab.click("On to stage 2")
+  tab.click("Pause")
+  (paused, save) = (tab.screen(), tab.stored(:unsent, "rally"))
+  for key in ["enter", "space", "escape"] {
+    // The key that opened the question is still down, and doesn't answer it.
+    tab.focus("Give up the rally")
+    tab.key_down("enter")
+    tab.key_repeat("enter")
+    tab.key_up("enter")
+    tab.press("p")
+    expect tab.is_visible("Give up rally 1?") and tab.is_focused("Keep rally 1")
+    tab.key_down(key)
+    tab.key_repeat(key)
+    tab.key_up(key)
+    wait(1s)
+    expect tab.screen() == paused and tab.stored(:unsent, "rally") == save
+  }
+
+  tab.set_storage_full(each(false, true))
+  asker = tab.bounding_box("Give up the rally")
+  tab.click("Give up the rally")
+  expect not tab.bounding_box("Give it up").overlaps(asker)
+  tab.click("Give it up")
+  expect offer(tab) == ""
+  tab.reload()
+  expect offer(tab) == "" and tab.browser_messages() == []
+}
+
+test "starting a rally asks about the one that's saved, even if it's the same" {
+  set_time_limit(120s)
+  number = each("2", "1")
+  tab = open_title("/?rally={number}")
+  store_rally(tab, rally_after(1, 1))
+  tab.click("The Baron")
+  tab.press_in("Rally number", "enter")
+  expect tab.is_visible("Start afresh, and lose rally 1?") and tab.is_focused("Keep rally 1")
+  tab.press("enter")
+  expect tab.address() == "/?rally={number}" and tab.is_checked("The Baron")
+  tab.click("Carry on with rally 1")
+  expect text_of(tab, ".figures dd") == "2:47.64|+83.52|12"
+
+  tab.visit("/?rally={number}")
+  tab.click("The Baron")
+  tab.click("Start the rally")
+  tab.click("Start afresh")
+  expect tab.address() == "/?rally={number}"
+    and text_of(tab, ".gap small") == "Level with the Baron"
+    and text_of(tab, ".clock small").starts_with("Stage 1")
+  tab.reload()
+  expect offer(tab) == ""
+}
+
+test "agreeing drops only the rally that the question named" {
+  set_time_limit(120s)
+  tab = open_title("/?rally=2")
+  store_rally(tab, rally_after(1, 1))
+  tab.click("Start the rally")
+  store_rally(tab, rally_after(4321, 1))
+  tab.click("Start afresh")
+  tab.reload()
+  expect offer(tab) == "Carry on with rally 4321"
+}
+
+test "a rally that was never saved can be given up all the same" {
+  set_time_limit(120s)
+  tab = open_notebook(1)
+  tab.store(:unsent, "rally", none)
+  tab.set_storage_full(true)
+  tab.type(swans, "Jump")
+  tab.click("On to stage 2")
+  tab.click("Pause")
+  tab.click("Give up the rally")
+  tab.click("Give it up")
+  expect offer(tab) == ""
 }

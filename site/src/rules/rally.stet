@@ -51,6 +51,7 @@ pub fn Rally.after(
 pub fn Rally.run(self) -> read Run { @runs[@runs.size - 1] }
 pub fn Rally.next_leg(self) -> Leg? { Leg.all.get(@runs.size) }
 pub fn Rally.is_over(self) -> Bool { @run().is_over() and @next_leg() is none }
+pub fn Rally.has_finished_a_stage(self) -> Bool { @runs[0].finish_ticks is not none }
 pub fn Rally.time(self) -> Int { @runs.sum(run => run.time()) }
 
 pub fn Rally.tick(edit self, controls: Controls) {

@@ -16,7 +16,7 @@ pub view Pause(on.key: KeyEvent) {
     <h2>"A pause for tea"</h2>
     <button class="primary" autofocus on.click={game.resume()}>"Carry on"</button>
     <button on.click={game.restart_stage()}>"Restart this stage"</button>
-    <button on.click={game.show_title()}>"Give up the rally"</button>
+    <button on.click={game.give_up()}>"Give up the rally"</button>
     <Keys/>
   </dialog.Dialog>
 }

@@ -24,7 +24,7 @@ pub view Title() {
   <div class="title">
     <form
       class="paper"
-      on.submit={if @number is some(number) { game.start_rally(number, @opponent) }}
+      on.submit={if @number is some(number) { game.start_from_title(number, @opponent) }}
     >
       <h1><small>"The Very Polite"</small> " Navigator"</h1>
       <p>
