@@ -1,6 +1,6 @@
 import json
 import test_tabs { BrowserTab, becomes_true, css, role, wait }
-import ./helpers { finish_stage, open_title, rally_after, store_rally, text_of }
+import ./helpers { finish_stage, open_notebook, open_title, rally_after, store_rally, text_of }
 import ./rules/ghost { Ghost }
 import ./rules/records { Drive, Records }
 import ./rules/trail { Trail }
@@ -13,14 +13,6 @@ const swans = "Meaning of “Swans envy your dancing!”"
 fn offer(tab: BrowserTab) -> Text {
   expect tab.is_visible("Start the rally")
   text_of(tab, ".carry-on")
-}
-
-// Opens the notebook screen after this many stages of rally 1.
-fn open_notebook(stages: Int) -> BrowserTab {
-  tab = open_title("/")
-  store_rally(tab, rally_after(1, stages))
-  tab.click("Carry on with rally 1")
-  tab
 }
 
 // The map's road, and the parts of it that the swans stood for.
@@ -92,7 +84,7 @@ test "the gap to your best stays, though the last stage has just replaced that b
 
 test "a guess that's changed or rubbed out is saved at once" {
   set_time_limit(120s)
-  tab = open_notebook(1)
+  tab = open_notebook(rally_after(1, 1))
   for (choice, kept) in [("Jump", "Jump"), ("Easy left", "Easy left"), ("No idea yet", "")] {
     tab.type(swans, choice)
     tab.reload()
@@ -128,7 +120,7 @@ test "a save that can't be read is ignored, and costs no record" {
 
 test "if saving fails the game plays on, and the browser asks until it works again" {
   set_time_limit(120s)
-  tab = open_notebook(1)
+  tab = open_notebook(rally_after(1, 1))
   tab.set_storage_full(true)
   tab.type(swans, "Jump")
   expect tab.value(swans) == "Jump" and tab.count(role(:alert)) == 1
@@ -151,7 +143,7 @@ test "if saving fails the game plays on, and the browser asks until it works aga
 
 test "with two tabs, the latest save wins, and a phrase book drops only its own rally" {
   set_time_limit(120s)
-  first = open_notebook(3)
+  first = open_notebook(rally_after(1, 3))
   second = open_title("/")
   store_rally(second, rally_after(4321, 1))
   second.click("Carry on with rally 4321")
@@ -209,7 +201,7 @@ test "giving up asks as soon as the car has crossed the first finish line" {
 
 test "giving up a later stage asks, and only agreeing loses the rally" {
   set_time_limit(120s)
-  tab = open_notebook(1)
+  tab = open_notebook(rally_after(1, 1))
   tab.click("On to stage 2")
   tab.click("Pause")
   (paused, save) = (tab.screen(), tab.stored(:unsent, "rally"))
@@ -275,7 +267,7 @@ test "agreeing drops only the rally that the question named" {
 
 test "a rally that was never saved can be given up all the same" {
   set_time_limit(120s)
-  tab = open_notebook(1)
+  tab = open_notebook(rally_after(1, 1))
   tab.store(:unsent, "rally", none)
   tab.set_storage_full(true)
   tab.type(swans, "Jump")

@@ -110,3 +110,11 @@ pub fn store_rally(tab: BrowserTab, rally: Rally) {
   save = Save.of(rally, :rival(:duchess), Ghost.of(:duchess, rally.number))
   tab.store(:unsent, "rally", json.encode(save))
 }
+
+// Opens the notebook screen after a rally's latest stage.
+pub fn open_notebook(rally: Rally) -> BrowserTab {
+  tab = open_title("/")
+  store_rally(tab, rally)
+  tab.click("Carry on with rally {rally.number}")
+  tab
+}

@@ -43,6 +43,9 @@ pub view Service() {
             <p>
               "Pencil in a guess, and it'll show beside that compliment as you drive, right or wrong."
             </p>
+            <p>
+              "Jumps, water splashes and narrow roads have compliments of their own, whose warmth means nothing."
+            </p>
           }
         </hgroup>
         <Notebook chosen={edit @chosen}/>
