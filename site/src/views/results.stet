@@ -2,6 +2,7 @@
 import fields
 import extra/data_table { column }
 import ../game
+import ../rules/records
 import ./portrait { Portrait }
 import ./times
 
@@ -48,6 +49,9 @@ pub view Results() {
         <span class.total={line.stage == total}>{@table.cell_text(line, field)}</span>
       }
     </data_table.Table>
+    if records.is_too_long(game.rally.time()) {
+      <p class="muted">"This drive took over 20 minutes, so it was too long to keep."</p>
+    }
     <p class="score">
       "You understood " <strong>"{@solved} of {@book.size}"</strong> " compliments."
     </p>

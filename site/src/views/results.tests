@@ -1,0 +1,23 @@
+import test_tabs { css }
+import ../helpers { open_notebook, rally_after }
+import ../rules/rally { Rally }
+import ../rules/run { Outcome }
+import ../rules/trail { Trail }
+
+test "the results say when a drive is too long to keep, which 20 minutes exactly isn't"
+    with test_tabs {
+  set_time_limit(120s)
+  (last_stage, in_all, is_too_long): (u32, Text, Bool) =
+    each((40_000, "20:00.00", false), (40_001, "20:00.01", true))
+  trail = rally_after(4321, 1).run().trail()
+  outcomes = [40_000, 40_000, last_stage].map(ticks => Outcome {
+    trail: Trail { ..trail, ticks },
+    crashes: 0,
+  })
+
+  tab = open_notebook(Rally.after(4321, outcomes, Map()))
+  tab.click("Open the phrase book")
+  expect tab.texts(css(".times .total"))[1] == in_all
+  expect tab.is_visible("This drive took over 20 minutes, so it was too long to keep.")
+    == is_too_long
+}
