@@ -73,6 +73,9 @@ pub fn reopen(save: Save) {
   router.replace("?rally={save.number}")
   @screen = :service
   @starts += 1
+
+  // A crash, or storage that was full, can lose the record and leave the save.
+  if @rally.is_over() { opponents.record(@rally) }
 }
 
 fn save_rally() { unfinished.keep(Save.of(@rally, @opponent, @ghost)) }

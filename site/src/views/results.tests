@@ -20,4 +20,7 @@ test "the results say when a drive is too long to keep, which 20 minutes exactly
   expect tab.texts(css(".times .total"))[1] == in_all
   expect tab.is_visible("This drive took over 20 minutes, so it was too long to keep.")
     == is_too_long
+
+  // The save came without its record, which carrying on has made.
+  expect tab.is_visible("Race your best") == not is_too_long
 }
