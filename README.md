@@ -44,7 +44,8 @@ is on. A touch screen gets pads for your thumbs, without a handbrake.
   "Start the rally" while a rally is saved. The question names the rally, and starts on the answer
   that keeps it. Agreeing drops that rally's save, and declining changes nothing.
 - **The browser asks before you leave** only during a stage, paused or not, or between stages if
-  saving failed. The game plays on if it does fail, and a save that can't be read is ignored.
+  saving failed. The notebook screen then says so, and the game plays on. A save that can't be read
+  is ignored.
 - **With two tabs, the latest save wins.** Giving up a rally, or opening its phrase book, leaves the
   save alone if it has another number.
 
@@ -70,6 +71,8 @@ site/src/rules.
 | The notebook's list has just the compliments from the rally's runs, in the order of their topics. | rally.stet |
 | The phrase book has each warning once, and every compliment from the rally's runs, only beside the warning that it stood for and your latest guess at it. | rally.stet |
 | A drive is kept exactly when it's the first or the fastest of its rally, and took no more than 20 minutes. Otherwise the rally's best stays, and becomes the latest record. The latest seven records of other rallies stay as they were. | records.stet |
+| A rally that's rebuilt from its save has the same number, code, roads, times, walls and guesses, and has heard just the same calls. If it's within 20 minutes, it has the same trails for a ghost. The save has the trails of the ghost that it was given. | save.stet |
+| The page drops a save only after a yes to a question, or on finding that a rally is over. | site/src/app.stet |
 
 One rule is checked whenever a meter of road is made: it can't have two features, such as a jump in
 a bend. The proof about the notes relies on that.
@@ -93,15 +96,18 @@ which meter each painter is asked to paint. They also count any speed over 100 m
   letters a second ends each before its feature. A slower one can run late, but the cards can't.
 - A call never cuts off the one before it. test/speech.mjs drives the built page flat out through
   two stages of rally 80, and the browser's own speech must be asked to speak, and never to stop.
-- Each bend's sign points its own way on the screen, and further round for a tighter bend.
+- Each bend's sign points its own way on the screen, and further round for a tighter bend. Each
+  hazard's sign shows that hazard, by one viewer's judgment of the pictures in warning.tests.
 - The fog thickens until it hides everything at the stage's sight, and the road reaches that far.
 - The handling, the keys and pads, the ghosts and that they drive your roads, the gaps to them, and
   saving the records.
-- A pause outlasts a key that's still held, and the browser asks before a rally is left.
+- M works wherever it's listed, and a pause outlasts a key that's still held.
+- When a rally is saved, that its text reads back, and that it fits beside eight records. Also when
+  the page asks before losing or leaving a rally, and which rally's save a yes drops.
 - The rest of what the page shows. The page tests drive a whole rally, and read back its times,
   notebook and phrase book. They check only a few pixels of the canvas.
 
-No test listens to the engine or the real voice, or checks the pictures on the hazards' signs.
+No test hears the engine or a real voice. That a save outlasts a killed browser was tried by hand.
 Trees, bushes, boulders and sheep fade by their distance from the car and not along the road, since
 they don't mark any feature. The handling was tuned against simulated drivers and not by hand.
 
@@ -110,6 +116,8 @@ they don't mark any feature. The handling was tuned against simulated drivers an
 - site/src/rules has the roads, the code, the navigator and the car, and knows nothing of the page.
 - site/src/scene paints the view through the fog, and site/src/sound makes the noise.
 - site/src/game.stet has the state, and site/src/views has the screens.
+- site/src/opponents.stet keeps the records in the browser, and unfinished.stet the saved rally.
 
-The tables are Stet's extra/data_table, and the pause uses its dialog. Its shortcuts widget handles
-P, M and Escape, but not the driving keys, since it reports presses and those have to be held.
+The tables are Stet's extra/data_table, and the pause and the questions use its dialog. Its
+shortcuts widget handles P, M and Escape, but not the driving keys, since it reports presses and
+those have to be held.
