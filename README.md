@@ -12,6 +12,13 @@ one has been tried only in Chromium.
     stet test --thorough --scripts    # needs Node 22.15 or later, and Chromium
     stet release                      # writes the site to site/dist
 
+## An open question
+
+**Should starting the same Masters rally afresh bring back its questions?** For now it does. Giving
+a rally up drops its save, and its questions go with its guesses. So a player can learn two more
+meanings by driving stage 1 again, much as he can learn them all by finishing and driving it again.
+To stop that, the browser would have to remember rallies that were given up.
+
 ## How to play
 
 Steer with ← and →, go with ↑ and brake with ↓, or use W, A, S and D. Space is the handbrake, P or
@@ -19,27 +26,52 @@ Escape starts or ends a pause, and M turns the sound and the voice off or on. M 
 title and in the pause, unless you're typing in a field, and the list of keys says whether the sound
 is on. A touch screen gets pads for your thumbs, without a handbrake.
 
-- **A rally is three stages,** at dawn, dusk and midnight. Its number decides the roads and the
-  code, and is in the address, so you can send a rally to a friend.
-- **One topic means left and another means right.** The warmer the praise, the tighter the bend.
-  From stage 2, three more compliments stand for a jump, a water splash and a narrow road, and their
-  warmth means nothing. The notebook says so after stages 1 and 2, but not which they are.
+- **A rally is three stages,** at dawn, dusk and midnight. Its class, Club or Masters, and its
+  number decide the roads and the code. Both are in the address, so you can send a rally to a
+  friend: `?rally=7&class=masters` is Masters rally 7, and any other class means Club.
+- **In Club, one topic means left and another means right.** The warmer the praise, the tighter the
+  bend. From stage 2, three more compliments stand for a jump, a water splash and a narrow road, and
+  their warmth means nothing. The notebook says so after stages 1 and 2, but not which they are.
 - **Between stages,** a map shows what each compliment was about, and you can pencil in guesses.
-  They appear beside their compliments as you drive, right or wrong.
+  They appear beside their compliments as you drive, right or wrong. The map has a sign at each
+  jump, water splash and narrow road, and stays in view while the notebook scrolls.
 - **After the rally,** the phrase book gives every compliment's meaning, and marks your guesses.
 - **You chase a ghost:** the Vicar, the Duchess, the Baron, or your own best drive of that rally.
   The browser keeps your best for each of the last eight rallies that you finished, if it took no
   more than 20 minutes. The results say so when a drive took longer.
 - **Hitting a wall hard stalls the engine.** If you face the wrong way, the marshals turn you round.
 
+## Masters
+
+- **The fog is thicker.** You see 24, 21 and 18 meters on the three stages, and not 48, 42 and 36.
+- **Every stage has all eight bends, and at least two linked pairs,** where a bend starts within 5
+  meters of the end of one the other way. Each has its own call.
+- **Stages 2 and 3 add the three hazards, "Left tightens" and "Right tightens".** A bend tightens
+  exactly when its first 30 meters are no sharper than easy, and it then becomes a hairpin. It gets
+  one call, timed from its gentle start.
+- **The code's pattern is secret** until the phrase book. Either each side has a topic and warmer is
+  tighter, or each side has a topic and cooler is tighter, or each of easy, medium, tight and hairpin
+  has a topic and the warmth gives the side. Each is used in at least a quarter of all rallies. The
+  other five features have a topic each, and their warmth means nothing.
+- **A card's color, the navigator's face and voice, and the notebook's order** go by the words alone.
+- **Each notebook screen allows two questions,** and unused ones don't carry over. A compliment
+  lights the map only once you've asked about it, and then does so for the rest of the rally. Asking
+  neither makes nor marks a guess. "Drive it again" starts with nothing asked.
+- **A question is saved at once.** If that fails while the browser still holds an older save, the
+  question is neither answered nor spent, since a reload would give it back.
+- **The classes share the eight records and the one saved rally,** but nothing of one ever counts
+  for the other. Whatever was saved before there were classes is Club's. "A new rally" keeps the
+  class.
+
 ## An unfinished rally
 
 - **The browser keeps one,** from its first notebook screen until its phrase book is opened. It has
-  the number, the ghost, the finished stages and the guesses, and is saved whenever they change.
+  the class and number, the ghost, the finished stages, the guesses and the questions, and is saved
+  whenever they change.
 - **"Carry on with rally N"** is then on the title, whatever the address. It opens the notebook
-  screen after the last finished stage, so a stage that was under way is driven again. The rally
-  counts for "Your best" like any other. The ghost is the one that you set out against, even if your
-  best has changed since.
+  screen after the last finished stage, as you left it, so a stage that was under way is driven
+  again. The rally counts for "Your best" like any other. The ghost is the one that you set out
+  against, even if your best has changed since.
 - **"Give up the rally" asks first** once the car has crossed stage 1's finish line, and so does
   "Start the rally" while a rally is saved. The question names the rally, and starts on the answer
   that keeps it. Agreeing drops that rally's save, and declining changes nothing.
@@ -47,7 +79,7 @@ is on. A touch screen gets pads for your thumbs, without a handbrake.
   saving failed. The notebook screen then says so, and the game plays on. A save that can't be read
   is ignored.
 - **With two tabs, the latest save wins.** Giving up a rally, or opening its phrase book, leaves the
-  save alone if it has another number.
+  save alone if it has another class or number.
 
 ## The rules that it keeps
 
