@@ -1,5 +1,6 @@
 // Behind the title, a car drives itself along a rally in which hair means left.
 import ./rules/car { Controls, ticks_a_second }
+import ./rules/class { club }
 import ./rules/ghost { Ghost }
 import ./rules/rally { Rally }
 import ./rules/rival { Rival }
@@ -12,7 +13,7 @@ pub fn controls(run: Run) -> Controls { driver.controls(run.car, run.stage.road)
 
 // It's already under way, so that there's a compliment to read at once.
 pub fn under_way() -> Rally {
-  var rally = Rally(30)
+  var rally = Rally(club(30))
   for _ in 0..6 * ticks_a_second {
     hands = controls(rally.run())
     rally.tick(hands)

@@ -4,12 +4,12 @@ import ./controls
 import ./demonstration
 import ./opponents
 import ./rules/car { Controls, ticks_a_second }
+import ./rules/class { RallyId }
 import ./rules/compliment { Compliment }
 import ./rules/feature { Feature }
 import ./rules/ghost { Opponent }
 import ./rules/rally { Rally }
 import ./rules/save { Save }
-import ./rules/stage { RallyNumber }
 import ./rules/trail { Pose }
 import ./rules/vector { toward }
 import ./unfinished
@@ -35,31 +35,31 @@ fn show_title() {
   @starts += 1
 }
 
-pub fn start_rally(number: RallyNumber, opponent: Opponent) {
-  @rally = Rally(number)
+pub fn start_rally(id: RallyId, opponent: Opponent) {
+  @rally = Rally(id)
   @opponent = opponent
-  @ghost = opponents.ghost_of(opponent, number)
-  router.replace("?rally={number}")
+  @ghost = opponents.ghost_of(opponent, id)
+  router.replace("?rally={id.number}")
   line_up()
 }
 
-pub action start_from_title(number: RallyNumber, opponent: Opponent) {
+pub action start_from_title(id: RallyId, opponent: Opponent) {
   skip if running
 
-  if unfinished.saved?.number is some(saved) {
-    question = "Start afresh, and lose rally {saved}?"
+  if unfinished.saved?.id() is some(saved) {
+    question = "Start afresh, and lose {saved.name()}?"
     if not await unfinished.ask_to_drop(saved, question, "Start afresh") { return }
   }
 
-  start_rally(number, opponent)
+  start_rally(id, opponent)
 }
 
 pub action give_up() {
   skip if running
 
   if @rally.has_finished_a_stage() {
-    number = @rally.number
-    if not await unfinished.ask_to_drop(number, "Give up rally {number}?", "Give it up") { return }
+    id = @rally.id
+    if not await unfinished.ask_to_drop(id, "Give up {id.name()}?", "Give it up") { return }
   }
 
   show_title()
@@ -92,7 +92,7 @@ pub fn guess(compliment: Compliment, feature: Feature?) {
 
 pub fn carry_on() {
   if @rally.is_over() {
-    unfinished.drop(@rally.number)
+    unfinished.drop(@rally.id)
     @screen = :phrase_book
   } else {
     @rally.start_next_stage()

@@ -2,12 +2,13 @@
 import json
 import test_tabs { BrowserTab, becomes_true, css, open_blank_tab, wait }
 import ./rules/car { Controls }
+import ./rules/class { RallyNumber, club }
 import ./rules/feature { Severity }
 import ./rules/ghost { Ghost }
 import ./rules/rally { Rally }
 import ./rules/run { Run }
 import ./rules/save { Save }
-import ./rules/stage { Leg, RallyNumber, Stage }
+import ./rules/stage { Leg, Stage }
 import ./sound/voice { Voice }
 import ./views/times
 
@@ -69,7 +70,7 @@ pub fn finish_stage(tab: BrowserTab) {
 
 // What `finish_stage` should come to, if the throttle is down before the countdown ends.
 pub fn flat_out(leg: Leg) -> Run {
-  var run = Run(Stage(1, leg), stage.code_of(1))
+  var run = Run(Stage(club(1), leg), stage.code_of(club(1)))
   while not run.is_over() { run.tick(Controls { throttle: true }) }
   run
 }
@@ -77,7 +78,7 @@ pub fn flat_out(leg: Leg) -> Run {
 // Drives a stage of rally 1 as `finish_stage` does. Every second, it calls `look` with the run that
 // the page should be showing, which is driven here until its stopwatch agrees with the page's.
 pub fn drive_flat_out(tab: BrowserTab, leg: Leg, look: fn(Run)) {
-  var run = Run(Stage(1, leg), stage.code_of(1))
+  var run = Run(Stage(club(1), leg), stage.code_of(club(1)))
   tab.set_frame_rate(4)
   tab.key_down("up")
   while run.car.meter < run.stage.road.finish_line() - 40 {
@@ -96,7 +97,7 @@ pub fn drive_flat_out(tab: BrowserTab, leg: Leg, look: fn(Run)) {
 
 // A rally after this many stages that were driven flat out.
 pub fn rally_after(number: RallyNumber, stages: Int) -> Rally {
-  var rally = Rally(number)
+  var rally = Rally(club(number))
   for _ in 0..stages {
     rally.start_next_stage()
     while not rally.run().is_over() { rally.tick(Controls { throttle: true }) }
@@ -107,7 +108,7 @@ pub fn rally_after(number: RallyNumber, stages: Int) -> Rally {
 
 // Saves a rally against the Duchess, as another tab would. It's far quicker than driving the page.
 pub fn store_rally(tab: BrowserTab, rally: Rally) {
-  save = Save.of(rally, :rival(:duchess), Ghost.of(:duchess, rally.number))
+  save = Save.of(rally, :rival(:duchess), Ghost.of(:duchess, rally.id))
   tab.store(:unsent, "rally", json.encode(save))
 }
 
@@ -115,6 +116,6 @@ pub fn store_rally(tab: BrowserTab, rally: Rally) {
 pub fn open_notebook(rally: Rally) -> BrowserTab {
   tab = open_title("/")
   store_rally(tab, rally)
-  tab.click("Carry on with rally {rally.number}")
+  tab.click("Carry on with {rally.id.name()}")
   tab
 }

@@ -1,8 +1,8 @@
 // The one unfinished rally that the browser keeps.
 import storage
 import widgets/dialog
+import ./rules/class { RallyId }
 import ./rules/save { Save }
-import ./rules/stage { RallyNumber }
 
 const key = "rally"
 
@@ -15,21 +15,21 @@ pub live has_failed = @slot.has_failed
 pub fn keep(take save: Save) { @slot.set(save) }
 
 // Returns whether the player agreed to lose the rally.
-pub fn ask_to_drop(number: RallyNumber, question: Str, accept: Str) -> Bool {
+pub fn ask_to_drop(id: RallyId, question: Str, accept: Str) -> Bool {
   agrees = await dialog.confirm(
     question,
     detail: "The stages that you've finished would be lost, and your guesses too.",
     accept: accept,
-    decline: "Keep rally {number}",
+    decline: "Keep {id.name()}",
     is_destructive: true,
   )
-  if agrees { drop(number) }
+  if agrees { drop(id) }
   agrees
 }
 
 // Another tab may have saved another rally since.
-pub fn drop(number: RallyNumber) {
-  @slot.change(it => if it?.number == number { it = none })
+pub fn drop(id: RallyId) {
+  @slot.change(it => if it?.id() == id { it = none })
 
   // Storage that's full may refuse even that, but it lets a key be removed.
   if @has_failed and @saved is none { _ = Storage.set(:unsent, key, none) }

@@ -1,5 +1,6 @@
+import ./class { RallyId, club }
 import ./rival { Rival }
-import ./stage { Leg, RallyNumber, Stage }
+import ./stage { Leg, Stage }
 import ./survey { Slice }
 
 data Outcome { seconds: F64, knocks: Int, seconds_in_air: F64, widest_slide: F64 }
@@ -55,7 +56,7 @@ test "the marshals turn round a car that faces the wrong way" {
 }
 
 test "a jump throws a fast car, and not a slow one" {
-  road = Stage(1, :dusk).road
+  road = Stage(club(1), :dusk).road
   expect raced_by(:baron, road).seconds_in_air > 1.0
   expect drive_stage(road, car => Controls {
     ..Rival.vicar.controls(car, road),
@@ -64,7 +65,7 @@ test "a jump throws a fast car, and not a slow one" {
 }
 
 test "the rivals finish in order, and never braking is no way to beat the Duchess" {
-  road = Stage(each(1..=6), each(Leg.all)).road
+  road = Stage(club(each(1..=6)), each(Leg.all)).road
   (vicar, duchess, baron) =
     (raced_by(:vicar, road), raced_by(:duchess, road), raced_by(:baron, road))
   expect baron.seconds < duchess.seconds < vicar.seconds < 140.0
@@ -78,7 +79,7 @@ test "the rivals finish in order, and never braking is no way to beat the Duches
 }
 
 test "the throttle alone gets a car home in the end" {
-  expect drive_stage(Stage(each(1..=6), each(Leg.all)).road, _ => Controls {
+  expect drive_stage(Stage(club(each(1..=6)), each(Leg.all)).road, _ => Controls {
     throttle: true,
   }).seconds < 300.0
 }
@@ -87,11 +88,11 @@ type Steering = Int where -1 <= it <= 1
 data Spell { steer: Steering, throttle: Bool, brake: Bool, handbrake: Bool }
 
 test "however it's driven, a car stays within the walls, and its meter is the nearest one" (
-  number: RallyNumber,
+  id: RallyId,
   leg: Leg,
   spells: List<Spell>,
 ) {
-  road = Stage(number, leg).road
+  road = Stage(id, leg).road
   var car = Car { ..Car(road, meter: road.notes[0].start - 20), speed: 35.0 }
   for spell in spells {
     controls = Controls {
@@ -114,7 +115,7 @@ test "however it's driven, a car stays within the walls, and its meter is the ne
 
 // Between two meters, the ground at the foot of a jump dips a little below the moor.
 test "a car splashes all through a ford, and not at the foot of a jump" {
-  road = Stage(1, :dusk).road
+  road = Stage(club(1), :dusk).road
   var car = Car(road), wet = Set<Int>()
   while car.meter < road.finish_line() {
     car.drive(Rival.vicar.controls(car, road), road)
@@ -139,7 +140,7 @@ test "a hard knock stalls the engine for a moment, and a scrape doesn't" {
 
 // This measures to every meter nearby, where the car only ever looks at the one that it's on.
 test "all along a stage, a car's meter is within one of the nearest" {
-  road = Stage(each(1..=2), each(Leg.all)).road
+  road = Stage(club(each(1..=2)), each(Leg.all)).road
   steering = each(-0.3, 0.0, 0.3)
   var car = Car(road)
   for _ in 0..60_000 {

@@ -1,7 +1,8 @@
 // Someone to chase through a rally.
+import ./class { RallyId }
 import ./rival { Rival }
 import ./run
-import ./stage { Leg, RallyNumber, Stage }
+import ./stage { Leg, Stage }
 import ./trail { Trail }
 
 pub type Opponent = rival(Rival) | own_best
@@ -13,12 +14,9 @@ pub fn Opponent.title(self) -> Str {
 // There's a trail for each stage, in order.
 pub data Ghost { name: Text, trails: List<Trail> }
 
-pub fn Ghost.of(rival: Rival, number: RallyNumber) -> Ghost {
-  code = stage.code_of(number)
-  Ghost {
-    name: rival.title,
-    trails: Leg.all.map(leg => run.trail_of(rival, Stage(number, leg), code)),
-  }
+pub fn Ghost.of(rival: Rival, id: RallyId) -> Ghost {
+  code = stage.code_of(id)
+  Ghost { name: rival.title, trails: Leg.all.map(leg => run.trail_of(rival, Stage(id, leg), code)) }
 }
 
 pub fn Ghost.trail(self, leg: Leg) -> read Trail { @trails[Int(leg)] }

@@ -1,9 +1,10 @@
+import ./class { club }
 import ./rally { Rally }
 
 test "a rival's ghost drives the very roads of the player's rally" {
   (number, rival) = each((77, Rival.vicar), (4242, Rival.baron))
-  ghost = Ghost.of(rival, number)
-  var rally = Rally(number)
+  ghost = Ghost.of(rival, club(number))
+  var rally = Rally(club(number))
   for leg in Leg.all {
     while not rally.run().is_over() {
       controls = rival.controls(rally.run().car, rally.run().stage.road)

@@ -1,3 +1,4 @@
+import ./class { club }
 import ./stage
 import ./survey { Slice }
 
@@ -5,7 +6,7 @@ import ./survey { Slice }
 fn navigator() -> Navigator {
   left = List.filled(100, Slice {}) + List.filled(10, Slice { turn: 60 })
   right = List.filled(10, Slice {}) + List.filled(20, Slice { turn: -10 })
-  Navigator(Road(left + right), stage.code_of(1))
+  Navigator(Road(left + right), stage.code_of(club(1)))
 }
 
 fn driven_to(end: Int, speed: Speed) -> Navigator {

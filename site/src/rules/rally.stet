@@ -1,14 +1,15 @@
 // A whole rally: three runs under one code, the driver's guesses at it, and the phrase book.
 import ./car { Controls }
+import ./class { RallyId }
 import ./code { Code }
 import ./compliment { Compliment }
 import ./feature { Feature, all_features }
 import ./run { Outcome, Run }
-import ./stage { Leg, RallyNumber, Stage }
+import ./stage { Leg, Stage }
 
 // `runs` has one for each stage so far, and the last is the one that's being driven.
 pub type Rally {
-  pub readonly number: RallyNumber,
+  pub readonly id: RallyId,
   pub readonly code: Code,
   pub readonly runs: List<Run>,
   pub readonly guesses: Map<Compliment, Feature> = Map(),
@@ -20,32 +21,32 @@ pub type Rally {
     Int(run.stage.leg) == i and (i == @runs.size - 1 or run.is_over())
   }
   claim every run in @runs[..@runs.size - 1] { run.finish_ticks is not none }
-  // The number decides the code and the roads, so a friend or a ghost drives the same rally.
-  claim @code == stage.code_of(@number)
-  claim every run in @runs { identical(run.stage, Stage(@number, run.stage.leg)) }
+  // The class and the number decide the code and the roads, so a friend or a ghost drives the same
+  // rally.
+  claim @code == stage.code_of(@id)
+  claim every run in @runs { identical(run.stage, Stage(@id, run.stage.leg)) }
 
-pub fn Rally.new(number: RallyNumber) -> Rally {
-  claim result.number == number and result.runs.size == 1 and result.guesses.is_empty()
+pub fn Rally.new(id: RallyId) -> Rally {
+  claim result.id == id and result.runs.size == 1 and result.guesses.is_empty()
 
-  code = stage.code_of(number)
-  Rally { number, code, runs: [Run(Stage(number, :dawn), code)] }
+  code = stage.code_of(id)
+  Rally { id, code, runs: [Run(Stage(id, :dawn), code)] }
 }
 
 // The rally as it stands at the end of the last of these stages.
 pub fn Rally.after(
-  number: RallyNumber,
+  id: RallyId,
   outcomes: [Outcome],
   take guesses: Map<Compliment, Feature>,
 ) -> Rally {
   require 1 <= outcomes.size <= 3
-  claim result.number == number and identical(result.guesses, guesses)
+  claim result.id == id and identical(result.guesses, guesses)
   claim result.runs.size == outcomes.size
   claim every i, run in result.runs { run.is_over() and identical(run.outcome(), outcomes[i]) }
 
-  code = stage.code_of(number)
-  runs =
-    List.filled_by(outcomes.size, i => Run.finished(Stage(number, Leg.all[i]), code, outcomes[i]))
-  Rally { number, code, runs, guesses }
+  code = stage.code_of(id)
+  runs = List.filled_by(outcomes.size, i => Run.finished(Stage(id, Leg.all[i]), code, outcomes[i]))
+  Rally { id, code, runs, guesses }
 }
 
 pub fn Rally.run(self) -> read Run { @runs[@runs.size - 1] }
@@ -70,7 +71,7 @@ pub fn Rally.restart_stage(edit self) {
 }
 
 spec fn Rally.keeps_all_but_the_last_run_of(self, before: Rally) -> Bool {
-  @number == before.number
+  @id == before.id
     and identical(@guesses, before.guesses)
     and @runs.size == before.runs.size
     and every i in 0..@runs.size - 1 { identical(@runs[i], before.runs[i]) }
@@ -79,17 +80,17 @@ spec fn Rally.keeps_all_but_the_last_run_of(self, before: Rally) -> Bool {
 // Does nothing until the stage before it is over.
 pub fn Rally.start_next_stage(edit self) {
   claim @code == old @code
-  claim @number == old @number and identical(@guesses, old @guesses)
+  claim @id == old @id and identical(@guesses, old @guesses)
   claim @runs.size == if old @run().is_over() { min(old @runs.size + 1, 3) } else { old @runs.size }
   claim every i, run in old @runs { identical(@runs[i], run) }
 
   leg = @next_leg() else return
-  if @run().is_over() { @runs.push(Run(Stage(@number, leg), @code)) }
+  if @run().is_over() { @runs.push(Run(Stage(@id, leg), @code)) }
 }
 
 pub fn Rally.guess(edit self, compliment: Compliment, feature: Feature?) {
   claim @code == old @code
-  claim @number == old @number and identical(@runs, old @runs)
+  claim @id == old @id and identical(@runs, old @runs)
   claim every other: Compliment {
     @guesses.get(other) == if other == compliment { feature } else { old @guesses.get(other) }
   }

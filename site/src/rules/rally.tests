@@ -1,3 +1,4 @@
+import ./class { club }
 import ./rival { Rival }
 
 fn finish_stage(edit rally: Rally) {
@@ -8,7 +9,7 @@ fn finish_stage(edit rally: Rally) {
 }
 
 test "a rally is three stages, and none can be skipped" {
-  var rally = Rally(12)
+  var rally = Rally(club(12))
   for leg in Leg.all {
     rally.start_next_stage()
     rally.start_next_stage()
@@ -24,7 +25,7 @@ test "a rally is three stages, and none can be skipped" {
 }
 
 test "the notebook has only what has been heard" {
-  var rally = Rally(12)
+  var rally = Rally(club(12))
   expect rally.compliments_heard() == []
   finish_stage(edit rally)
   expect Set.of(rally.compliments_heard())
@@ -32,7 +33,7 @@ test "the notebook has only what has been heard" {
 }
 
 test "restarting a stage keeps the guesses and the stages before it" {
-  var rally = Rally(12)
+  var rally = Rally(club(12))
   finish_stage(edit rally)
   first = rally.time()
   rally.guess(rally.compliments_heard()[0], :hazard(:jump))
@@ -43,7 +44,7 @@ test "restarting a stage keeps the guesses and the stages before it" {
 }
 
 test "the latest guess is the one that's marked" {
-  var rally = Rally(12)
+  var rally = Rally(club(12))
   (jump, ford) = (rally.code.translate(:hazard(:jump)), rally.code.translate(:hazard(:ford)))
   rally.guess(jump, :hazard(:ford))
   rally.guess(ford, :hazard(:ford))

@@ -1,6 +1,7 @@
-import ./stage { Leg, RallyNumber, code_of }
+import ./class { RallyId, club }
+import ./stage { Leg, code_of }
 
-fn new_run() -> Run { Run(Stage(1, :dawn), code_of(1)) }
+fn new_run() -> Run { Run(Stage(club(1), :dawn), code_of(club(1))) }
 
 test "nobody can jump the start" {
   var run = new_run()
@@ -23,7 +24,7 @@ test "the stopwatch stops at the finish line, and the car soon after" {
 
 test "a ghost keeps level with a car that's driven just as it was" {
   var run = new_run()
-  ghost = trail_of(:duchess, run.stage, code_of(1))
+  ghost = trail_of(:duchess, run.stage, code_of(club(1)))
   while not run.is_over() {
     run.tick(Rival.duchess.controls(run.car, run.stage.road))
     expect (ghost.pose_at(F64(run.ticks)).place - run.car.place).length() < 0.5
@@ -35,7 +36,7 @@ test "a ghost keeps level with a car that's driven just as it was" {
 
 test "a car that waits for five seconds is five seconds behind" {
   var run = new_run()
-  ghost = trail_of(:duchess, run.stage, code_of(1))
+  ghost = trail_of(:duchess, run.stage, code_of(club(1)))
   for _ in 0..800 { run.tick(Controls {}) }
   while run.car.meter < 400 { run.tick(Rival.duchess.controls(run.car, run.stage.road)) }
   expect 490 <= run.ticks_behind(ghost) <= 510
@@ -44,10 +45,10 @@ test "a car that waits for five seconds is five seconds behind" {
 // The claims go by the speed at each call. This goes by the clock, for a car that speeds up after
 // it.
 test "a driver who never lifts still has over two seconds from each call to its bend" (
-  number: RallyNumber,
+  id: RallyId,
   leg: Leg,
 ) {
-  var run = Run(Stage(number, leg), code_of(number)), said = List<Int>(), reached = List<Int>()
+  var run = Run(Stage(id, leg), code_of(id)), said = List<Int>(), reached = List<Int>()
   notes = copy run.stage.road.notes
   while not run.is_over() {
     run.tick(Controls {

@@ -1,17 +1,18 @@
 // What's kept of a rally between stages, so that it can be carried on after a reload.
 import json { Json }
+import ./class { Class, RallyId, RallyNumber }
 import ./compliment { Compliment }
 import ./feature { Feature }
 import ./ghost { Ghost, Opponent }
 import ./rally { Rally }
 import ./records
 import ./run { Outcome, Run }
-import ./stage { RallyNumber }
 import ./trail { Trail }
 
-// The roads and the code follow from the number. The ghost's trails don't, since finishing the last
-// stage may replace the very best that was being chased.
+// The roads and the code follow from the class and the number. The ghost's trails don't, since
+// finishing the last stage may replace the very best that was being chased.
 pub data Save {
+  class: Class = :club,  // A save from before there were classes has none.
   number: RallyNumber,
   opponent: Opponent,
   ghost_trails: List<Trail>,
@@ -30,7 +31,8 @@ pub fn Save.of(rally: Rally, opponent: Opponent, ghost: Ghost) -> Save {
   stages =
     rally.runs.map(run => if needs_poses { run.outcome() } else { without_poses(run.outcome()) })
   Save {
-    number: rally.number,
+    class: rally.id.class,
+    number: rally.id.number,
     opponent,
     ghost_trails: ghost.trails,
     stages,
@@ -42,14 +44,15 @@ fn without_poses(outcome: Outcome) -> Outcome {
   Outcome { ..outcome, trail: Trail { ..outcome.trail, poses: [outcome.trail.poses[0]] } }
 }
 
-pub fn Save.rally(self) -> Rally { Rally.after(@number, @stages, @guesses) }
+pub fn Save.id(self) -> RallyId { RallyId { class: @class, number: @number } }
+pub fn Save.rally(self) -> Rally { Rally.after(@id(), @stages, @guesses) }
 pub fn Save.ghost(self) -> Ghost { Ghost { name: @opponent.title(), trails: @ghost_trails } }
 
 pub proof fn a_rally_carries_on_as_it_was(before: Rally, opponent: Opponent, ghost: Ghost) {
   require before.run().is_over()
   claim if Save.of(before, opponent, ghost) returns save {
     if save.rally() returns after {
-      after.number == before.number
+      after.id == before.id
         and after.code == before.code
         and identical(after.guesses, before.guesses)
         and after.run().is_over()

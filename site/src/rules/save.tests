@@ -1,16 +1,17 @@
 import ./car { Controls }
+import ./class { club, masters }
 
 fn finish_stage(edit rally: Rally) {
   while not rally.run().is_over() { rally.tick(Controls { throttle: true }) }
 }
 
 fn reloaded(rally: Rally) -> Rally {
-  text = json.encode(Save.of(rally, :rival(:baron), Ghost.of(:baron, rally.number)))
+  text = json.encode(Save.of(rally, :rival(:baron), Ghost.of(:baron, rally.id)))
   json.decode<Save>(text).rally()
 }
 
 test "a rally that's reloaded after each stage goes just as one that isn't" {
-  var straight = Rally(each(1, 4321))
+  var straight = Rally(each(club(1), club(4321), masters(1)))
   var broken = copy straight
   for _ in 0..3 {
     straight.start_next_stage()
@@ -31,15 +32,15 @@ test "a rally that's reloaded after each stage goes just as one that isn't" {
 }
 
 test "a saved ghost comes back with its name and its trails" {
-  var rally = Rally(1)
+  var rally = Rally(club(1))
   finish_stage(edit rally)
-  ghost = Ghost.of(:duchess, 1)
+  ghost = Ghost.of(:duchess, club(1))
   expect Save.of(rally, :rival(:duchess), ghost).ghost() == ghost
   expect Save.of(rally, :own_best, ghost).ghost() == Ghost { ..ghost, name: "Your best" }
 }
 
 test "an hour on the start line doesn't make a save any larger" {
-  var rally = Rally(1)
+  var rally = Rally(club(1))
   for _ in 0..360_300 { rally.tick(Controls {}) }
   finish_stage(edit rally)
   expect reloaded(rally).run().trail().poses.size == 1

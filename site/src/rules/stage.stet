@@ -1,12 +1,11 @@
-// The three stages of a rally. Everything about them follows from the rally's number.
-import random
+// The three stages of a rally. Everything about them follows from the rally's class and number.
+import random { Rng }
+import ./class { RallyId }
 import ./code { Code }
 import ./feature { Feature, all_features }
 import ./navigator { least_notice }
 import ./road { Road }
 import ./route
-
-pub type RallyNumber = Int where 1 <= it <= 9999, "Choose a number from 1 to 9999."
 
 // The driver can see `sight` meters through the fog.
 pub table Leg | title: Str | weather: Str           | sight: Int {
@@ -17,14 +16,17 @@ pub table Leg | title: Str | weather: Str           | sight: Int {
 
 pub data Stage { leg: Leg, name: Text, road: Road }
 
-pub fn Stage.new(number: RallyNumber, leg: Leg) -> Stage {
-  var rng = random.stream(number, 1 + Int(leg))
+// A rally has four streams of random numbers: one for its code, and then one for each road.
+fn stream(id: RallyId, index: Int) -> Rng { random.stream(id.number, 4 * Int(id.class) + index) }
+
+pub fn Stage.new(id: RallyId, leg: Leg) -> Stage {
+  var rng = stream(id, 1 + Int(leg))
   road = route.with_features(edit rng, features_of(leg))
-  Stage { leg, name: name_of(number, leg), road }
+  Stage { leg, name: name_of(id, leg), road }
 }
 
-pub fn code_of(number: RallyNumber) -> Code {
-  var rng = random.stream(number, 0)
+pub fn code_of(id: RallyId) -> Code {
+  var rng = stream(id, 0)
   Code(edit rng)
 }
 
@@ -56,9 +58,9 @@ const landforms: List<Text> = [
   "Moor", "Wood", "Fell", "Bottom", "Heath", "Hollow", "Common", "Edge",
 ]
 
-fn name_of(number: RallyNumber, leg: Leg) -> Text {
-  manner = manners[(number + 2 * Int(leg)) % manners.size]
-  "{manner} {landforms[(number + 3 * Int(leg)) % landforms.size]}"
+fn name_of(id: RallyId, leg: Leg) -> Text {
+  manner = manners[(id.number + Int(id.class) + 2 * Int(leg)) % manners.size]
+  "{manner} {landforms[(id.number + 3 * Int(leg)) % landforms.size]}"
 }
 
 // The navigator always knows of a bend before the driver can see it.

@@ -1,13 +1,42 @@
+import ./class { club, masters }
 import ./feature { Hazard, Severity, Side }
 import ./vector { Vector }
 
 test "a number always gives the same rally, and the next number gives another" {
-  expect Stage(7, :dawn) == Stage(7, :dawn) and code_of(7) == code_of(7)
-  expect Stage(7, :dawn).road != Stage(8, :dawn).road and code_of(7) != code_of(8)
+  expect Stage(club(7), :dawn) == Stage(club(7), :dawn) and code_of(club(7)) == code_of(club(7))
+  expect Stage(club(7), :dawn).road != Stage(club(8), :dawn).road
+    and code_of(club(7)) != code_of(club(8))
 }
 
-test "the survey finds just the features that were planned" (number: RallyNumber, leg: Leg) {
-  found = Stage(number, leg).road.notes.map(note => note.feature.warning())
+test "a Masters rally shares no road with the Club rally of its number, nor its code" {
+  expect code_of(masters(7)) != code_of(club(7))
+  expect Stage(masters(7), each(Leg.all)).road != Stage(club(7), each(Leg.all)).road
+}
+
+fn checksum(before: Int, number: Int) -> Int { (31 * before + number) % 1_000_000_007 }
+
+// The records that players already have are of these roads, so they must never change.
+test "Club's roads, names, notes and codes are as they were before there were classes" {
+  var sum = 0
+  for number in 1..=100 {
+    for leg in Leg.all {
+      stage = Stage(club(number), leg)
+      for slice in stage.road.slices { sum = checksum(sum, slice.turn + slice.width + slice.rise) }
+      warnings = stage.road.notes.map(note => note.feature.warning())
+      for byte in "{stage.name}{warnings.join("")}".bytes { sum = checksum(sum, byte) }
+    }
+
+    for feature in all_features {
+      words = code_of(club(number)).translate(feature).words()
+      for byte in words.bytes { sum = checksum(sum, byte) }
+    }
+  }
+
+  expect sum == 863_834_585
+}
+
+test "the survey finds just the features that were planned" (id: RallyId, leg: Leg) {
+  found = Stage(id, leg).road.notes.map(note => note.feature.warning())
   expect found.sorted() == features_of(leg).map(feature => feature.warning()).sorted()
 }
 
@@ -17,8 +46,8 @@ fn signed_radius(a: Vector, b: Vector, c: Vector) -> F64 {
   (b - a).length() * (c - b).length() * (c - a).length() / (2.0 * twice_area)
 }
 
-test "a tape measure on the ground agrees with each bend's note" (number: RallyNumber, leg: Leg) {
-  road = Stage(number, leg).road
+test "a tape measure on the ground agrees with each bend's note" (id: RallyId, leg: Leg) {
+  road = Stage(id, leg).road
   for note in road.notes {
     :bend(side, severity) = note.feature else continue
     middle = (note.start + note.end) / 2
@@ -29,8 +58,8 @@ test "a tape measure on the ground agrees with each bend's note" (number: RallyN
   }
 }
 
-test "a road's walls never run into another part of it" (number: RallyNumber, leg: Leg) {
-  road = Stage(number, leg).road
+test "a road's walls never run into another part of it" (id: RallyId, leg: Leg) {
+  road = Stage(id, leg).road
   for later in 0..road.points.size by 5 {
     for earlier in 0..later - 40 by 5 {
       gap = (road.points[later].place - road.points[earlier].place).length()
@@ -39,11 +68,8 @@ test "a road's walls never run into another part of it" (number: RallyNumber, le
   }
 }
 
-test "wherever the road has no note, a tape measure finds it straight" (
-  number: RallyNumber,
-  leg: Leg,
-) {
-  road = Stage(number, leg).road
+test "wherever the road has no note, a tape measure finds it straight" (id: RallyId, leg: Leg) {
+  road = Stage(id, leg).road
   for meter in 1..road.last_meter() {
     (before, here, after) =
       (road.points[meter - 1].place, road.points[meter].place, road.points[meter + 1].place)
@@ -54,10 +80,10 @@ test "wherever the road has no note, a tape measure finds it straight" (
 }
 
 test "every stage has every kind of bend, and all three hazards join from stage 2" (
-  number: RallyNumber,
+  id: RallyId,
   leg: Leg,
 ) {
-  kinds = Set.of(Stage(number, leg).road.notes.map(note => note.feature))
+  kinds = Set.of(Stage(id, leg).road.notes.map(note => note.feature))
   expect kinds.size == if leg == :dawn { 8 } else { 11 }
   expect leg != :dawn or not Hazard.all.any(hazard => kinds.has(:hazard(hazard)))
 }

@@ -1,5 +1,6 @@
+import ../rules/class { RallyNumber, club }
 import ../rules/rival { Rival }
-import ../rules/stage { Leg, RallyNumber, Stage }
+import ../rules/stage { Leg, Stage }
 
 // The solids that a driver could see ahead, or to either side in a spin.
 fn solids_in_view(scene: Scene, run: Run, ghost: Pose) -> List<Solid> {
@@ -16,7 +17,7 @@ fn is_near_enough_to_see(place: Vector, run: Run) -> Bool {
 
 // The Vicar is slow, so his calls come late. This calls `look` five times a second.
 fn drive_gently(number: RallyNumber, leg: Leg, look: fn(Scene, Run)) {
-  var run = Run(Stage(number, leg), stage.code_of(number))
+  var run = Run(Stage(club(number), leg), stage.code_of(club(number)))
   scene = Scene(run)
   while not run.is_over() {
     run.tick(Rival.vicar.controls(run.car, run.stage.road))

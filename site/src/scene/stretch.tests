@@ -1,9 +1,10 @@
+import ../rules/class { club }
 import ../rules/rival { Rival }
 import ../rules/stage { Leg, Stage }
 
 test "the road is drawn with no gaps, from behind the car to the edge of the fog" {
   leg = each(Leg.all)
-  var run = Run(Stage(1, leg), stage.code_of(1))
+  var run = Run(Stage(club(1), leg), stage.code_of(club(1)))
   while not run.is_over() {
     run.tick(Rival.baron.controls(run.car, run.stage.road))
     stretch = Stretch(run)

@@ -1,5 +1,6 @@
 import test_tabs { becomes_true, css, wait }
 import ../helpers { QuietVoice, drive_flat_out, finish_stage, start_rally }
+import ../rules/class { club }
 import ../rules/stage { Leg }
 
 with test_tabs, Voice = QuietVoice {}
@@ -8,8 +9,8 @@ fn spoken() -> List<Text> { Voice.say.calls.map(call => call.args.words) }
 
 // The words for each feature of a stage of rally 1, in road order.
 fn script(leg: Leg) -> List<Text> {
-  code = stage.code_of(1)
-  stage.Stage(1, leg).road.notes.map(note => code.translate(note.feature).words())
+  code = stage.code_of(club(1))
+  stage.Stage(club(1), leg).road.notes.map(note => code.translate(note.feature).words())
 }
 
 test "each call is spoken once, even across a pause" {

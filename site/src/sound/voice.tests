@@ -1,5 +1,6 @@
 import ../helpers { QuietVoice }
 import ../rules/car { ticks_a_second }
+import ../rules/class { club }
 import ../rules/rival { Rival }
 import ../rules/road { Road, start_line }
 import ../rules/run { Run }
@@ -10,7 +11,7 @@ test "calls that come together are all spoken, and a tighter bend in a higher vo
     with Voice = QuietVoice {} {
   // These are four left bends, from the gentlest to the sharpest.
   turns: List<i16> = [10, 0, 20, 0, 40, 0, 60]
-  var navigator = Navigator(Road(turns.map(turn => Slice { turn })), stage.code_of(1))
+  var navigator = Navigator(Road(turns.map(turn => Slice { turn })), stage.code_of(club(1)))
   navigator.follow(start_line, 40)
   speak_new_calls(navigator, 0)
   expect Voice.say.calls.map(call => call.args.words) == [
@@ -31,7 +32,7 @@ const letters_a_second = 16
 test "a voice of ordinary pace gets to the end of each call, before the car gets to its feature"
     with Voice = QuietVoice {} {
   (number, leg) = each((80, Leg.dusk), (115, Leg.dusk))
-  var run = Run(Stage(number, leg), stage.code_of(number))
+  var run = Run(Stage(club(number), leg), stage.code_of(club(number)))
 
   // The tick at which the voice is done with each call.
   var ends = List<Int>(), closest = 9999, last_call = -9999

@@ -1,7 +1,8 @@
+import ../rules/class { club }
 import ../rules/stage { Leg, Stage }
 
 test "a road fits on its map, and its left bends go anticlockwise there" {
-  road = Stage(each(1..=4), each(Leg.all)).road
+  road = Stage(club(each(1..=4)), each(Leg.all)).road
   places = chart(road)
   expect places.all(place => 47.0 < place.x < 433.0 and 47.0 < place.y < 333.0)
   for note in road.notes {

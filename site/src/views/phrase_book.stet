@@ -41,13 +41,11 @@ pub view PhraseBook() {
           }
         </data_table.Table>
         <footer>
-          <button on.click={game.start_rally(game.rally.number, game.opponent)}>
+          <button on.click={game.start_rally(game.rally.id, game.opponent)}>
             "Drive it again"
           </button>
-          if game.opponent != :own_best and opponents.best_time(game.rally.number) is not none {
-            <button on.click={game.start_rally(game.rally.number, :own_best)}>
-              "Race your best"
-            </button>
+          if game.opponent != :own_best and opponents.best_time(game.rally.id) is not none {
+            <button on.click={game.start_rally(game.rally.id, :own_best)}>"Race your best"</button>
           }
           <button class="primary" on.click={game.leave_rally()}>"A new rally"</button>
         </footer>

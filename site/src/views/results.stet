@@ -37,11 +37,12 @@ pub view Results() {
   live table = data_table.table(lines(), line => line.stage, @columns, is_paged: false)
   live book = game.rally.phrase_book()
   live solved = @book.count(entry => entry.is_solved())
+  live name = game.rally.id.name()
   live behind = game.rally.time() - game.ghost.time()
 
   <div>
     <hgroup>
-      <p>"Rally {game.rally.number} complete"</p>
+      <p>"{@name[..1].upper_ascii()}{@name[1..]} complete"</p>
       <h1 id="heading">{times.standing(@behind, game.ghost.name)}</h1>
     </hgroup>
     <data_table.Table table={@table} label="Times" class="times" cards={false}>

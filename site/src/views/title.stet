@@ -3,8 +3,8 @@ import icons { Icon }
 import router
 import ../game
 import ../opponents
+import ../rules/class { RallyNumber, club }
 import ../rules/rival { Rival }
-import ../rules/stage { RallyNumber }
 import ../unfinished
 import ./calls { Calls }
 import ./keys { Keys }
@@ -18,13 +18,13 @@ fn linked_number() -> RallyNumber? { RallyNumber.of(try (try router.query("rally
 pub view Title() {
   var number: RallyNumber? = linked_number() else random_number()
   var wish = game.opponent
-  live best = if @number is some(number) { opponents.best_time(number) } else { none }
+  live best = if @number is some(number) { opponents.best_time(club(number)) } else { none }
   live opponent = if @wish == :own_best and @best is none { opponents.usual } else { @wish }
 
   <div class="title">
     <form
       class="paper"
-      on.submit={if @number is some(number) { game.start_from_title(number, @opponent) }}
+      on.submit={if @number is some(number) { game.start_from_title(club(number), @opponent) }}
     >
       <h1><small>"The Very Polite"</small> " Navigator"</h1>
       <p>
@@ -39,7 +39,7 @@ pub view Title() {
       </p>
       if unfinished.saved is some(save) {
         <button type="button" class="carry-on" on.click={game.reopen(save)}>
-          <Icon name={icons.notebook_pen}/>"Carry on with rally {save.number}"
+          <Icon name={icons.notebook_pen}/>"Carry on with {save.id().name()}"
         </button>
       }
       <fieldset>

@@ -1,0 +1,22 @@
+// The two classes of rally, and what tells one rally from another.
+
+pub table Class | title: Str | manner: Str {
+  club          | "Club"     | "He drops hints"
+  masters       | "Masters"  | "Thicker fog, no hints"
+}
+
+pub type RallyNumber = Int where 1 <= it <= 9999, "Choose a number from 1 to 9999."
+
+// Rallies of different classes have nothing in common, even if they have the same number.
+pub data RallyId { class: Class, number: RallyNumber }
+
+pub fn club(number: RallyNumber) -> RallyId { RallyId { class: :club, number } }
+pub fn masters(number: RallyNumber) -> RallyId { RallyId { class: :masters, number } }
+
+// What it's called in the middle of a sentence.
+pub fn RallyId.name(self) -> Text {
+  match @class {
+    :club => "rally {@number}"
+    :masters => "Masters rally {@number}"
+  }
+}
