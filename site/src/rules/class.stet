@@ -1,9 +1,13 @@
 // The two classes of rally, and what tells one rally from another.
+import ./feature { Feature, all_features }
 
 pub table Class | title: Str | manner: Str {
   club          | "Club"     | "He drops hints"
   masters       | "Masters"  | "Thicker fog, no hints"
 }
+
+pub fn Class.has(self, feature: Feature) -> Bool { self == :masters or feature is not :tightens(_) }
+pub fn Class.features(self) -> List<Feature> { all_features.filter(feature => @has(feature)) }
 
 pub type RallyNumber = Int where 1 <= it <= 9999, "Choose a number from 1 to 9999."
 

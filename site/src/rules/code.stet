@@ -3,35 +3,64 @@ import random { Rng }
 import ./compliment { Compliment, Topic, Warmth }
 import ./feature { Feature, Severity, Side }
 
-// Each side has a topic, whose warmth tells how sharp the bend is. Each hazard has one compliment,
-// whose warmth is a red herring.
-pub type Code { left: Topic, right: Topic, jump: Compliment, ford: Compliment, narrows: Compliment }
-  claim @left != @right and @jump.topic != @ford.topic
-  claim @narrows.topic != @jump.topic and @narrows.topic != @ford.topic
-  claim every topic in [@jump.topic, @ford.topic, @narrows.topic] {
-    topic != @left and topic != @right
-  }
+// Each side has a topic, whose warmth tells how sharp the bend is. Each other feature has one
+// compliment, whose warmth is a red herring.
+pub type Code {
+  left: Topic,
+  right: Topic,
+  jump: Compliment,
+  ford: Compliment,
+  narrows: Compliment,
+  left_tightens: Compliment,
+  right_tightens: Compliment,
+}
+  claim are_distinct([
+    @left,
+    @right,
+    @jump.topic,
+    @ford.topic,
+    @narrows.topic,
+    @left_tightens.topic,
+    @right_tightens.topic,
+  ])
 
+spec fn are_distinct(topics: [Topic]) -> Bool {
+  every later in 0..topics.size {
+    every earlier in 0..later { topics[earlier] != topics[later] }
+  }
+}
+
+// Club's codes would change if these were drawn in another order.
 pub fn Code.new(edit rng: Rng) -> Code {
-  left = fresh_topic(edit rng, [])
-  right = fresh_topic(edit rng, [left])
-  jump = fresh_topic(edit rng, [left, right])
-  ford = fresh_topic(edit rng, [left, right, jump])
-  narrows = fresh_topic(edit rng, [left, right, jump, ford])
+  var taken = List<Topic>()
+  left = fresh_topic(edit rng, edit taken)
+  right = fresh_topic(edit rng, edit taken)
+  jump = fresh_topic(edit rng, edit taken)
+  ford = fresh_topic(edit rng, edit taken)
+  narrows = fresh_topic(edit rng, edit taken)
   Code {
     left,
     right,
     jump: any_compliment(edit rng, jump),
     ford: any_compliment(edit rng, ford),
     narrows: any_compliment(edit rng, narrows),
+    left_tightens: fresh_compliment(edit rng, edit taken),
+    right_tightens: fresh_compliment(edit rng, edit taken),
   }
 }
 
-fn fresh_topic(edit rng: Rng, taken: [Topic]) -> Topic {
-  claim not taken.has(result)
+fn fresh_topic(edit rng: Rng, edit taken: List<Topic>) -> Topic {
+  claim not (old taken).has(result) and taken == old taken + [result]
 
   free = Topic.all.filter(topic => not taken.has(topic))
-  free[rng.below(free.size)]
+  fresh = free[rng.below(free.size)]
+  taken.push(fresh)
+  fresh
+}
+
+fn fresh_compliment(edit rng: Rng, edit taken: List<Topic>) -> Compliment {
+  topic = fresh_topic(edit rng, edit taken)
+  any_compliment(edit rng, topic)
 }
 
 fn any_compliment(edit rng: Rng, topic: Topic) -> Compliment {
@@ -52,6 +81,8 @@ pub fn Code.translate(self, feature: Feature) -> Compliment {
     :hazard(:jump) => @jump
     :hazard(:ford) => @ford
     :hazard(:narrows) => @narrows
+    :tightens(:left) => @left_tightens
+    :tightens(:right) => @right_tightens
   }
 }
 

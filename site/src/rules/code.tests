@@ -6,9 +6,9 @@ fn code_for(seed: Int) -> Code {
   Code(edit rng)
 }
 
-test "eleven features get eleven different compliments" (seed: Int) {
+test "thirteen features get thirteen different compliments" (seed: Int) {
   code = code_for(seed)
-  expect Set.of(all_features.map(feature => code.translate(feature))).size == 11
+  expect Set.of(all_features.map(feature => code.translate(feature))).size == 13
 }
 
 test "any topic can turn out to mean left" {

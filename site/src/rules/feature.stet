@@ -19,12 +19,13 @@ pub table Hazard | word: Str {
   narrows        | "Road narrows"
 }
 
-pub type Feature = bend(Side, Severity) | hazard(Hazard)
+// A bend that tightens begins as an easy one, and then becomes a hairpin.
+pub type Feature = bend(Side, Severity) | hazard(Hazard) | tightens(Side)
 
 pub const all_features: List<Feature> = [
   :bend(:left, :easy), :bend(:left, :medium), :bend(:left, :tight), :bend(:left, :hairpin),
   :bend(:right, :easy), :bend(:right, :medium), :bend(:right, :tight), :bend(:right, :hairpin),
-  :hazard(:jump), :hazard(:ford), :hazard(:narrows),
+  :hazard(:jump), :hazard(:ford), :hazard(:narrows), :tightens(:left), :tightens(:right),
 ]
 
 // What the navigator says, before the translator gets hold of it.
@@ -32,5 +33,15 @@ pub fn Feature.warning(self) -> Text {
   match self {
     :bend(side, severity) => "{severity.word} {side.word}"
     :hazard(hazard) => hazard.word
+    :tightens(:left) => "Left tightens"
+    :tightens(:right) => "Right tightens"
+  }
+}
+
+// The way that the road turns, if it does.
+pub fn Feature.side(self) -> Side? {
+  match self {
+    :bend(side, _) | :tightens(side) => side
+    :hazard(_) => none
   }
 }

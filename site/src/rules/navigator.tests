@@ -1,4 +1,4 @@
-import ./class { club }
+import ./class { club, masters }
 import ./stage
 import ./survey { Slice }
 
@@ -36,4 +36,24 @@ test "going back and coming again doesn't repeat a call" {
 test "a call stays on show until the car is out of its bend" {
   expect driven_to(229, 20).calls_to_come().map(call => call.note.start) == [220, 240]
   expect driven_to(230, 20).calls_to_come().map(call => call.note.start) == [240]
+}
+
+// The road is straight up to meter 220, and then has these slices.
+fn approach(slices: [Slice], end: Int, speed: Speed) -> Navigator {
+  var navigator = Navigator(Road(List.filled(100, Slice {}) + slices), stage.code_of(masters(1)))
+  for meter in start_line..=end { navigator.follow(meter, speed) }
+  navigator
+}
+
+test "a bend that tightens is called once, and timed from its gentle start" {
+  (speed, meters_before) = each((5, 55), (25, 95), (40, 140))
+  bend = List.filled(30, Slice { turn: 12 }) + List.filled(30, Slice { turn: 66 })
+  expect approach(bend, 300, speed).calls.map(call => (call.note.feature.warning(), call.said_at))
+    == [("Left tightens", 220 - meters_before)]
+}
+
+test "both calls of a linked pair are on show as a car enters the first" {
+  pair = List.filled(60, Slice { turn: 12 }) + List.filled(40, Slice { turn: -40 })
+  expect approach(pair, 220, 25).calls_to_come().map(call => call.note.feature.warning())
+    == ["Easy left", "Tight right"]
 }

@@ -144,11 +144,15 @@ pub fn Rally.phrase_book(self) -> List<Entry> {
     }
   }
 
-  // Each warning is there once, with the guess that was made about its own compliment.
-  claim every feature: Feature { result.count(entry => entry.meaning == feature) == 1 }
+  // Each of the class's warnings is there once, with the guess that was made about its compliment.
+  claim every feature: Feature {
+    result.count(entry => entry.meaning == feature)
+      == if @id.class == :club and feature is :tightens(_) { 0 } else { 1 }
+  }
+
   claim every entry in result { entry.guess == @guesses.get(entry.compliment) }
 
-  all_features.map(meaning => {
+  @id.class.features().map(meaning => {
     compliment = @code.translate(meaning)
     Entry { compliment, meaning, guess: @guesses.get(compliment) }
   })

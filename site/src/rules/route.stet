@@ -32,6 +32,7 @@ fn keeps_clear_of_itself(road: Road) -> Bool {
 fn slices_for(edit rng: Rng, feature: Feature) -> List<Slice> {
   match feature {
     :bend(side, severity) => bend(edit rng, side, severity)
+    :tightens(side) => tightening_bend(edit rng, side)
     :hazard(:jump) => hump(20).map(part => Slice { rise: scaled(110, part) })
     :hazard(:ford) => hump(16).map(part => Slice { rise: -scaled(25, part) })
     :hazard(:narrows) =>
@@ -54,6 +55,11 @@ fn bend(edit rng: Rng, side: Side, severity: Severity) -> List<Slice> {
   easing = 8
   length = (radians * 1000.0 / F64(turn)).to_int_clamped() + easing
   plateau(length, easing).map(part => Slice { turn: i16(side.sign * scaled(turn, part)) })
+}
+
+fn tightening_bend(edit rng: Rng, side: Side) -> List<Slice> {
+  gentle = Slice { turn: i16(side.sign * rng.between(9, 12)) }
+  List.filled(rng.between(32, 44), gentle) + bend(edit rng, side, :hairpin)
 }
 
 // Even a straight wanders a little, first one way and then the other.

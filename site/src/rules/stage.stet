@@ -1,6 +1,6 @@
 // The three stages of a rally. Everything about them follows from the rally's class and number.
 import random { Rng }
-import ./class { RallyId }
+import ./class { Class, RallyId }
 import ./code { Code }
 import ./feature { Feature, all_features }
 import ./navigator { least_notice }
@@ -14,15 +14,18 @@ pub table Leg | title: Str | weather: Str           | sight: Int {
   night       | "Stage 3"  | "Pea soup at midnight" | 36
 }
 
-pub data Stage { leg: Leg, name: Text, road: Road }
+pub data Stage { class: Class, leg: Leg, name: Text, road: Road }
+  where road.notes.all(note => class.has(note.feature))
 
 // A rally has four streams of random numbers: one for its code, and then one for each road.
 fn stream(id: RallyId, index: Int) -> Rng { random.stream(id.number, 4 * Int(id.class) + index) }
 
 pub fn Stage.new(id: RallyId, leg: Leg) -> Stage {
+  claim result.class == id.class and result.leg == leg
+
   var rng = stream(id, 1 + Int(leg))
   road = route.with_features(edit rng, features_of(leg))
-  Stage { leg, name: name_of(id, leg), road }
+  Stage { class: id.class, leg, name: name_of(id, leg), road }
 }
 
 pub fn code_of(id: RallyId) -> Code {

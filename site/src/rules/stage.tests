@@ -26,7 +26,7 @@ test "Club's roads, names, notes and codes are as they were before there were cl
       for byte in "{stage.name}{warnings.join("")}".bytes { sum = checksum(sum, byte) }
     }
 
-    for feature in all_features {
+    for feature in Class.club.features() {
       words = code_of(club(number)).translate(feature).words()
       for byte in words.bytes { sum = checksum(sum, byte) }
     }

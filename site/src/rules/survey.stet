@@ -17,6 +17,9 @@ pub data Note { feature: Feature, start: Size, end: Size }
 // A road that turns less than this only wanders.
 const least_bend = 5
 
+// A hairpin is said to tighten if it's only easy for this many meters first.
+const gentle_start = 30
+
 type Shape = plain | curved(Side) | marked(Hazard)
 
 fn shape_of(slice: Slice) -> Shape {
@@ -73,8 +76,14 @@ fn feature_of(slices: [Slice], start: Size, end: Size) -> Feature? {
   match shape_of(slices[start]) {
     :plain => none
     :marked(hazard) => :hazard(hazard)
-    :curved(side) => :bend(side, severity_of(sharpest_turn(slices, start, end)))
+    :curved(side) => bend_of(slices, side, start, end)
   }
+}
+
+fn bend_of(slices: [Slice], side: Side, start: Size, end: Size) -> Feature {
+  severity = severity_of(sharpest_turn(slices, start, end))
+  at_first = severity_of(sharpest_turn(slices, start, min(start + gentle_start, end)))
+  if at_first == :easy and severity == :hairpin { :tightens(side) } else { :bend(side, severity) }
 }
 
 fn sharpest_turn(slices: [Slice], start: Size, end: Size) -> Int {
@@ -114,10 +123,12 @@ pub proof fn nothing_goes_unnoted(notes: [Note], slices: [Slice], meter: Size) {
 
   claim if has_radius_under(slices[meter], 250) {
     any note in notes {
-      note.start <= meter < note.end
-        and note.feature is :bend(side, severity)
-        and (side == :left) == (slices[meter].turn > 0)
-        and Int(severity) >= grade(slices[meter])
+      note.start <= meter < note.end and match note.feature {
+        :bend(side, severity) =>
+          (side == :left) == (slices[meter].turn > 0) and Int(severity) >= grade(slices[meter])
+        :tightens(side) => (side == :left) == (slices[meter].turn > 0)
+        :hazard(_) => false
+      }
     }
   }
 }
@@ -127,22 +138,29 @@ spec fn is_noted(meter: Int, notes: [Note]) -> Bool {
 }
 
 // The feature is there all the way through the note, and doesn't go on beyond either end of it. A
-// bend is graded by its sharpest meter.
+// bend is graded by its sharpest meter, unless it tightens.
 spec fn is_true(note: Note, slices: [Slice]) -> Bool {
   note.end <= slices.size
     and (every meter in note.start..note.end { is_part_of(slices[meter], note.feature) })
     and (note.start == 0 or not is_part_of(slices[note.start - 1], note.feature))
     and (note.end == slices.size or not is_part_of(slices[note.end], note.feature))
+    and (note.feature is :tightens(_)) == does_tighten(note, slices)
     and if note.feature is :bend(_, severity) {
       (every meter in note.start..note.end { grade(slices[meter]) <= Int(severity) })
         and any meter in note.start..note.end { grade(slices[meter]) == Int(severity) }
     }
 }
 
+// Its first 30 meters are no sharper than easy, and it then becomes a hairpin.
+spec fn does_tighten(note: Note, slices: [Slice]) -> Bool {
+  (any meter in note.start + 30..note.end { grade(slices[meter]) == Int(Severity.hairpin) })
+    and every meter in note.start..note.start + 30 { grade(slices[meter]) == Int(Severity.easy) }
+}
+
 spec fn is_part_of(slice: Slice, feature: Feature) -> Bool {
   match feature {
-    :bend(:left, _) => slice.turn > 0 and has_radius_under(slice, 250)
-    :bend(:right, _) => slice.turn < 0 and has_radius_under(slice, 250)
+    :bend(:left, _) | :tightens(:left) => slice.turn > 0 and has_radius_under(slice, 250)
+    :bend(:right, _) | :tightens(:right) => slice.turn < 0 and has_radius_under(slice, 250)
     :hazard(:jump) => slice.rise > 0
     :hazard(:ford) => slice.rise < 0
     :hazard(:narrows) => slice.width < 900

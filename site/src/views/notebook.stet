@@ -3,7 +3,6 @@ import fields
 import extra/data_table { column }
 import ../game
 import ../rules/compliment { Compliment }
-import ../rules/feature { Feature, all_features }
 import ./words { Slip }
 
 data Line { words: Text }
@@ -49,13 +48,15 @@ pub view Notebook(edit chosen: Compliment?) {
 }
 
 view Guess(compliment: Compliment) {
+  live features = game.rally.id.class.features()
+
   <select
     aria-label="Meaning of “{compliment.words()}”"
     value={game.rally.guesses.get(compliment)?.warning() else ""}
-    on.change={game.guess(compliment, all_features.first_where(it => it.warning() == value))}
+    on.change={game.guess(compliment, @features.first_where(it => it.warning() == value))}
   >
     <option value="">"No idea yet"</option>
-    for feature in all_features key feature.warning() {
+    for feature in @features key feature.warning() {
       <option value={feature.warning()}>{feature.warning()}</option>
     }
   </select>

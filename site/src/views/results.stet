@@ -58,17 +58,23 @@ pub view Results() {
     </p>
     <figure>
       <Portrait warmth={none}/>
-      <blockquote class="words">{last_word(@behind < 0, @solved)}</blockquote>
+      <blockquote class="words">{last_word(@behind < 0, grasp(@solved, @book.size))}</blockquote>
       <figcaption>"Your navigator, with the translator switched off"</figcaption>
     </figure>
   </div>
 }
 
-table last_word(has_won: Bool, solved: Int) -> Str {
-  true  | 11     => "Nobody has ever understood me before. I meant every word of it, you know."
-  true  | 6..=10 => "We won, and I was only screaming for about half of it. Well driven."
-  true  | _      => "You hadn't a clue what I was saying, had you? And we won. I need to lie down."
-  false | 11     => "So you understood every word, and drove like that on purpose."
-  false | 6..=10 => "You got the gist. The walls got the rest."
-  false | _      => "I said hairpin. I said it several times. You said “thank you”."
+type Grasp = everything | most | little
+
+fn grasp(solved: Int, in_all: Int) -> Grasp {
+  if solved == in_all { :everything } else if 2 * solved > in_all { :most } else { :little }
+}
+
+table last_word(has_won: Bool, grasp: Grasp) -> Str {
+  true  | :everything => "Nobody has ever understood me before. I meant every word of it, you know."
+  true  | :most       => "We won, and I was only screaming for about half of it. Well driven."
+  true  | :little     => "You hadn't a clue what I was saying, had you? And we won. I need to lie down."
+  false | :everything => "So you understood every word, and drove like that on purpose."
+  false | :most       => "You got the gist. The walls got the rest."
+  false | :little     => "I said hairpin. I said it several times. You said “thank you”."
 }

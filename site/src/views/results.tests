@@ -25,3 +25,10 @@ test "the results say when a drive is too long to keep, which 20 minutes exactly
   // The save came without its record, which carrying on has made.
   expect tab.is_visible("Race your best") == not is_too_long
 }
+
+test "the last word goes by the share of the class's compliments that were understood" {
+  expect [0, 5, 6, 10, 11].map(solved => grasp(solved, 11))
+    == [:little, :little, :most, :most, :everything]
+  expect [0, 6, 7, 11, 12, 13].map(solved => grasp(solved, 13))
+    == [:little, :little, :most, :most, :most, :everything]
+}
