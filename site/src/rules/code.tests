@@ -1,18 +1,32 @@
 import random
 import ./feature { all_features }
 
-fn code_for(seed: Int) -> Code {
+fn code_for(seed: Int, pattern: Pattern) -> Code {
   var rng = random.new(seed)
-  Code(edit rng)
+  Code(edit rng, pattern)
 }
 
-test "thirteen features get thirteen different compliments" (seed: Int) {
-  code = code_for(seed)
+test "thirteen features get thirteen different compliments" (seed: Int, pattern: Pattern) {
+  code = code_for(seed, pattern)
   expect Set.of(all_features.map(feature => code.translate(feature))).size == 13
 }
 
 test "any topic can turn out to mean left" {
-  expect Set.of(List.filled_by(100, seed => code_for(seed).left)).size == Topic.all.size
+  pattern = each(Pattern.all)
+  lefts = List.filled_by(100, seed => code_for(seed, pattern).translate(:bend(:left, :easy)))
+  expect Set.of(lefts.map(it => it.topic)).size == Topic.all.size
+}
+
+test "where warmth tells the side, any two grades of it can turn out to mean left and right" {
+  codes = List.filled_by(100, seed => code_for(seed, :warmth_is_side))
+  pairs = codes.map(code => Side.all.map(side => code.translate(:bend(side, :easy)).warmth))
+  expect Set.of(pairs).size == 12
+}
+
+test "a feature with a topic of its own can turn out to have any warmth" {
+  (pattern, feature) = (each(Pattern.all), each(all_features[8..]))
+  expect Set.of(List.filled_by(50, seed => code_for(seed, pattern).translate(feature).warmth)).size
+    == 4
 }
 
 test "each compliment names its own topic, and no other" {
@@ -51,7 +65,7 @@ fn telling_words(severity: Severity) -> List<Text> {
 test "whatever the topic, a bend's words are as warm as the bend is tight" {
   (topic, side, severity) = (each(Topic.all), each(Side.all), each(Severity.all))
   code = List
-      .filled_by(200, seed => code_for(seed))
+      .filled_by(200, seed => code_for(seed, :warmer_is_tighter))
       .first_where(code => code.translate(:bend(side, :easy)).topic == topic)
     else panic("no code has that topic")
   words = code.translate(:bend(side, severity)).words()

@@ -1,7 +1,7 @@
 // The three stages of a rally. Everything about them follows from the rally's class and number.
 import random { Rng }
 import ./class { Class, RallyId }
-import ./code { Code }
+import ./code { Code, Pattern }
 import ./feature { Feature, all_features }
 import ./navigator { least_notice }
 import ./road { Road }
@@ -29,8 +29,15 @@ pub fn Stage.new(id: RallyId, leg: Leg) -> Stage {
 }
 
 pub fn code_of(id: RallyId) -> Code {
+  claim if id.class == :club { result.pattern() == :warmer_is_tighter }
+
   var rng = stream(id, 0)
-  Code(edit rng)
+  pattern: Pattern = match id.class {
+    :club => :warmer_is_tighter
+    :masters => Pattern.all[rng.below(Pattern.all.size)]
+  }
+
+  Code(edit rng, pattern)
 }
 
 // Every stage has every kind of bend. The hazards join in once those have had time to sink in.

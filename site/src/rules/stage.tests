@@ -87,3 +87,8 @@ test "every stage has every kind of bend, and all three hazards join from stage 
   expect kinds.size == if leg == :dawn { 8 } else { 11 }
   expect leg != :dawn or not Hazard.all.any(hazard => kinds.has(:hazard(hazard)))
 }
+
+test "each pattern is used in at least a quarter of all Masters rallies" {
+  patterns = List.filled_by(9999, i => code_of(masters(i + 1)).pattern())
+  for pattern in Pattern.all { expect 4 * patterns.count(it => it == pattern) >= 9999 }
+}
