@@ -1,4 +1,4 @@
-import ./class { RallyId, club }
+import ./class { Class, RallyId, club }
 import ./rival { Rival }
 import ./stage { Leg, Stage }
 import ./survey { Slice }
@@ -79,9 +79,9 @@ test "the rivals finish in order, and never braking is no way to beat the Duches
 }
 
 test "the throttle alone gets a car home in the end" {
-  expect drive_stage(Stage(club(each(1..=6)), each(Leg.all)).road, _ => Controls {
-    throttle: true,
-  }).seconds < 300.0
+  id = RallyId { class: each(Class.all), number: each(1..=6) }
+  expect drive_stage(Stage(id, each(Leg.all)).road, _ => Controls { throttle: true }).seconds
+    < 300.0
 }
 
 type Steering = Int where -1 <= it <= 1
@@ -140,7 +140,7 @@ test "a hard knock stalls the engine for a moment, and a scrape doesn't" {
 
 // This measures to every meter nearby, where the car only ever looks at the one that it's on.
 test "all along a stage, a car's meter is within one of the nearest" {
-  road = Stage(club(each(1..=2)), each(Leg.all)).road
+  road = Stage(RallyId { class: each(Class.all), number: each(1..=2) }, each(Leg.all)).road
   steering = each(-0.3, 0.0, 0.3)
   var car = Car(road)
   for _ in 0..60_000 {

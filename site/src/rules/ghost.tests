@@ -1,10 +1,11 @@
-import ./class { club }
+import ./class { club, masters }
 import ./rally { Rally }
 
 test "a rival's ghost drives the very roads of the player's rally" {
-  (number, rival) = each((77, Rival.vicar), (4242, Rival.baron))
-  ghost = Ghost.of(rival, club(number))
-  var rally = Rally(club(number))
+  (id, rival) =
+    each((club(77), Rival.vicar), (club(4242), Rival.baron), (masters(77), Rival.duchess))
+  ghost = Ghost.of(rival, id)
+  var rally = Rally(id)
   for leg in Leg.all {
     while not rally.run().is_over() {
       controls = rival.controls(rally.run().car, rally.run().stage.road)

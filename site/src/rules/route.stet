@@ -8,12 +8,18 @@ import ./survey { Slice, usual_width }
 // No two parts of a road come nearer than this many meters, unless one bend joins them.
 const clearance = 26.0
 
-// Returns a road that has each of these features, in a random order.
-pub fn with_features(edit rng: Rng, features: [Feature]) -> Road {
-  var order: List<Feature> = features
+// Features that come one after another, with no straight between them.
+pub type Section = List<Feature>
+
+// Returns a road that has each of these sections, in a random order.
+pub fn with_sections(edit rng: Rng, sections: [Section]) -> Road {
+  var order: List<Section> = sections
   loop {
     rng.shuffle(edit order)
-    road = Road(order.flat_map(feature => slices_for(edit rng, feature) + straight(edit rng)))
+    road = Road(order.flat_map(section => {
+      section.flat_map(feature => slices_for(edit rng, feature)) + straight(edit rng)
+    }))
+
     if keeps_clear_of_itself(road) { return road }
   }
 }
@@ -48,18 +54,19 @@ table usual_bend(severity: Severity) -> (Int, Int) {
   :hairpin => (66, 165)
 }
 
-fn bend(edit rng: Rng, side: Side, severity: Severity) -> List<Slice> {
+fn bend(edit rng: Rng, side: Side, severity: Severity, degrees_done: Int = 0) -> List<Slice> {
   (usual_turn, usual_degrees) = usual_bend(severity)
   turn = usual_turn * rng.between(92, 110) / 100
-  radians = F64(usual_degrees + rng.between(-8, 10)).to_radians()
+  radians = F64(usual_degrees - degrees_done + rng.between(-8, 10)).to_radians()
   easing = 8
   length = (radians * 1000.0 / F64(turn)).to_int_clamped() + easing
   plateau(length, easing).map(part => Slice { turn: i16(side.sign * scaled(turn, part)) })
 }
 
+// The easy part makes a start on the hairpin, or the road would come round into itself.
 fn tightening_bend(edit rng: Rng, side: Side) -> List<Slice> {
   gentle = Slice { turn: i16(side.sign * rng.between(9, 12)) }
-  List.filled(rng.between(32, 44), gentle) + bend(edit rng, side, :hairpin)
+  List.filled(rng.between(32, 44), gentle) + bend(edit rng, side, :hairpin, degrees_done: 35)
 }
 
 // Even a straight wanders a little, first one way and then the other.

@@ -1,5 +1,5 @@
-import ./class { club, masters }
-import ./feature { Hazard, Severity, Side }
+import ./class { RallyNumber, club, masters }
+import ./feature { Hazard }
 import ./vector { Vector }
 
 test "a number always gives the same rally, and the next number gives another" {
@@ -36,8 +36,14 @@ test "Club's roads, names, notes and codes are as they were before there were cl
 }
 
 test "the survey finds just the features that were planned" (id: RallyId, leg: Leg) {
+  var rng = stream(id, 1 + Int(leg))
+  planned = match id.class {
+    :club => club_features(leg)
+    :masters => masters_sections(edit rng, leg).flat_map(section => section)
+  }
+
   found = Stage(id, leg).road.notes.map(note => note.feature.warning())
-  expect found.sorted() == features_of(leg).map(feature => feature.warning()).sorted()
+  expect found.sorted() == planned.map(feature => feature.warning()).sorted()
 }
 
 // The radius of the circle through three places, which is negative if they turn right.
@@ -55,6 +61,20 @@ test "a tape measure on the ground agrees with each bend's note" (id: RallyId, l
     radius = signed_radius(at[0], at[1], at[2])
     expect (radius > 0.0) == (side == Side.left)
     expect [60.0, 33.0, 20.0].count(limit => radius.abs() < limit) == Int(severity)
+  }
+}
+
+test "a tape measure finds 30 easy meters and then a hairpin, wherever a bend tightens" (
+  number: RallyNumber,
+) {
+  road = Stage(masters(number), each(Leg.dusk, Leg.night)).road
+  for side in Side.all {
+    note = road.notes.first_where(it => it.feature == :tightens(side)) else panic("there's none")
+    at = road.points[note.start..=note.end].map(point => point.place)
+    radii =
+      List.filled_by(at.size - 2, i => F64(side.sign) * signed_radius(at[i], at[i + 1], at[i + 2]))
+    expect radii[..30].all(radius => radius > 60.0)
+      and radii[30..].any(radius => 0.0 < radius < 20.0)
   }
 }
 
@@ -79,13 +99,27 @@ test "wherever the road has no note, a tape measure finds it straight" (id: Rall
   }
 }
 
-test "every stage has every kind of bend, and all three hazards join from stage 2" (
+test "every stage has every kind of bend, and the class's other features join from stage 2" (
   id: RallyId,
   leg: Leg,
 ) {
   kinds = Set.of(Stage(id, leg).road.notes.map(note => note.feature))
-  expect kinds.size == if leg == :dawn { 8 } else { 11 }
+  expect kinds.size == if leg == :dawn { 8 } else if id.class == :club { 11 } else { 13 }
   expect leg != :dawn or not Hazard.all.any(hazard => kinds.has(:hazard(hazard)))
+  expect kinds.count(feature => feature is :bend(_, _)) == 8
+}
+
+test "every Masters stage has at least two linked pairs" (number: RallyNumber, leg: Leg) {
+  bends = Stage(masters(number), leg).road.notes.filter(note => note.feature.side() is not none)
+  var pairs = 0
+  for i in 1..bends.size {
+    (first, second) = (bends[i - 1], bends[i])
+    if second.start - first.end <= 5 and first.feature.side() != second.feature.side() {
+      pairs += 1
+    }
+  }
+
+  expect pairs >= 2
 }
 
 test "each pattern is used in at least a quarter of all Masters rallies" {

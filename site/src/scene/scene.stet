@@ -50,7 +50,7 @@ fn catch_up(rate: F64, seconds: F64) -> F64 { 1.0 - (-rate * seconds).exp() }
 pub fn Scene.paint(self, pen: CanvasRenderingContext2D, size: Vector, run: Run, cars: Cars) {
   // Nothing that shows where the road goes, or what's on it, is painted further along it than the
   // stage's sight.
-  spec furthest = run.car.meter + run.stage.leg.sight - piece
+  spec furthest = run.car.meter + run.stage.sight() - piece
   claim before ground.paint_piece(_, _, meter, _) { meter <= furthest }
   claim before ground.paint_water(_, _, meter, _) { meter <= furthest }
   claim before roadside.paint_wall(_, _, meter, _, _) { meter <= furthest }
@@ -59,7 +59,7 @@ pub fn Scene.paint(self, pen: CanvasRenderingContext2D, size: Vector, run: Run, 
   claim before props.paint(prop: prop) { prop.kind != :spectator or prop.meter <= furthest }
 
   camera = Camera(cars.player.place, @heading, size.x, size.y, @rush)
-  painter = Painter { pen, camera, weather: Weather.of(run.stage.leg) }
+  painter = Painter { pen, camera, weather: Weather.of(run.stage) }
   (road, car) = (run.stage.road, run.car)
   stretch = Stretch(run)
   stance = Stance {

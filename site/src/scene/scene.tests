@@ -12,7 +12,7 @@ fn solids_in_view(scene: Scene, run: Run, ghost: Pose) -> List<Solid> {
 }
 
 fn is_near_enough_to_see(place: Vector, run: Run) -> Bool {
-  (place - run.car.place).length() < F64(run.stage.leg.sight)
+  (place - run.car.place).length() < F64(run.stage.sight())
 }
 
 // The Vicar is slow, so his calls come late. This calls `look` five times a second.

@@ -16,7 +16,7 @@ pub type Stretch {
 
 pub fn Stretch.new(run: Run) -> Stretch {
   // It goes as far as this stage's fog allows, and no further.
-  claim result.to + piece == min(run.car.meter + run.stage.leg.sight, run.stage.road.last_meter())
+  claim result.to + piece == min(run.car.meter + run.stage.sight(), run.stage.road.last_meter())
 
   // Every feature that it reaches has been called.
   claim every note in run.stage.road.notes {
@@ -25,7 +25,7 @@ pub fn Stretch.new(run: Run) -> Stretch {
     }
   }
 
-  (car_meter, sight) = (run.car.meter, run.stage.leg.sight)
+  (car_meter, sight) = (run.car.meter, run.stage.sight())
   from = max(car_meter - 44, 0) / piece * piece
   Stretch {
     from,
@@ -44,8 +44,8 @@ pub fn Stretch.pieces(self) -> List<Int> {
   List.filled_by((@to - @from) / piece + 1, i => @from + i * piece)
 }
 
-// This goes from 0 to 1 over the last few meters at either end.
+// This goes from 0 to 1 over the last few meters at either end, and fewer in a thick fog.
 pub fn Stretch.fade(self, meter: Int) -> F64 {
   left = min(@car_meter + @sight - piece - meter, meter - @car_meter + 44)
-  (1.0 - F64(left) / 12.0).clamp(0.0, 1.0)
+  (1.0 - F64(left) / F64(min(@sight / 3, 12))).clamp(0.0, 1.0)
 }

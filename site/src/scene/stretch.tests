@@ -1,10 +1,10 @@
-import ../rules/class { club }
+import ../rules/class { club, masters }
 import ../rules/rival { Rival }
 import ../rules/stage { Leg, Stage }
 
 test "the road is drawn with no gaps, from behind the car to the edge of the fog" {
-  leg = each(Leg.all)
-  var run = Run(Stage(club(1), leg), stage.code_of(club(1)))
+  (id, leg) = (each(club(1), masters(1)), each(Leg.all))
+  var run = Run(Stage(id, leg), stage.code_of(id))
   while not run.is_over() {
     run.tick(Rival.baron.controls(run.car, run.stage.road))
     stretch = Stretch(run)
@@ -12,7 +12,8 @@ test "the road is drawn with no gaps, from behind the car to the edge of the fog
     for i in 1..meters.size { expect meters[i] == meters[i - 1] + piece }
     far_end = meters[meters.size - 1] + piece
     expect meters[0] <= here - 20
-      and far_end >= min(here + leg.sight, run.stage.road.last_meter()) - 1
-    expect stretch.fade(here) == 0.0 and stretch.fade(here + leg.sight) == 1.0
+      and far_end >= min(here + run.stage.sight(), run.stage.road.last_meter()) - 1
+    expect stretch.fade(here) == 0.0 and stretch.fade(here + run.stage.sight()) == 1.0
+    expect stretch.fade(here + run.stage.sight() / 2) == 0.0
   }
 }
