@@ -39,8 +39,15 @@ pub fn start_rally(id: RallyId, opponent: Opponent) {
   @rally = Rally(id)
   @opponent = opponent
   @ghost = opponents.ghost_of(opponent, id)
-  router.replace("?rally={id.number}")
+  show_address(id)
   line_up()
+}
+
+fn show_address(id: RallyId) {
+  match id.class {
+    :club => router.replace("?rally={id.number}")
+    :masters => router.replace("?rally={id.number}&class=masters")
+  }
 }
 
 pub action start_from_title(id: RallyId, opponent: Opponent) {
@@ -70,7 +77,7 @@ pub fn reopen(save: Save) {
   @rally = save.rally()
   @opponent = save.opponent
   @ghost = save.ghost()
-  router.replace("?rally={save.number}")
+  show_address(save.id())
   @screen = :service
   @starts += 1
 
@@ -100,9 +107,13 @@ pub fn carry_on() {
   }
 }
 
-// Without a number in the address, the title offers a random one.
+// Without a number in the address, the title offers a random one, of the same class.
 pub fn leave_rally() {
-  router.replace("?")
+  match @rally.id.class {
+    :club => router.replace("?")
+    :masters => router.replace("?class=masters")
+  }
+
   show_title()
 }
 

@@ -1,9 +1,11 @@
 import json
 import test_tabs { BrowserTab, becomes_true, css, role, wait }
 import ./helpers { finish_stage, open_notebook, open_title, rally_after, store_rally, text_of }
+import ./rules/class { club, masters }
 import ./rules/ghost { Ghost }
 import ./rules/records { Drive, Records }
 import ./rules/trail { Trail }
+import ./views/times
 
 with test_tabs
 
@@ -60,15 +62,15 @@ test "a rally survives a reload at any point, and then counts for your best" {
   expect offer(tab) == "" and tab.is_visible("8:14.63") and tab.browser_messages().size == 1
   records = json.decode<Records>(tab.stored(:local, "records") else panic("no records"))
   expect records.drives[0].trails.map(it => it.poses[..700].list())
-    == rally_after(1, 3).runs.map(run => run.trail().poses[..700].list())
+    == rally_after(club(1), 3).runs.map(run => run.trail().poses[..700].list())
 }
 
 test "the gap to your best stays, though the last stage has just replaced that best" {
   set_time_limit(3m)
   tab = open_title("/")
-  trails = rally_after(1, 3).runs.map(run => Trail { ..run.trail(), ticks: 20_000 })
+  trails = rally_after(club(1), 3).runs.map(run => Trail { ..run.trail(), ticks: 20_000 })
   tab.store(:local, "records", json.encode(Records { drives: [Drive { number: 1, trails }] }))
-  save = Save.of(rally_after(1, 2), :own_best, Ghost { name: "Your best", trails })
+  save = Save.of(rally_after(club(1), 2), :own_best, Ghost { name: "Your best", trails })
   tab.store(:unsent, "rally", json.encode(save))
   tab.click("Carry on with rally 1")
   tab.click("On to stage 3")
@@ -84,7 +86,7 @@ test "the gap to your best stays, though the last stage has just replaced that b
 
 test "a guess that's changed or rubbed out is saved at once" {
   set_time_limit(120s)
-  tab = open_notebook(rally_after(1, 1))
+  tab = open_notebook(rally_after(club(1), 1))
   for (choice, kept) in [("Jump", "Jump"), ("Easy left", "Easy left"), ("No idea yet", "")] {
     tab.type(swans, choice)
     tab.reload()
@@ -95,7 +97,7 @@ test "a guess that's changed or rubbed out is saved at once" {
 
 test "a save that can't be read is ignored, and costs no record" {
   set_time_limit(120s)
-  finished = rally_after(1, 3)
+  finished = rally_after(club(1), 3)
   trails = finished.runs.map(run => run.trail())
   records = json.encode(Records { drives: [Drive { number: 1, trails }] })
   good = json.encode(Save.of(finished, :own_best, Ghost { name: "Your best", trails }))
@@ -120,7 +122,7 @@ test "a save that can't be read is ignored, and costs no record" {
 
 test "if saving fails the game plays on, and the browser asks until it works again" {
   set_time_limit(120s)
-  tab = open_notebook(rally_after(1, 1))
+  tab = open_notebook(rally_after(club(1), 1))
   tab.set_storage_full(true)
   tab.type(swans, "Jump")
   expect tab.value(swans) == "Jump" and tab.count(role(:alert)) == 1
@@ -143,12 +145,12 @@ test "if saving fails the game plays on, and the browser asks until it works aga
 
 test "with two tabs, the latest save wins, and a phrase book drops only its own rally" {
   set_time_limit(120s)
-  first = open_notebook(rally_after(1, 3))
+  first = open_notebook(rally_after(club(1), 3))
   second = open_title("/")
-  store_rally(second, rally_after(4321, 1))
+  store_rally(second, rally_after(club(4321), 1))
   second.click("Carry on with rally 4321")
   watcher = open_title("/")
-  guess = "Meaning of “{rally_after(4321, 1).compliments_heard()[0].words()}”"
+  guess = "Meaning of “{rally_after(club(4321), 1).compliments_heard()[0].words()}”"
 
   first.type(swans, "Jump")
   expect offer(watcher) == "Carry on with rally 1"
@@ -176,7 +178,7 @@ test "the browser asks before the page is left during a stage, and not on the ti
 
 test "giving up in stage 1 doesn't ask, and leaves another tab's save alone" {
   tab = helpers.start_rally()
-  store_rally(tab, rally_after(1, 1))
+  store_rally(tab, rally_after(club(1), 1))
   tab.click("Pause")
   tab.click("Give up the rally")
   expect offer(tab) == "Carry on with rally 1"
@@ -201,7 +203,7 @@ test "giving up asks as soon as the car has crossed the first finish line" {
 
 test "giving up a later stage asks, and only agreeing loses the rally" {
   set_time_limit(120s)
-  tab = open_notebook(rally_after(1, 1))
+  tab = open_notebook(rally_after(club(1), 1))
   tab.click("On to stage 2")
   tab.click("Pause")
   (paused, save) = (tab.screen(), tab.stored(:unsent, "rally"))
@@ -234,7 +236,7 @@ test "starting a rally asks about the one that's saved, even if it's the same" {
   set_time_limit(120s)
   number = each("2", "1")
   tab = open_title("/?rally={number}")
-  store_rally(tab, rally_after(1, 1))
+  store_rally(tab, rally_after(club(1), 1))
   tab.click("The Baron")
   tab.press_in("Rally number", "enter")
   expect tab.is_visible("Start afresh, and lose rally 1?") and tab.is_focused("Keep rally 1")
@@ -257,9 +259,9 @@ test "starting a rally asks about the one that's saved, even if it's the same" {
 test "agreeing drops only the rally that the question named" {
   set_time_limit(120s)
   tab = open_title("/?rally=2")
-  store_rally(tab, rally_after(1, 1))
+  store_rally(tab, rally_after(club(1), 1))
   tab.click("Start the rally")
-  store_rally(tab, rally_after(4321, 1))
+  store_rally(tab, rally_after(club(4321), 1))
   tab.click("Start afresh")
   tab.reload()
   expect offer(tab) == "Carry on with rally 4321"
@@ -267,7 +269,7 @@ test "agreeing drops only the rally that the question named" {
 
 test "a rally that was never saved can be given up all the same" {
   set_time_limit(120s)
-  tab = open_notebook(rally_after(1, 1))
+  tab = open_notebook(rally_after(club(1), 1))
   tab.store(:unsent, "rally", none)
   tab.set_storage_full(true)
   tab.type(swans, "Jump")
@@ -276,4 +278,83 @@ test "a rally that was never saved can be given up all the same" {
   tab.click("Give up the rally")
   tab.click("Give it up")
   expect offer(tab) == ""
+}
+
+// This is how the page wrote a trail, a best for rally 1 and a saved rally 2, before it had
+// classes.
+const old_trail =
+  `{"poses":[{"place":{"x":20,"y":0},"heading":0,"height":0,"meter":20}],"ticks":9000}`
+
+const old_trails = "[{old_trail},{old_trail},{old_trail}]"
+const old_records = `{"drives":[{"number":1,"trails":` + old_trails + "}]}"
+
+const old_save = `{"number":2,"opponent":{"rival":"duchess"},"ghost_trails":`
+  + old_trails
+  + `,"stages":[{"trail":`
+  + old_trail
+  + `,"crashes":2}],`
+  + `"guesses":[[{"topic":"eyes","warmth":"fond"},{"bend":["left","tight"]}]]}`
+
+fn open_with_old_data(address: Str) -> BrowserTab {
+  tab = open_title(address)
+  tab.store(:local, "records", old_records)
+  tab.store(:unsent, "rally", old_save)
+  tab.reload()
+  tab
+}
+
+test "a best and a rally from before there were classes are Club's" {
+  set_time_limit(120s)
+  tab = open_with_old_data("/?rally=1")
+  expect tab.is_visible("Your best") and tab.is_visible("4:30.00")
+  tab.click("Masters")
+  expect not tab.is_visible("Your best")
+  tab.click("Carry on with rally 2")
+  expect tab.address() == "/?rally=2" and text_of(tab, ".figures dd") == "1:30.00|+0.00|2"
+  expect tab.value("Meaning of “You have such kind eyes.”") == "Tight left"
+
+  tab.visit("/?rally=2&class=masters")
+  tab.click("Start the rally")
+  expect tab.is_visible("Start afresh, and lose rally 2?") and tab.is_focused("Keep rally 2")
+}
+
+test "each class shows its own best for a number, and races that ghost" {
+  set_time_limit(3m)
+  tab = open_with_old_data("/")
+  finished = rally_after(masters(1), 3)
+  store_rally(tab, finished)
+  tab.click("Carry on with Masters rally 1")
+  expect tab.address() == "/?rally=1&class=masters"
+  tab.click("Open the phrase book")
+  expect tab.is_visible("Masters rally 1 complete")
+  tab.click("A new rally")
+  expect tab.is_checked("Masters") and tab.value("Rally number") != "1"
+
+  tab.type("Rally number", "1")
+  (class, best, other): (Text, Text, Text) = each(
+    ("Club", "4:30.00", times.stopwatch(finished.time())),
+    ("Masters", times.stopwatch(finished.time()), "4:30.00"),
+  )
+  tab.click(class)
+  expect tab.is_visible(best) and not tab.is_visible(other)
+  tab.click("Your best")
+  tab.click("Start the rally")
+  tab.key_down("up")
+  wait(7s)
+
+  // The old ghost is counted as taking 90 seconds to get anywhere, and the new one drove like this.
+  expect text_of(tab, ".gap small").ends_with("your best")
+  expect text_of(tab, "#gap").contains(if class == "Club" { "−8" } else { "0.0" })
+}
+
+test "giving up a Masters rally names it, and leaves the Club rally of its number alone" {
+  set_time_limit(120s)
+  tab = open_notebook(rally_after(masters(1), 1))
+  tab.click("On to stage 2")
+  store_rally(tab, rally_after(club(1), 1))
+  tab.click("Pause")
+  tab.click("Give up the rally")
+  expect tab.is_visible("Give up Masters rally 1?") and tab.is_focused("Keep Masters rally 1")
+  tab.click("Give it up")
+  expect offer(tab) == "Carry on with rally 1"
 }

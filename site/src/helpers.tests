@@ -2,7 +2,7 @@
 import json
 import test_tabs { BrowserTab, becomes_true, css, open_blank_tab, wait }
 import ./rules/car { Controls }
-import ./rules/class { RallyNumber, club }
+import ./rules/class { RallyId, club }
 import ./rules/feature { Severity }
 import ./rules/ghost { Ghost }
 import ./rules/rally { Rally }
@@ -96,8 +96,8 @@ pub fn drive_flat_out(tab: BrowserTab, leg: Leg, look: fn(Run)) {
 }
 
 // A rally after this many stages that were driven flat out.
-pub fn rally_after(number: RallyNumber, stages: Int) -> Rally {
-  var rally = Rally(club(number))
+pub fn rally_after(id: RallyId, stages: Int) -> Rally {
+  var rally = Rally(id)
   for _ in 0..stages {
     rally.start_next_stage()
     while not rally.run().is_over() { rally.tick(Controls { throttle: true }) }

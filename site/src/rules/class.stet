@@ -2,8 +2,8 @@
 import ./feature { Feature, all_features }
 
 pub table Class | title: Str | manner: Str {
-  club          | "Club"     | "He drops hints"
-  masters       | "Masters"  | "Thicker fog, no hints"
+  club          | "Club"     | "A gentle introduction"
+  masters       | "Masters"  | "Understand him, or lose"
 }
 
 pub fn Class.has(self, feature: Feature) -> Bool { self == :masters or feature is not :tightens(_) }

@@ -10,7 +10,7 @@ test "the results say when a drive is too long to keep, which 20 minutes exactly
   set_time_limit(120s)
   (last_stage, in_all, is_too_long): (u32, Text, Bool) =
     each((40_000, "20:00.00", false), (40_001, "20:00.01", true))
-  trail = rally_after(4321, 1).run().trail()
+  trail = rally_after(club(4321), 1).run().trail()
   outcomes = [40_000, 40_000, last_stage].map(ticks => Outcome {
     trail: Trail { ..trail, ticks },
     crashes: 0,

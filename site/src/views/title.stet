@@ -1,9 +1,9 @@
-// The first screen, where a rally and a ghost are chosen.
+// The first screen, where a class, a rally and a ghost are chosen.
 import icons { Icon }
 import router
 import ../game
 import ../opponents
-import ../rules/class { RallyNumber, club }
+import ../rules/class { Class, RallyId, RallyNumber }
 import ../rules/rival { Rival }
 import ../unfinished
 import ./calls { Calls }
@@ -15,26 +15,38 @@ fn random_number() -> RallyNumber { 1 + Random.below(9999) }
 // A link can name the rally, so that friends can drive the same one.
 fn linked_number() -> RallyNumber? { RallyNumber.of(try (try router.query("rally")).to_int()) }
 
+fn linked_class() -> Class {
+  if router.query("class") == "masters" { :masters } else { :club }
+}
+
 pub view Title() {
   var number: RallyNumber? = linked_number() else random_number()
+  var class = linked_class()
   var wish = game.opponent
-  live best = if @number is some(number) { opponents.best_time(club(number)) } else { none }
+  live id = @number.map(number => RallyId { class: @class, number })
+  live best = if @id is some(id) { opponents.best_time(id) } else { none }
   live opponent = if @wish == :own_best and @best is none { opponents.usual } else { @wish }
 
   <div class="title">
-    <form
-      class="paper"
-      on.submit={if @number is some(number) { game.start_from_title(club(number), @opponent) }}
-    >
+    <form class="paper" on.submit={if @id is some(id) { game.start_from_title(id, @opponent) }}>
       <h1><small>"The Very Polite"</small> " Navigator"</h1>
       <p>
         "The fog is thick, and your navigator knows every bend. Sadly, his translator turns all his warnings into compliments."
       </p>
       <p>
-        "Your "
-        <b>"hair"</b>
-        " might mean left. "
-        <b>"The warmer the praise, the tighter the corner."</b>
+        match @class {
+          :club => {
+            "Your "
+            <b>"hair"</b>
+            " might mean left. "
+            <b>"The warmer the praise, the tighter the corner."</b>
+          }
+          :masters => {
+            "In Masters, "
+            <b>"the pattern of his praise is secret,"</b>
+            " so take nothing for granted."
+          }
+        }
         " Every rally has its own code, and you have three stages to crack it."
       </p>
       if unfinished.saved is some(save) {
@@ -43,9 +55,22 @@ pub view Title() {
         </button>
       }
       <fieldset>
+        <legend class="sr-only">"Class"</legend>
+        for class in Class.all {
+          <Choice
+            group="class"
+            title={class.title}
+            note={class.manner}
+            is_chosen={@class == class}
+            on.choose={@class = class}
+          />
+        }
+      </fieldset>
+      <fieldset>
         <legend>"A ghost to chase"</legend>
         for rival in Rival.all {
           <Choice
+            group="ghost"
             title={rival.title}
             note={rival.manner}
             is_chosen={@opponent == :rival(rival)}
@@ -54,6 +79,7 @@ pub view Title() {
         }
         if @best is some(time) {
           <Choice
+            group="ghost"
             title="Your best"
             note={times.stopwatch(time)}
             is_chosen={@opponent == :own_best}
@@ -83,11 +109,11 @@ pub view Title() {
   </div>
 }
 
-view Choice(title: Str, note: Str, is_chosen: Bool, on.choose) {
+view Choice(group: Literal, title: Str, note: Str, is_chosen: Bool, on.choose) {
   <label>
     <input
       type="radio"
-      name="ghost"
+      name={group}
       aria-label={title}
       checked={is_chosen}
       on.change={on.choose()}

@@ -1,5 +1,6 @@
 import test_tabs { css, in_row }
 import ../helpers { open_notebook, rally_after }
+import ../rules/class { club }
 
 // One viewer's judgment of what each picture shows, so a new one has to be judged here.
 table subject(picture: Str) -> Str {
@@ -11,7 +12,7 @@ table subject(picture: Str) -> Str {
 
 test "each hazard's sign shows that hazard" with test_tabs {
   set_time_limit(120s)
-  tab = open_notebook(rally_after(4321, 3))
+  tab = open_notebook(rally_after(club(4321), 3))
   tab.click("Open the phrase book")
   for (words, warning, picture) in [
     ("Angels hear your voice and resign!", "Jump", "a ramp"),
