@@ -28,6 +28,9 @@ pub view PhraseBook() {
       <Results/>
       <div>
         <h2>"The phrase book"</h2>
+        if game.rally.id.class == :masters {
+          <p class="pattern">"The pattern: " <b>{game.rally.code.pattern().rule}</b></p>
+        }
         <data_table.Table table={@table} label="The phrase book" class="book" cards={false}>
           view cell(line, field) {
             entry = @entries[line.position]

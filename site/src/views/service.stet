@@ -1,5 +1,6 @@
 // The stop after a stage, with its time, its map and the driver's notebook.
 import ../game
+import ../rules/code { Pattern }
 import ../unfinished
 import ./map { StageMap }
 import ./notebook { Notebook }
@@ -43,11 +44,14 @@ pub view Service() {
             <p>
               "Pencil in a guess, and it'll show beside that compliment as you drive, right or wrong."
             </p>
-            <p>
-              "Jumps, water splashes and narrow roads have compliments of their own, whose warmth means nothing."
-            </p>
+            if run.stage.class == :club {
+              <p>
+                "Jumps, water splashes and narrow roads have compliments of their own, whose warmth means nothing."
+              </p>
+            }
           }
         </hgroup>
+        if run.stage.class == :masters { <Patterns/> }
         <Notebook chosen={edit @chosen}/>
         if unfinished.has_failed {
           <p class="danger" role="alert">"This browser couldn't save the rally, so kindly stay."</p>
@@ -64,5 +68,18 @@ pub view Service() {
         </footer>
       </div>
     </section>
+  </div>
+}
+
+// This is the same whichever pattern is in use.
+view Patterns() {
+  <div class="patterns muted">
+    <p>"The eight bends follow one of three patterns:"</p>
+    <ol>
+      for pattern in Pattern.all { <li>{pattern.rule}</li> }
+    </ol>
+    <p>
+      "Jumps, water splashes, narrow roads and bends that tighten have topics of their own, whose warmth means nothing."
+    </p>
   </div>
 }
