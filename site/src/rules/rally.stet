@@ -1,4 +1,5 @@
-// A whole rally: three runs under one code, the driver's guesses at it, and the phrase book.
+// A whole rally: three runs under one code, the driver's guesses and questions about it, and the
+// phrase book.
 import ./car { Controls }
 import ./class { RallyId }
 import ./code { Code }
@@ -6,6 +7,15 @@ import ./compliment { Compliment }
 import ./feature { Feature, all_features }
 import ./run { Outcome, Run }
 import ./stage { Leg, Stage }
+import ./survey { Note }
+
+const questions_a_stop = 2
+
+// `stop` is the stage after which it was asked.
+pub data Question { compliment: Compliment, stop: Leg }
+
+pub type Questions = List<Question>
+  where Leg.all.all(leg => it.count(question => question.stop == leg) <= questions_a_stop)
 
 // `runs` has one for each stage so far, and the last is the one that's being driven.
 pub type Rally {
@@ -13,6 +23,7 @@ pub type Rally {
   pub readonly code: Code,
   pub readonly runs: List<Run>,
   pub readonly guesses: Map<Compliment, Feature> = Map(),
+  pub readonly questions: List<Question> = [],
 }
   claim 1 <= @runs.size <= 3
   claim every run in @runs { run.navigator.code == @code }
@@ -25,9 +36,12 @@ pub type Rally {
   // rally.
   claim @code == stage.code_of(@id)
   claim every run in @runs { identical(run.stage, Stage(@id, run.stage.leg)) }
+  // No stop ever has more than two questions.
+  claim every leg: Leg { @questions.count(question => question.stop == leg) <= 2 }
 
 pub fn Rally.new(id: RallyId) -> Rally {
   claim result.id == id and result.runs.size == 1 and result.guesses.is_empty()
+  claim result.questions.is_empty()
 
   code = stage.code_of(id)
   Rally { id, code, runs: [Run(Stage(id, :dawn), code)] }
@@ -38,15 +52,16 @@ pub fn Rally.after(
   id: RallyId,
   outcomes: [Outcome],
   take guesses: Map<Compliment, Feature>,
+  take questions: Questions,
 ) -> Rally {
   require 1 <= outcomes.size <= 3
-  claim result.id == id and identical(result.guesses, guesses)
+  claim result.id == id and identical(result.guesses, guesses) and result.questions == questions
   claim result.runs.size == outcomes.size
   claim every i, run in result.runs { run.is_over() and identical(run.outcome(), outcomes[i]) }
 
   code = stage.code_of(id)
   runs = List.filled_by(outcomes.size, i => Run.finished(Stage(id, Leg.all[i]), code, outcomes[i]))
-  Rally { id, code, runs, guesses }
+  Rally { id, code, runs, guesses, questions }
 }
 
 pub fn Rally.run(self) -> read Run { @runs[@runs.size - 1] }
@@ -73,6 +88,7 @@ pub fn Rally.restart_stage(edit self) {
 spec fn Rally.keeps_all_but_the_last_run_of(self, before: Rally) -> Bool {
   @id == before.id
     and identical(@guesses, before.guesses)
+    and @questions == before.questions
     and @runs.size == before.runs.size
     and every i in 0..@runs.size - 1 { identical(@runs[i], before.runs[i]) }
 }
@@ -80,7 +96,7 @@ spec fn Rally.keeps_all_but_the_last_run_of(self, before: Rally) -> Bool {
 // Does nothing until the stage before it is over.
 pub fn Rally.start_next_stage(edit self) {
   claim @code == old @code
-  claim @id == old @id and identical(@guesses, old @guesses)
+  claim @id == old @id and identical(@guesses, old @guesses) and @questions == old @questions
   claim @runs.size == if old @run().is_over() { min(old @runs.size + 1, 3) } else { old @runs.size }
   claim every i, run in old @runs { identical(@runs[i], run) }
 
@@ -90,7 +106,7 @@ pub fn Rally.start_next_stage(edit self) {
 
 pub fn Rally.guess(edit self, compliment: Compliment, feature: Feature?) {
   claim @code == old @code
-  claim @id == old @id and identical(@runs, old @runs)
+  claim @id == old @id and identical(@runs, old @runs) and @questions == old @questions
   claim every other: Compliment {
     @guesses.get(other) == if other == compliment { feature } else { old @guesses.get(other) }
   }
@@ -127,6 +143,48 @@ pub fn Rally.compliments_heard(self) -> List<Compliment> {
     .map(feature => @code.translate(feature))
     .filter(compliment => @times_heard(compliment) > 0)
     .sorted_by(compliment => (Int(compliment.topic), Int(compliment.warmth)))
+}
+
+pub fn Rally.has_asked_about(self, compliment: Compliment) -> Bool {
+  @questions.any(question => question.compliment == compliment)
+}
+
+// Only Masters has questions, and only at the stop after a stage.
+pub fn Rally.questions_left(self) -> Int {
+  if @id.class == :club or not @run().is_over() { return 0 }
+  questions_a_stop - @questions.count(question => question.stop == @run().stage.leg)
+}
+
+// Does nothing if there's no question left, or if the answer is already known.
+pub fn Rally.ask(edit self, compliment: Compliment) {
+  spec stop = (old @run()).stage.leg
+  spec is_allowed = old @id.class == :masters
+    and old @run().is_over()
+    and (old @questions).count(question => question.stop == stop) < 2
+    and every question in old @questions { question.compliment != compliment }
+  claim @questions
+    == if is_allowed { old @questions + [Question { compliment, stop }] } else { old @questions }
+
+  // Asking makes no guess, and changes nothing else.
+  claim @id == old @id and identical(@runs, old @runs) and identical(@guesses, old @guesses)
+
+  if @questions_left() > 0 and not @has_asked_about(compliment) {
+    @questions.push(Question { compliment, stop: @run().stage.leg })
+  }
+}
+
+// The parts of the latest stage that light up on its map, when a compliment is pointed at.
+pub fn Rally.lit_by(self, compliment: Compliment) -> List<Note> {
+  spec is_secret = @id.class == :masters
+    and every question in @questions { question.compliment != compliment }
+  claim if is_secret { result.is_empty() }
+  claim every note in result { @code.translate(note.feature) == compliment }
+  claim every call in @run().navigator.calls {
+    if call.compliment == compliment and not is_secret { result.has(call.note) }
+  }
+
+  if @id.class == :masters and not @has_asked_about(compliment) { return [] }
+  @run().navigator.calls.filter(call => call.compliment == compliment).map(call => call.note)
 }
 
 pub data Entry { compliment: Compliment, meaning: Feature, guess: Feature? }

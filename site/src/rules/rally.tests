@@ -1,5 +1,7 @@
-import ./class { club }
+import ./class { club, masters }
+import ./ghost { Ghost }
 import ./rival { Rival }
+import ./save { Save }
 
 fn finish_stage(edit rally: Rally) {
   while not rally.run().is_over() {
@@ -54,4 +56,59 @@ test "the latest guess is the one that's marked" {
   rally.guess(ford, none)
   expect rally.phrase_book().filter(entry => entry.is_solved()).map(entry => entry.compliment)
     == [jump]
+}
+
+fn compliments_that_light(rally: Rally) -> Set<Compliment> {
+  Set.of(rally.compliments_heard().filter(compliment => not rally.lit_by(compliment).is_empty()))
+}
+
+test "Club has no questions, and every compliment lights its map" {
+  var rally = Rally(club(12))
+  finish_stage(edit rally)
+  rally.ask(rally.compliments_heard()[0])
+  expect rally.questions_left() == 0 and rally.questions == []
+  expect compliments_that_light(rally).size == 8
+}
+
+test "nothing can be asked during a stage" {
+  var rally = Rally(masters(1))
+  rally.ask(rally.code.translate(:bend(:left, :easy)))
+  expect rally.questions_left() == 0 and rally.questions == []
+}
+
+type Step = ask(row: u8) | guess(row: u8) | reload | drive_again | drive_on
+type Steps = List<Step> where it.size <= 16
+
+test "whatever the player does, the map answers just two new questions at each stop" (
+  steps: Steps,
+) {
+  set_time_limit(120s)
+  var rally = Rally(masters(2)), known = Set<Compliment>(), left = 2
+  finish_stage(edit rally)
+  for step in steps + [:ask(0), :ask(1), :ask(0), :ask(2)] {
+    heard = rally.compliments_heard()
+    match step {
+      :ask(row) => {
+        compliment = heard[Int(row) % heard.size]
+        rally.ask(compliment)
+        if left > 0 and not known.has(compliment) {
+          known.add(compliment)
+          left -= 1
+        }
+      }
+      :guess(row) => rally.guess(heard[Int(row) % heard.size], :bend(:left, :easy))
+      :reload => {
+        ghost = Ghost { name: "", trails: List.filled(3, rally.run().trail()) }
+        rally = Save.of(rally, :own_best, ghost).rally()
+      }
+      :drive_again => rally.restart_stage()
+      :drive_on => {
+        if rally.runs.size < 3 { left = 2 }
+        rally.start_next_stage()
+      }
+    }
+
+    finish_stage(edit rally)
+    expect compliments_that_light(rally) == known and rally.questions_left() == left
+  }
 }

@@ -68,7 +68,7 @@ test "eight of the slowest drives and a saved rally fit in a browser's five mill
 
   // The largest save is of such a drive, in chase of another.
   trails = records.drives[0].trails
-  rally = Rally.after(club(9), trails.map(trail => Outcome { trail, crashes: 999 }), Map())
+  rally = Rally.after(club(9), trails.map(trail => Outcome { trail, crashes: 999 }), Map(), [])
   save = Save.of(rally, :own_best, Ghost { name: "Your best", trails })
   expect save.stages[2].trail == trails[2] and saved.size + json.encode(save).size < 5_000_000
 }

@@ -4,7 +4,7 @@ import ./class { Class, RallyId, RallyNumber }
 import ./compliment { Compliment }
 import ./feature { Feature }
 import ./ghost { Ghost, Opponent }
-import ./rally { Rally }
+import ./rally { Questions, Rally }
 import ./records
 import ./run { Outcome, Run }
 import ./trail { Trail }
@@ -18,6 +18,7 @@ pub data Save {
   ghost_trails: List<Trail>,
   stages: List<Outcome>,
   guesses: Map<Compliment, Feature>,
+  questions: Questions = [],
 } where ghost_trails.size == 3 and 1 <= stages.size <= 3
 
 pub Save is Json
@@ -37,6 +38,7 @@ pub fn Save.of(rally: Rally, opponent: Opponent, ghost: Ghost) -> Save {
     ghost_trails: ghost.trails,
     stages,
     guesses: rally.guesses,
+    questions: rally.questions,
   }
 }
 
@@ -45,7 +47,7 @@ fn without_poses(outcome: Outcome) -> Outcome {
 }
 
 pub fn Save.id(self) -> RallyId { RallyId { class: @class, number: @number } }
-pub fn Save.rally(self) -> Rally { Rally.after(@id(), @stages, @guesses) }
+pub fn Save.rally(self) -> Rally { Rally.after(@id(), @stages, @guesses, @questions) }
 pub fn Save.ghost(self) -> Ghost { Ghost { name: @opponent.title(), trails: @ghost_trails } }
 
 pub proof fn a_rally_carries_on_as_it_was(before: Rally, opponent: Opponent, ghost: Ghost) {
@@ -55,6 +57,7 @@ pub proof fn a_rally_carries_on_as_it_was(before: Rally, opponent: Opponent, gho
       after.id == before.id
         and after.code == before.code
         and identical(after.guesses, before.guesses)
+        and after.questions == before.questions
         and after.run().is_over()
         and after.runs.size == before.runs.size
         and every i, run in before.runs {

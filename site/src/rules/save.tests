@@ -22,7 +22,11 @@ test "a rally that's reloaded after each stage goes just as one that isn't" {
     unguessed = heard.filter(it => not straight.guesses.has(it))
     straight.guess(unguessed[0], :bend(:left, :tight))
     broken.guess(unguessed[0], :bend(:left, :tight))
+    straight.ask(unguessed[1])
+    broken.ask(unguessed[1])
     broken = reloaded(broken)
+    expect broken.questions == straight.questions
+    expect broken.questions_left() == straight.questions_left()
     expect broken.compliments_heard() == heard and broken.guesses == straight.guesses
     expect broken.runs.map(run => run.outcome()) == straight.runs.map(run => run.outcome())
   }
@@ -45,4 +49,14 @@ test "an hour on the start line doesn't make a save any larger" {
   finish_stage(edit rally)
   expect reloaded(rally).run().trail().poses.size == 1
   expect reloaded(rally).time() == rally.time() > 360_000
+}
+
+test "a save with three questions at one stop can't be read" {
+  var rally = Rally(masters(1))
+  finish_stage(edit rally)
+  text = json.encode(Save.of(rally, :rival(:baron), Ghost.of(:baron, rally.id)))
+  question = `{"compliment":{"topic":"hair","warmth":"fond"},"stop":"dawn"}`
+  count = each(2, 3)
+  asked = text.replace(`"questions":[`, `"questions":[` + List.filled(count, question).join(","))
+  expect asked != text and (json.try_decode<Save>(asked) is none) == (count == 3)
 }

@@ -16,7 +16,7 @@ test "the results say when a drive is too long to keep, which 20 minutes exactly
     crashes: 0,
   })
 
-  tab = open_notebook(Rally.after(club(4321), outcomes, Map()))
+  tab = open_notebook(Rally.after(club(4321), outcomes, Map(), []))
   tab.click("Open the phrase book")
   expect tab.texts(css(".times .total"))[1] == in_all
   expect tab.is_visible("This drive took over 20 minutes, so it was too long to keep.")
