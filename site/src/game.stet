@@ -97,6 +97,16 @@ pub fn guess(compliment: Compliment, feature: Feature?) {
   save_rally()
 }
 
+// Returns false, and asks nothing, if a reload would give the question back.
+pub fn ask(compliment: Compliment) -> Bool {
+  var asked = copy @rally
+  asked.ask(compliment)
+  unfinished.keep(Save.of(asked, @opponent, @ghost))
+  if unfinished.is_out_of_date() { return false }
+  @rally = asked
+  true
+}
+
 pub fn carry_on() {
   if @rally.is_over() {
     unfinished.drop(@rally.id)

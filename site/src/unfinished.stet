@@ -14,6 +14,9 @@ pub live has_failed = @slot.has_failed
 
 pub fn keep(take save: Save) { @slot.set(save) }
 
+// Whether a reload would bring back something older than what was last kept.
+pub fn is_out_of_date() -> Bool { @has_failed and Storage.get(:unsent, key) is not none }
+
 // Returns whether the player agreed to lose the rally.
 pub fn ask_to_drop(id: RallyId, question: Str, accept: Str) -> Bool {
   agrees = await dialog.confirm(

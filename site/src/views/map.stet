@@ -1,8 +1,8 @@
 // A map of a stage, which picks out the parts of the road that one compliment stood for.
 import math { pi }
-import ../rules/compliment { Compliment }
 import ../rules/road { Road, start_line }
-import ../rules/run { Run }
+import ../rules/stage { Stage }
+import ../rules/survey { Note }
 import ../rules/vector { Vector, toward }
 
 const width = 480.0
@@ -48,18 +48,17 @@ fn line_through(places: [Vector]) -> Text {
   places.map(place => "{place.x.to_fixed(1)},{place.y.to_fixed(1)}").join(" ")
 }
 
-pub view StageMap(run: Run, chosen: Compliment?) {
-  live places = chart(run.stage.road)
-  finish = run.stage.road.finish_line()
+pub view StageMap(stage: Stage, lit: List<Note>) {
+  live places = chart(stage.road)
+  finish = stage.road.finish_line()
 
-  <svg viewBox="0 0 {width} {height}" role="img" aria-label="A map of {run.stage.name}">
+  <svg viewBox="0 0 {width} {height}" role="img" aria-label="A map of {stage.name}">
     <polyline class="edge" points={line_through(@places[start_line..finish])}/>
     <polyline class="gravel" points={line_through(@places[start_line..finish])}/>
-    for call in run.navigator.calls key call.note.start {
-      if chosen != some(call.compliment) { continue }
-      (from, to) = (@places[call.note.end - 1], @places[call.note.end])
+    for note in lit key note.start {
+      (from, to) = (@places[note.end - 1], @places[note.end])
       <g class="meant">
-        <polyline points={line_through(@places[call.note.start..=call.note.end])}/>
+        <polyline points={line_through(@places[note.start..=note.end])}/>
         <path
           d="M0 -7L12 0L0 7z"
           transform="translate({to.x} {to.y}) rotate({(to - from).heading().to_degrees()})"

@@ -1,4 +1,4 @@
-// The driver's guesses at the code. They aren't marked until the rally is over.
+// The driver's guesses at the code, which aren't marked until the rally is over, and his questions.
 import fields
 import extra/data_table { column }
 import ../game
@@ -8,18 +8,26 @@ import ./words { Slip }
 data Line { words: Text }
 Line is fields.Fields
 
-const columns = [
+const guess_columns: List<data_table.Column> = [
   column("words", "What he said", sortable: false, cell_class: "wrap"),
   column("guess", "What you think he meant", has_data: false),
 ]
 
+const question_column = column("question", "Question", has_data: false)
+
 // `chosen` is the compliment that's being pointed at.
-pub view Notebook(edit chosen: Compliment?) {
+pub view Notebook(edit chosen: Compliment?, on.ask: Compliment) {
+  live columns = if game.rally.id.class == :masters {
+    guess_columns + [question_column]
+  } else {
+    guess_columns
+  }
+
   live heard = game.rally.compliments_heard()
   live table = data_table.table(
     @heard.map(it => Line { words: it.words() }),
     line => line.words,
-    columns,
+    @columns,
     is_paged: false,
   )
 
@@ -36,10 +44,16 @@ pub view Notebook(edit chosen: Compliment?) {
         on.focusin={@chosen = compliment}
       >
         view cell(_, field) {
-          if field == "words" {
-            <Slip compliment={compliment}/>
-          } else {
-            <Guess compliment={compliment}/>
+          match field {
+            "words" => <Slip compliment={compliment}/>
+            "guess" => <Guess compliment={compliment}/>
+            else => <Ask
+              compliment={compliment}
+              on.ask={
+                @chosen = compliment
+                on.ask(compliment)
+              }
+            />
           }
         }
       </data_table.TableRow>
@@ -60,4 +74,20 @@ view Guess(compliment: Compliment) {
       <option value={feature.warning()}>{feature.warning()}</option>
     }
   </select>
+}
+
+// The button stays once it has been pressed, so that the focus isn't lost.
+view Ask(compliment: Compliment, on.ask) {
+  live was_asked = game.rally.has_asked_about(compliment)
+  live label = if @was_asked { "Asked" } else { "Ask" }
+
+  <button
+    class="ask"
+    class.asked={@was_asked}
+    aria-label="{@label} about “{compliment.words()}”"
+    disabled={not @was_asked and game.rally.questions_left() == 0}
+    on.click={if not @was_asked { on.ask() }}
+  >
+    {@label}
+  </button>
 }

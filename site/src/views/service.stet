@@ -8,6 +8,7 @@ import ./times
 
 pub view Service() {
   var chosen = game.rally.compliments_heard().first()
+  var was_refused = false
 
   run = game.rally.run()
   behind = run.ticks_behind(game.ghost.trail(run.stage.leg))
@@ -30,9 +31,15 @@ pub view Service() {
           </div>
           <div><dt>"Walls greeted"</dt><dd>{run.crashes}</dd></div>
         </dl>
-        <StageMap run={run} chosen={@chosen}/>
+        <div class="chart">
+          <StageMap stage={run.stage} lit={@chosen.map(it => game.rally.lit_by(it)) else []}/>
+          if run.stage.class == :masters { <QuestionsLeft was_refused={@was_refused}/> }
+        </div>
         <p class="muted hint">
-          "Point at a compliment to see which parts of the road it was about."
+          match run.stage.class {
+            :club => "Point at a compliment to see which parts of the road it was about."
+            :masters => "Ask about a compliment to see which parts of the road it was about. After that, just point at it. Questions can't be saved up."
+          }
         </p>
       </div>
       <div>
@@ -52,7 +59,7 @@ pub view Service() {
           }
         </hgroup>
         if run.stage.class == :masters { <Patterns/> }
-        <Notebook chosen={edit @chosen}/>
+        <Notebook chosen={edit @chosen} on.ask={@was_refused = not game.ask(value)}/>
         if unfinished.has_failed {
           <p class="danger" role="alert">"This browser couldn't save the rally, so kindly stay."</p>
         }
@@ -69,6 +76,15 @@ pub view Service() {
       </div>
     </section>
   </div>
+}
+
+view QuestionsLeft(was_refused: Bool) {
+  <p class="questions" role="status">
+    <b>"{game.rally.questions_left().with_noun("question", "questions")} left"</b>
+    if was_refused {
+      <span class="danger">" That one couldn't be saved, so it wasn't asked."</span>
+    }
+  </p>
 }
 
 // This is the same whichever pattern is in use.

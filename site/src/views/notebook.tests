@@ -1,0 +1,117 @@
+import test_tabs { BrowserTab, css, wait }
+import ../helpers { finish_stage, open_notebook, open_title, rally_after, text_of }
+import ../rules/class { club, masters }
+import ../rules/stage { Leg, Stage }
+
+with test_tabs
+
+// In Masters rally 1, dancing is left and the garden is right, and cooler is tighter.
+const first_row = "Your dancing harms nobody."
+const second_row = "Your dancing is quite charming."
+
+fn meaning(words: Str) -> Text { "Meaning of “{words}”" }
+fn ask_about(words: Str) -> Text { "Ask about “{words}”" }
+
+// The compliments that light the map when they're pointed at.
+fn rows_that_light(tab: BrowserTab) -> List<Text> {
+  tab.texts(css(".slip")).filter(words => {
+    tab.hover(meaning(words))
+    tab.count(css(".meant")) > 0
+  })
+}
+
+// The lit parts of the map are just those of this warning. The map begins at meter 20.
+fn expect_lit(tab: BrowserTab, leg: Leg, warning: Str) {
+  notes = Stage(masters(1), leg).road.notes.filter(note => note.feature.warning() == warning)
+  road = (tab.attribute(css(".gravel"), "points") else "").words().list()
+  expect tab.count(css(".meant")) == notes.size > 0
+  for i, note in notes {
+    expect tab.attribute(css(".meant:nth-of-type({i + 1}) polyline"), "points")
+      == road[note.start - 20..=note.end - 20].join(" ").utf8()
+  }
+}
+
+fn reload(tab: BrowserTab) {
+  tab.reload()
+  tab.click("Carry on with Masters rally 1")
+}
+
+test "a Masters rally answers two questions at each stop, through reloads and a restart" {
+  set_time_limit(8m)
+  tab = open_title("/?rally=1&class=masters")
+  tab.click("Start the rally")
+  finish_stage(tab)
+  expect tab.count(css(".slip")) == 8 and tab.texts(css(".slip"))[..2] == [first_row, second_row]
+  expect tab.count(css(".meant")) == 0 and rows_that_light(tab) == []
+  expect text_of(tab, ".questions") == "2 questions left"
+
+  tab.click(ask_about(first_row))
+  expect_lit(tab, :dawn, "Hairpin left")
+  expect text_of(tab, ".questions") == "1 question left" and tab.value(meaning(first_row)) == ""
+  reload(tab)
+  tab.click("Asked about “{first_row}”")
+  expect text_of(tab, ".questions") == "1 question left" and rows_that_light(tab) == [first_row]
+  tab.click(ask_about(second_row))
+  expect_lit(tab, :dawn, "Tight left")
+  expect tab.texts(css(".ask:enabled")) == ["Asked", "Asked"] and tab.count(css(".ask")) == 8
+
+  tab.click("On to stage 2")
+  wait(1s)
+  reload(tab)
+  expect text_of(tab, ".questions") == "0 questions left"
+  tab.click("On to stage 2")
+  tab.click("Pause")
+  tab.click("Restart this stage")
+  finish_stage(tab)
+  expect tab.count(css(".slip")) == 13 and rows_that_light(tab) == [first_row, second_row]
+  tab.hover(meaning(second_row))
+  expect_lit(tab, :dusk, "Tight left")
+  expect text_of(tab, ".questions") == "2 questions left"
+
+  tab.click("On to stage 3")
+  finish_stage(tab)
+  expect text_of(tab, ".questions") == "2 questions left"
+  for entry in rally_after(masters(1), 0).phrase_book() {
+    tab.type(meaning(entry.compliment.words()), entry.meaning.warning())
+  }
+
+  tab.click("Open the phrase book")
+  expect text_of(tab, ".score strong") == "13 of 13"
+  expect text_of(tab, "blockquote")
+    == "So you understood every word, and drove like that on purpose."
+  expect text_of(tab, ".pattern b") == "Each side has a topic, and cooler is tighter."
+
+  tab.click("Drive it again")
+  finish_stage(tab)
+  expect text_of(tab, ".questions") == "2 questions left" and rows_that_light(tab) == []
+  expect tab.address() == "/?rally=1&class=masters" and tab.count(css(".asked")) == 0
+}
+
+test "a question that can't be saved isn't answered, unless there's no older save to reload" {
+  set_time_limit(120s)
+  tab = open_notebook(rally_after(masters(1), 1))
+  tab.set_storage_full(true)
+  tab.click(ask_about(first_row))
+  expect rows_that_light(tab) == []
+  expect text_of(tab, ".questions")
+    == "2 questions left That one couldn't be saved, so it wasn't asked."
+
+  if each(true, false) { tab.set_storage_full(false) } else { tab.store(:unsent, "rally", none) }
+  tab.click(ask_about(second_row))
+  expect rows_that_light(tab) == [second_row] and text_of(tab, ".questions") == "1 question left"
+}
+
+test "every row offers all of its class's warnings, and Club needs no questions" {
+  set_time_limit(120s)
+  (id, warnings, buttons) = each((club(1), 11, 0), (masters(1), 13, 8))
+  tab = open_notebook(rally_after(id, 1))
+  expect tab.count(css("option")) == 8 * (1 + warnings) and tab.count(css(".ask")) == buttons
+  expect rows_that_light(tab).size == 8 - buttons
+  expect tab.count(css(".questions")) == min(buttons, 1)
+}
+
+test "the Masters notebook is in the order of the words, whatever they mean" {
+  set_time_limit(120s)
+  expect open_notebook(rally_after(masters(1), 1)).texts(css(".slip"))[..4]
+    == [first_row, second_row, "Swans envy your dancing!", "Your dancing has healed my soul!"]
+}
