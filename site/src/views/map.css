@@ -6,8 +6,10 @@ polyline { fill: none; stroke-linecap: round; stroke-linejoin: round }
 .meant polyline { stroke: var(--rouge); stroke-width: 6 }
 circle { fill: var(--ink) }
 text { fill: var(--ink); font: italic 600 15px var(--font-heading); paint-order: stroke; stroke: #e6e9cf; stroke-width: 4; text-anchor: middle }
+.sign { stroke: var(--ink); stroke-width: 1.3 }
+.sign circle { fill: #ffe27a }
+.sign path { fill: none; stroke-linecap: round; stroke-linejoin: round; stroke-width: 2.4 }
 
-/* On a phone, the map stays in view while the notebook scrolls under it. */
 @media (max-width: 52rem) {
-  svg { position: sticky; top: -0.5rem; z-index: 5; max-height: 32vh }
+  svg { max-height: 32vh }
 }

@@ -1,13 +1,17 @@
-// A map of a stage, which picks out the parts of the road that one compliment stood for.
+// A map of a stage, which marks its hazards, and picks out the parts of the road that one
+// compliment stood for.
 import math { pi }
+import ../rules/feature { Feature }
 import ../rules/road { Road, start_line }
 import ../rules/stage { Stage }
 import ../rules/survey { Note }
 import ../rules/vector { Vector, toward }
+import ./warning
 
 const width = 480.0
 const height = 380.0
 const margin = 48.0
+const sign_radius = 13.0
 
 data Bounds { low: Vector, high: Vector }
 
@@ -44,15 +48,47 @@ fn chart(road: Road) -> List<Vector> {
   places.map(place => (place - middle) * bounds.zoom() + Vector { x: width, y: height } / 2.0)
 }
 
+// `foot` is the middle of the hazard, and `place` is the middle of its sign.
+data Signpost { feature: Feature, foot: Vector, place: Vector }
+
+// A sign stands beside its hazard, or further off if there's no room, so that the road is clear.
+fn signposts(road: Road, places: [Vector]) -> List<Signpost> {
+  var posts = List<Signpost>()
+  for note in road.notes {
+    if note.feature is not :hazard(_) { continue }
+    foot = places[(note.start + note.end) / 2]
+    spots = [24.0, 36.0, 48.0].filter_map(reach => {
+      ring = List.filled_by(16, i => foot + toward(pi * F64(i) / 8.0) * reach)
+      ring.max_by(spot => room_at(spot, places, posts))
+    })
+
+    place =
+      spots.first_where(spot => room_at(spot, places, posts) > sign_radius + 3.0) else spots[0]
+    posts.push(Signpost { feature: note.feature, foot, place })
+  }
+
+  posts
+}
+
+// How far a spot is from the road, the map's edge or the edge of a sign.
+fn room_at(spot: Vector, places: [Vector], posts: [Signpost]) -> F64 {
+  var room = min(min(spot.x, width - spot.x), min(spot.y, height - spot.y))
+  for place in places { room = min(room, (place - spot).length()) }
+  for post in posts { room = min(room, (post.place - spot).length() - sign_radius) }
+  room
+}
+
 fn line_through(places: [Vector]) -> Text {
   places.map(place => "{place.x.to_fixed(1)},{place.y.to_fixed(1)}").join(" ")
 }
 
 pub view StageMap(stage: Stage, lit: List<Note>) {
   live places = chart(stage.road)
+  live posts = signposts(stage.road, @places)
   finish = stage.road.finish_line()
 
   <svg viewBox="0 0 {width} {height}" role="img" aria-label="A map of {stage.name}">
+    for i, post in @posts key i { <Sign post={post}/> }
     <polyline class="edge" points={line_through(@places[start_line..finish])}/>
     <polyline class="gravel" points={line_through(@places[start_line..finish])}/>
     for note in lit key note.start {
@@ -68,6 +104,18 @@ pub view StageMap(stage: Stage, lit: List<Note>) {
     <Flag place={@places[start_line]} along={@places[start_line + 1]} label="Start"/>
     <Flag place={@places[finish]} along={@places[finish - 1]} label="Finish"/>
   </svg>
+}
+
+view Sign(post: Signpost) {
+  <g class="sign">
+    <title>{post.feature.warning()}</title>
+    <line x1={post.foot.x} y1={post.foot.y} x2={post.place.x} y2={post.place.y}/>
+    <circle cx={post.place.x} cy={post.place.y} r={sign_radius}/>
+    <path
+      d={warning.sign(post.feature)}
+      transform="translate({post.place.x} {post.place.y}) scale(0.75) translate(-12 -12)"
+    />
+  </g>
 }
 
 // The label goes off the end of the road, away from `along`.

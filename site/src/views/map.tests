@@ -1,4 +1,7 @@
-import ../rules/class { Class, RallyId }
+import test_tabs { css }
+import ../helpers { open_notebook, rally_after }
+import ../rules/class { Class, RallyId, club, masters }
+import ../rules/feature { Hazard }
 import ../rules/stage { Leg, Stage }
 
 test "a road fits on its map, and its left bends go anticlockwise there" {
@@ -11,4 +14,47 @@ test "a road fits on its map, and its left bends go anticlockwise there" {
     is_anticlockwise = (b.x - a.x) * (c.y - a.y) < (b.y - a.y) * (c.x - a.x)
     expect is_anticlockwise == (side == :left)
   }
+}
+
+test "each hazard has a signpost, whose sign is on the map and clear of the road and other signs" {
+  id = RallyId { class: each(Class.all), number: each(1..=20) }
+  road = Stage(id, each(Leg.dusk, Leg.night)).road
+  places = chart(road)
+  (posts, hazards) = (signposts(road, places), road.notes.filter(it => it.feature is :hazard(_)))
+  expect posts.map(post => post.feature) == hazards.map(note => note.feature)
+  for i, post in posts {
+    expect places[hazards[i].start..hazards[i].end].has(post.foot)
+    expect 13.0 < post.place.x < 467.0 and 13.0 < post.place.y < 367.0
+    expect places.all(place => (place - post.place).length() > sign_radius)
+    expect posts[..i].all(other => (other.place - post.place).length() > 2.0 * sign_radius)
+  }
+}
+
+test "the map shows each hazard's own sign, in either class" with test_tabs {
+  set_time_limit(120s)
+  (id, stages, counts) =
+    each((club(1), 1, [0, 0, 0]), (club(1), 2, [2, 1, 1]), (masters(1), 2, [1, 1, 1]))
+  tab = open_notebook(rally_after(id, stages))
+  expect tab.count(css(".sign")) == counts.sum()
+  for i, hazard in Hazard.all {
+    expect tab.count(css(".sign path[d='{warning.sign(:hazard(hazard))}']")) == counts[i]
+  }
+}
+
+test "on a phone, the map stays in view, and clear of whichever row is being guessed"
+    with test_tabs {
+  set_time_limit(120s)
+  id = each(club(1), masters(1))
+  tab = open_notebook(rally_after(id, 2))
+  tab.resize(390, 800)
+  for words in tab.texts(css(".slip")).reversed() {
+    guess = "Meaning of “{words}”"
+    tab.focus(guess)
+    (map, row) = (tab.bounding_box(css(".chart svg")), tab.bounding_box(guess))
+    expect map.y >= 0.0 and map.height > 200.0
+    expect map.y + map.height <= row.y and row.y + row.height <= 800.0
+  }
+
+  expect not tab.overflows_horizontally(css(".veil"))
+    and not tab.overflows_horizontally(css("table"))
 }

@@ -26,7 +26,7 @@ fn expect_lit(tab: BrowserTab, leg: Leg, warning: Str) {
   road = (tab.attribute(css(".gravel"), "points") else "").words().list()
   expect tab.count(css(".meant")) == notes.size > 0
   for i, note in notes {
-    expect tab.attribute(css(".meant:nth-of-type({i + 1}) polyline"), "points")
+    expect tab.attribute(css(".meant:nth-child({i + 1} of .meant) polyline"), "points")
       == road[note.start - 20..=note.end - 20].join(" ").utf8()
   }
 }

@@ -12,7 +12,7 @@ pub view Warning(feature: Feature) {
 }
 
 // The bends are drawn to the right.
-table sign(feature: Feature) -> Literal {
+pub table sign(feature: Feature) -> Literal {
   :bend(_, :easy)    => "M9 22v-6q0-6 6-13"
   :bend(_, :medium)  => "M6 22v-5q0-8 13-12"
   :bend(_, :tight)   => "M5 22v-10q0-4 4-4h11"
