@@ -7,7 +7,15 @@ pub table Class | title: Str | manner: Str {
 }
 
 pub fn Class.has(self, feature: Feature) -> Bool { self == :masters or feature is not :tightens(_) }
-pub fn Class.features(self) -> List<Feature> { all_features.filter(feature => @has(feature)) }
+
+pub fn Class.features(self) -> List<Feature> {
+  claim every feature: Feature { result.has(feature) == @has(feature) }
+  claim every feature: Feature {
+    result.count(it => it == feature) == if @has(feature) { 1 } else { 0 }
+  }
+
+  all_features.filter(feature => @has(feature))
+}
 
 pub type RallyNumber = Int where 1 <= it <= 9999, "Choose a number from 1 to 9999."
 

@@ -36,6 +36,7 @@ pub type Rally {
   // rally.
   claim @code == stage.code_of(@id)
   claim every run in @runs { identical(run.stage, Stage(@id, run.stage.leg)) }
+  claim every run in @runs { run.stage.class == @id.class }
   // No stop ever has more than two questions.
   claim every leg: Leg { @questions.count(question => question.stop == leg) <= 2 }
 
@@ -137,7 +138,11 @@ pub fn Rally.compliments_heard(self) -> List<Compliment> {
     every call in run.navigator.calls { result.has(call.compliment) }
   }
 
-  claim every i in 1..result.size { Int(result[i - 1].topic) <= Int(result[i].topic) }
+  claim every i in 1..result.size {
+    (above, below) = (result[i - 1], result[i])
+    Int(above.topic) < Int(below.topic)
+      or (above.topic == below.topic and Int(above.warmth) <= Int(below.warmth))
+  }
 
   all_features
     .map(feature => @code.translate(feature))
@@ -210,7 +215,20 @@ pub fn Rally.phrase_book(self) -> List<Entry> {
 
   claim every entry in result { entry.guess == @guesses.get(entry.compliment) }
 
-  @id.class.features().map(meaning => {
+  features = @id.class.features()
+  prove every run in @runs {
+    every call in run.navigator.calls { features.has(call.note.feature) }
+  }
+
+  prove every a: Feature {
+    every b: Feature {
+      (@code.translate(a).words() == @code.translate(b).words()) == (a == b)
+    }
+  } by {
+    code.same_words_mean_same_feature(@code, a, b)
+  }
+
+  features.map(meaning => {
     compliment = @code.translate(meaning)
     Entry { compliment, meaning, guess: @guesses.get(compliment) }
   })
