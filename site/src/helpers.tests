@@ -75,10 +75,10 @@ pub fn flat_out(leg: Leg) -> Run {
   run
 }
 
-// Drives a stage of rally 1 as `finish_stage` does. Every second, it calls `look` with the run that
+// Drives a stage as `finish_stage` does. Every second, it calls `look` with the run that
 // the page should be showing, which is driven here until its stopwatch agrees with the page's.
-pub fn drive_flat_out(tab: BrowserTab, leg: Leg, look: fn(Run)) {
-  var run = Run(Stage(club(1), leg), stage.code_of(club(1)))
+pub fn drive_flat_out(tab: BrowserTab, id: RallyId, leg: Leg, look: fn(Run)) {
+  var run = Run(Stage(id, leg), stage.code_of(id))
   tab.set_frame_rate(4)
   tab.key_down("up")
   while run.car.meter < run.stage.road.finish_line() - 40 {

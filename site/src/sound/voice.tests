@@ -1,6 +1,6 @@
 import ../helpers { QuietVoice }
 import ../rules/car { ticks_a_second }
-import ../rules/class { club }
+import ../rules/class { club, masters }
 import ../rules/rival { Rival }
 import ../rules/road { Road, start_line }
 import ../rules/run { Run }
@@ -23,6 +23,23 @@ test "calls that come together are all spoken, and a tighter bend in a higher vo
 
   pitches = Voice.say.calls.map(call => call.args.pitch)
   expect 0.0 < pitches[0] < pitches[1] < pitches[2] < pitches[3] <= 2.0
+}
+
+test "the same words are always spoken in the same voice, whatever they mean"
+    with Voice = QuietVoice {} {
+  for number in 1..=12 {
+    id = masters(number)
+    var navigator = Navigator(Stage(id, :dusk).road, stage.code_of(id))
+    for meter in start_line..3000 { navigator.follow(meter, 0) }
+    speak_new_calls(navigator, 0)
+  }
+
+  var pitches = Map<Text, F64>()
+  for call in Voice.say.calls {
+    expect pitches.get_or_insert(call.args.words, call.args.pitch) == call.args.pitch
+  }
+
+  expect Voice.say.calls.size == 12 * 17
 }
 
 // This is about 175 words a minute.

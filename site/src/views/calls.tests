@@ -1,5 +1,6 @@
 import test_tabs { BrowserTab, css, wait }
-import ../helpers { color_class, drive_flat_out, start_rally }
+import ../helpers { color_class, drive_flat_out, open_notebook, rally_after, start_rally }
+import ../rules/class { club, masters }
 import ../rules/run { Run }
 import ../rules/survey { Note }
 
@@ -43,7 +44,7 @@ test "all through a stage, the cards are the calls to come, nearest first and ea
   tab = start_rally()
   tab.resize(390, 700)
   var most_cards = 0
-  drive_flat_out(tab, :dawn, run => {
+  drive_flat_out(tab, club(1), :dawn, run => {
     cards = tab.texts(css(".praise"))
     expect cards == notes_due(run).map(note => card_for(run, note))
     if not cards.is_empty() { expect_cards_to_run_down(tab, 390.0, 700.0) }
@@ -52,4 +53,23 @@ test "all through a stage, the cards are the calls to come, nearest first and ea
   })
 
   expect most_cards >= 2
+}
+
+// Cooler is tighter in this rally, and stage 2 has every kind of feature.
+test "in Masters, a card's color and the navigator's face go by the words, and not their meaning" {
+  set_time_limit(4m)
+  tab = open_notebook(rally_after(masters(1), 1))
+  tab.resize(390, 700)
+  tab.click("On to stage 2")
+  drive_flat_out(tab, masters(1), :dusk, run => {
+    cards = tab.texts(css(".praise"))
+    expect cards == notes_due(run).map(note => card_for(run, note))
+    if not cards.is_empty() { expect_cards_to_run_down(tab, 390.0, 700.0) }
+    said = notes_due(run).map(note => run.navigator.code.translate(note.feature))
+    for i, compliment in said {
+      expect tab.count(css(".praise:nth-child({i + 1}).praise-{compliment.warmth.name}")) == 1
+    }
+
+    expect (tab.count(css(".frantic")) == 1) == (said.last()?.words().ends_with("!") == true)
+  })
 }
