@@ -45,7 +45,8 @@ is on. A touch screen gets pads for your thumbs, without a handbrake.
 
 - **The fog is thicker.** You see 24, 21 and 18 meters on the three stages, and not 48, 42 and 36.
 - **Every stage has all eight bends, and at least two linked pairs,** where a bend starts within 5
-  meters of the end of one the other way. Each has its own call.
+  meters of the end of one the other way. Each has its own call. The first is never easy, since
+  even the Baron hits the wall when a fast bend runs straight into a sharper one.
 - **Stages 2 and 3 add the three hazards, "Left tightens" and "Right tightens".** A bend tightens
   exactly when its first 30 meters are no sharper than easy, and it then becomes a hairpin. It gets
   one call, timed from its gentle start.
@@ -58,7 +59,8 @@ is on. A touch screen gets pads for your thumbs, without a handbrake.
   lights the map only once you've asked about it, and then does so for the rest of the rally. Asking
   neither makes nor marks a guess. "Drive it again" starts with nothing asked.
 - **A question is saved at once.** If that fails while the browser still holds an older save, the
-  question is neither answered nor spent, since a reload would give it back.
+  question is neither answered nor spent, since a reload would give it back. Two copies of the page
+  that have the same stop open each allow two questions.
 - **The classes share the eight records and the one saved rally,** but nothing of one ever counts
   for the other. Whatever was saved before there were classes is Club's. "A new rally" keeps the
   class.
@@ -89,8 +91,8 @@ site/src/rules.
 | Rule | Where |
 |-|-|
 | Within a rally, two calls have the same words exactly when they stand for the same feature, on whichever stage. | code.stet, rally.stet |
-| Two bends share a topic exactly when they go the same way, and the tighter of two has the warmer grade of praise. A bend's words end in an exclamation mark exactly when it's tight or a hairpin. | code.stet |
-| The notes are true to the road's turn, height and width at every meter. Every bend and hazard has a note, with its real start and end, and a bend is graded by its sharpest meter. | survey.stet, road.stet |
+| The eight bends follow the pattern that the code names, and each other feature has a topic that nothing else uses. In Club, the pattern is always that warmer is tighter. With that one, a bend's words end in an exclamation mark exactly when it's tight or a hairpin. | code.stet, stage.stet |
+| The notes are true to the road's turn, height and width at every meter. Every bend and hazard has a note, with its real start and end, and a bend is graded by its sharpest meter, unless it tightens. A note says that it tightens exactly when its first 30 meters are no sharper than easy and a later one is a hairpin's. | survey.stet, road.stet |
 | The car is only ever in water where the notes have a water splash. | car.stet |
 | The calls are those notes in road order, with none skipped, repeated or taken back. Nobody finishes a stage without having had them all. | navigator.stet, run.stet |
 | Each call is made at least 55 meters before its feature. It's also more than three seconds ahead, at the speed that the car had a hundredth of a second earlier. | navigator.stet, run.stet |
@@ -99,22 +101,38 @@ site/src/rules.
 | The list that the page is given to show has just the calls whose features aren't yet behind the car, with the nearest first. So a call is in it from 55 meters before its feature until the end of it. | navigator.stet |
 | Told how many calls it has spoken, the voice is handed each later one once, in its own words and in road order. Nothing else on the page hands it anything to say, and nothing hushes it while it's meant to be heard. | site/src/sound/voice.stet, site/src/app.stet |
 | The car waits for the countdown, and the stopwatch counts every tick from then until the finish line. | run.stet |
-| A rally's number decides its code and all three roads. The stages come in order, and the next can't start until the car has finished the last. Restarting one keeps its road, the earlier stages and the guesses. | rally.stet |
-| The notebook's list has just the compliments from the rally's runs, in the order of their topics. | rally.stet |
-| The phrase book has each warning once, and every compliment from the rally's runs, only beside the warning that it stood for and your latest guess at it. | rally.stet |
-| A drive is kept exactly when it's the first or the fastest of its rally, and took no more than 20 minutes. Otherwise the rally's best stays, and becomes the latest record. The latest seven records of other rallies stay as they were. | records.stet |
-| A rally that's rebuilt from its save has the same number, code, roads, times, walls and guesses, and has heard just the same calls. If it's within 20 minutes, it has the same trails for a ghost. The save has the trails of the ghost that it was given. | save.stet |
+| A rally's class and number decide its code and all three roads. The stages come in order, and the next can't start until the car has finished the last. Restarting one keeps its road, the earlier stages, the guesses and the questions. | rally.stet |
+| The notebook's list has just the compliments from the rally's runs, in the order of their topics and then their warmth. | rally.stet |
+| A rally starts with nothing asked, and no stop ever has more than two questions. A question is taken exactly when it's new, at a Masters stop that has had fewer than two, and it changes no guess. Guessing and driving on change no question. | rally.stet |
+| In Masters, the map is given nothing to light for a compliment that hasn't been asked about. Otherwise it's given every part of the stage that the compliment was said for, and none that has another meaning. | rally.stet |
+| The phrase book has each of its class's warnings once, and every compliment from the rally's runs, only beside the warning that it stood for and your latest guess at it. | rally.stet |
+| A drive is kept exactly when it's the first or the fastest of its rally, and took no more than 20 minutes. Otherwise the rally's best stays, and becomes the latest record. The latest seven records of other rallies stay as they were. A drive has its rally's class, and is never given as a best in the other. | records.stet |
+| A rally that's rebuilt from its save has the same class, number, code, roads, times, walls, guesses and questions, and has heard just the same calls. If it's within 20 minutes, it has the same trails for a ghost. The save has the trails of the ghost that it was given. | save.stet |
 | The page drops a save only after a yes to a question, or on finding that a rally is over. | site/src/app.stet |
 
 One rule is checked whenever a meter of road is made: it can't have two features, such as a jump in
-a bend. The proof about the notes relies on that.
+a bend. The proof about the notes relies on that. Another is checked whenever a stage is made: no
+Club bend tightens. The proof about the phrase book relies on that.
 
 The proofs stop at the road's measurements, at what's handed to the screen and the voice, and at
 which meter each painter is asked to paint. They also count any speed over 100 meters a second as
 100. These are only tested:
 
 - The road on the ground follows those measurements, is straight where it has no note, and doesn't
-  run into itself. Every stage has every kind of bend, and the hazards join from stage 2.
+  run into itself. Every stage has every kind of bend, and the class's other features join from
+  stage 2. Every Masters stage has two linked pairs or more.
+- Each pattern is used in at least a quarter of the 9999 Masters rallies.
+- Over Masters rallies 1 to 50, a driver with the Baron's skill who ignores the calls takes at least
+  10% longer than the Baron, and longer than the Duchess. The rivals finish each in order, and
+  average no more than a wall a rally.
+- Club's first 100 rallies have the roads and codes that they had before there were classes, and a
+  record and a save from then open as Club's.
+- In Masters, the cards' colors, the navigator's face and the voice's pitch go by the words alone,
+  and the notebook screens explain all three patterns.
+- That a question is saved before it's answered, that the page lights only what it's given, and
+  that each class races its own ghosts.
+- The map has a sign at each hazard, and stays in view on a phone. The title fits a laptop and a
+  phone.
 - The meter of road that the navigator is given is within one of the nearest to the car. The car
   stays between the walls, and never does more than 40 meters a second.
 - A driver who never lifts still has over two seconds from each call to its bend.
