@@ -51,13 +51,15 @@ is on. A touch screen gets pads for your thumbs, without a handbrake.
   exactly when its first 30 meters are no sharper than easy, and it then becomes a hairpin. It gets
   one call, timed from its gentle start.
 - **The code's pattern is secret** until the phrase book. Either each side has a topic and warmer is
-  tighter, or each side has a topic and cooler is tighter, or each of easy, medium, tight and hairpin
-  has a topic and the warmth gives the side. Each is used in at least a quarter of all rallies. The
-  other five features have a topic each, and their warmth means nothing.
-- **A card's color, the navigator's face and voice, and the notebook's order** go by the words alone.
+  tighter, or each side has a topic and cooler is tighter, or each of easy, medium, tight and
+  hairpin has a topic and the warmth gives the side. Each is used in at least a quarter of all
+  rallies. The other five features have a topic each, and their warmth means nothing.
+- **A card's color, the navigator's face and voice, and the notebook's order** go by the words
+  alone.
 - **Each notebook screen allows two questions,** and unused ones don't carry over. A compliment
   lights the map only once you've asked about it, and then does so for the rest of the rally. Asking
-  neither makes nor marks a guess. "Drive it again" starts with nothing asked.
+  neither makes nor marks a guess. "Drive it again" starts with nothing asked. A reload during a
+  stage goes back to the stop before it, with whatever questions were left there.
 - **A question is saved at once.** If that fails while the browser still holds an older save, the
   question is neither answered nor spent, since a reload would give it back. Two copies of the page
   that have the same stop open each allow two questions.

@@ -39,7 +39,9 @@ test "the voice says each call's own words as it's made, on one stage and the ne
   set_time_limit(3m)
   tab = start_rally()
   dawn = script(:dawn)
-  drive_flat_out(tab, club(1), :dawn, run => { expect spoken() == dawn[..run.navigator.calls.size] })
+  drive_flat_out(tab, club(1), :dawn, run => {
+    expect spoken() == dawn[..run.navigator.calls.size]
+  })
 
   expect spoken() == dawn and spoken().size == 12
   finish_stage(tab)
