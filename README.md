@@ -14,10 +14,10 @@ one has been tried only in Chromium.
 
 ## An open question
 
-**Should starting the same Masters rally afresh bring back its questions?** For now it does. Giving
-a rally up drops its save, and its questions go with its guesses. So a player can learn two more
-meanings by driving stage 1 again, much as he can learn them all by finishing and driving it again.
-To stop that, the browser would have to remember rallies that were given up.
+**Should the map in the pause show the road that's still ahead?** For now it doesn't. The ticket
+asks for "a map of the stage", but nothing may be shown further along the road than the fog lets you
+see, and a whole map would let a player pause and read each bend in place of its call. So the map
+ends where the fog begins, and so do its signs and lit parts.
 
 ## How to play
 
@@ -34,12 +34,26 @@ is on. A touch screen gets pads for your thumbs, without a handbrake.
   their warmth means nothing. The notebook says so after stages 1 and 2, but not which they are.
 - **Between stages,** a map shows what each compliment was about, and you can pencil in guesses.
   They appear beside their compliments as you drive, right or wrong. The map has a sign at each
-  jump, water splash and narrow road, and stays in view while the notebook scrolls.
+  jump, water splash and narrow road, and stays in view while the notebook scrolls. It's above the
+  rows on a phone that's upright, and beside them on one that's sideways.
 - **After the rally,** the phrase book gives every compliment's meaning, and marks your guesses.
 - **You chase a ghost:** the Vicar, the Duchess, the Baron, or your own best drive of that rally.
   The browser keeps your best for each of the last eight rallies that you finished, if it took no
   more than 20 minutes. The results say so when a drive took longer.
 - **Hitting a wall hard stalls the engine.** If you face the wrong way, the marshals turn you round.
+
+## The notebook in the pause
+
+- **"Notebook" in the pause opens it,** in both classes. "Back" or Escape returns to the pause, and
+  P to the road. The car, the ghost, the stopwatch and the calls stand still meanwhile.
+- **Its rows** are the compliments heard on finished stages and on this attempt, in the usual order.
+  With none yet, it says so.
+- **Its map** has the stage as far as the fog lets you see, and a marker for where the car is and
+  which way it faces. Pointing at a row lights it as at a stop, but nothing can be asked.
+- **A compliment has one guess,** wherever it was made. Guesses outlast "Restart this stage", even
+  if their rows have to be heard again.
+- **From stage 2, a guess is saved at once,** with the finished stages and never the one that's
+  under way. On stage 1, nothing is saved.
 
 ## Masters
 
@@ -56,10 +70,12 @@ is on. A touch screen gets pads for your thumbs, without a handbrake.
   rallies. The other five features have a topic each, and their warmth means nothing.
 - **A card's color, the navigator's face and voice, and the notebook's order** go by the words
   alone.
-- **Each notebook screen allows two questions,** and unused ones don't carry over. A compliment
-  lights the map only once you've asked about it, and then does so for the rest of the rally. Asking
-  neither makes nor marks a guess. "Drive it again" starts with nothing asked. A reload during a
-  stage goes back to the stop before it, with whatever questions were left there.
+- **The stop after each stage allows two questions,** and unused ones don't carry over. A
+  compliment lights the map only once you've asked about it, and then does so for the rest of the
+  rally. Asking neither makes nor marks a guess. A reload during a stage goes back to the stop
+  before it, with whatever questions were left there.
+- **Starting the same rally afresh brings back its questions.** It starts with nothing asked,
+  whether it was finished, given up or left unfinished.
 - **A question is saved at once.** If that fails while the browser still holds an older save, the
   question is neither answered nor spent, since a reload would give it back. Two copies of the page
   that have the same stop open each allow two questions.
