@@ -87,6 +87,20 @@ test "a Masters rally answers two questions at each stop, through reloads and a 
   expect tab.address() == "/?rally=1&class=masters" and tab.count(css(".asked")) == 0
 }
 
+test "starting the same Masters rally afresh brings back its questions" {
+  set_time_limit(3m)
+  tab = open_notebook(rally_after(masters(1), 1))
+  tab.click(ask_about(first_row))
+  tab.click(ask_about(second_row))
+  expect text_of(tab, ".questions") == "0 questions left"
+  tab.reload()
+  tab.click("Start the rally")
+  tab.click("Start afresh")
+  finish_stage(tab)
+  expect text_of(tab, ".questions") == "2 questions left" and rows_that_light(tab) == []
+  expect tab.address() == "/?rally=1&class=masters"
+}
+
 test "a question that can't be saved isn't answered, unless there's no older save to reload" {
   set_time_limit(120s)
   tab = open_notebook(rally_after(masters(1), 1))
