@@ -1,5 +1,5 @@
 import test_tabs { css }
-import ../helpers { open_notebook, rally_after }
+import ../helpers { finish_stage, open_notebook, open_title, rally_after }
 import ../rules/class { club }
 import ../rules/rally { Rally }
 import ../rules/run { Outcome }
@@ -24,6 +24,22 @@ test "the results say when a drive is too long to keep, which 20 minutes exactly
 
   // The save came without its record, which carrying on has made.
   expect tab.is_visible("Race your best") == not is_too_long
+}
+
+// app.tests has her times in Club rally 1, which are 1:24.12, 1:18.00 and 1:37.42.
+test "in a Masters rally, the rival's times are from the Masters roads" with test_tabs {
+  set_time_limit(5m)
+  tab = open_title("/?rally=1&class=masters")
+  tab.click("The Duchess")
+  tab.click("Start the rally")
+  for button in ["On to stage 2", "On to stage 3", "Open the phrase book"] {
+    finish_stage(tab)
+    tab.click(button)
+  }
+
+  expect tab.texts(css(".times th"))[2] == "The Duchess"
+  expect tab.texts(css(".times td")).chunks(4).map(row => row[2])
+    == ["1:09.65", "1:42.86", "1:45.63", "4:38.14"]
 }
 
 test "the last word goes by the share of the class's compliments that were understood" {
