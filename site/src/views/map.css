@@ -5,7 +5,7 @@ polyline { fill: none; stroke-linecap: round; stroke-linejoin: round }
 .meant { fill: var(--rouge) }
 .meant polyline { stroke: var(--rouge); stroke-width: 6 }
 circle { fill: var(--ink) }
-text { fill: var(--ink); font: italic 600 15px var(--font-heading); paint-order: stroke; stroke: #e6e9cf; stroke-width: 4; text-anchor: middle }
+text { fill: var(--ink); font: italic 600 15px var(--font-heading); paint-order: stroke; stroke: #e6e9cf; stroke-width: 4 }
 .sign { stroke: var(--ink); stroke-width: 1.3 }
 .sign circle { fill: #ffe27a }
 .sign path { fill: none; stroke-linecap: round; stroke-linejoin: round; stroke-width: 2.4 }

@@ -118,10 +118,18 @@ view Sign(post: Signpost) {
   </g>
 }
 
-// The label goes off the end of the road, away from `along`.
+// The label goes off the end of the road, away from `along`. It's placed by the edge that faces the
+// dot, so that it's clear of it in any typeface.
 view Flag(place: Vector, along: Vector, label: Str) {
   away = toward((place - along).heading())
+  (anchor, shift): (Literal, Vector) = if away.x.abs() > away.y.abs() {
+    (if away.x > 0.0 { "start" } else { "end" }, Vector { x: away.x.sign(), y: away.y } * 10.0)
+  } else {
+    ("middle", Vector { x: away.x, y: away.y.sign() } * 18.0)
+  }
 
-  <circle cx={place.x} cy={place.y} r="5"/>
-  <text x={place.x + 27.0 * away.x} y={place.y + 16.0 * away.y + 5.0}>{label}</text>
+  <g class="flag">
+    <circle cx={place.x} cy={place.y} r="5"/>
+    <text x={place.x + shift.x} y={place.y + shift.y + 5.0} text-anchor={anchor}>{label}</text>
+  </g>
 }

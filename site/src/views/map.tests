@@ -41,6 +41,19 @@ test "the map shows each hazard's own sign, in either class" with test_tabs {
   }
 }
 
+test "the words Start and Finish are on the map, and clear of their dots" with test_tabs {
+  set_time_limit(120s)
+  tab = open_notebook(rally_after(each(masters(2), club(1)), each(1, 2, 3)))
+  tab.resize(1280, 720)
+  expect tab.texts(css(".flag text")) == ["Start", "Finish"]
+  (map, dots) = (tab.bounding_box(css(".chart svg")), tab.bounding_boxes(css(".flag circle")))
+  for i, word in tab.bounding_boxes(css(".flag text")) {
+    expect not word.overlaps(dots[i])
+    expect map.x < word.x < map.x + map.width - word.width
+    expect map.y < word.y < map.y + map.height - word.height
+  }
+}
+
 test "on a phone, the map stays in view, and clear of whichever row is being guessed"
     with test_tabs {
   set_time_limit(120s)
