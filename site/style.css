@@ -38,7 +38,7 @@ dialog.confirm { margin-top: 6vh; background: var(--paper); color: var(--ink) }
 dialog.confirm h2 { font-family: var(--font-heading); font-size: 1.4rem; font-style: italic }
 
 /* Between stages, a spread of two pages lies over the stopped car. */
-.veil { position: absolute; inset: 0; display: grid; place-items: safe center; padding: clamp(0.5rem, 2vw, 1.25rem); overflow: auto; background: rgb(30 24 24 / 35%) }
+.veil { --edge: clamp(0.5rem, 2vw, 1.25rem); position: absolute; inset: 0; display: grid; place-items: safe center; padding: var(--edge); overflow: auto; scroll-padding-block: 0.5rem; background: rgb(30 24 24 / 35%) }
 .spread { display: grid; grid-template-columns: minmax(0, 5fr) minmax(0, 7fr); gap: 1rem 2.2rem; width: min(70rem, 100%) }
 .spread > div { display: flex; flex-direction: column; gap: 0.7rem }
 .spread :is(h1, h2, p, dl, dd) { margin: 0 }
@@ -62,10 +62,32 @@ dialog.confirm h2 { font-family: var(--font-heading); font-size: 1.4rem; font-st
 .spread tr.chosen { background: #efe3c6 }
 .spread select { width: 100%; min-width: 8.5rem; height: 2rem; min-height: 0; padding-block: 0 }
 
+/* The map stays in view while the notebook scrolls beside it, or under it on a phone. */
+.chart { --map-height: 50vh; position: sticky; top: -0.5rem; z-index: 5; background: var(--paper) }
+
 @media (max-width: 52rem) {
   .spread { display: flex; flex-direction: column; gap: 0.7rem }
   .spread > div { display: contents }
   .spread td { min-width: 0; padding-inline: 0.2rem; font-size: 0.8rem; white-space: normal }
   .spread th { padding-inline: 0.2rem }
   .slip { padding-inline: 0.4rem; font-size: 0.92rem }
+
+  /* No row shows above the map, and one that takes the focus is scrolled clear of it. */
+  .chart { --map-height: 32vh; top: calc(-1 * var(--edge)) }
+  .veil { scroll-padding-top: calc(32vh + 3rem) }
+}
+
+/* A phone that's held sideways has room for the map beside the rows, and not above them. */
+@media (orientation: landscape) and (min-width: 35rem) and (max-width: 52rem) {
+  .notebook { display: grid; column-gap: 1rem }
+  .notebook > div { display: flex }
+  .notebook h1 { font-size: 1.6rem }
+  .notebook .figures { column-gap: 0.5rem; align-items: end }
+  .notebook .figures dd { font-size: 1.15rem }
+  .chart { --map-height: 50vh; top: 0 }
+  .veil:has(.notebook) { scroll-padding-top: 0.5rem }
+}
+
+@media (orientation: landscape) and (min-width: 35rem) and (max-height: 30rem) {
+  .chart { --map-height: 70vh }
 }

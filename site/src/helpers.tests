@@ -119,3 +119,26 @@ pub fn open_notebook(rally: Rally) -> BrowserTab {
   tab.click("Carry on with {rally.id.name()}")
   tab
 }
+
+// Goes through an open notebook's guesses, on phones that are upright and sideways, and a laptop.
+pub fn expect_map_to_stay_in_view(tab: BrowserTab) {
+  sizes = [(390, 800, 200.0), (800, 390, 200.0), (844, 390, 200.0), (667, 375, 190.0), (1280, 720, 200.0)]
+  for (width, height, least_map_height) in sizes {
+    tab.resize(width, height)
+    for words in tab.texts(css(".slip")).reversed() {
+      guess = "Meaning of “{words}”"
+      tab.focus(guess)
+      (map, row) = (tab.bounding_box(css(".chart svg")), tab.bounding_box(guess))
+      expect map.y >= 0.0 and map.height > least_map_height and map.y + map.height <= F64(height)
+      expect row.y >= 0.0 and row.y + row.height <= F64(height)
+      if width > height {
+        expect map.x + map.width <= tab.bounding_box(css("table")).x
+      } else {
+        expect map.y + map.height <= row.y
+      }
+    }
+
+    expect not tab.overflows_horizontally(css(".veil"))
+      and not tab.overflows_horizontally(css("table"))
+  }
+}

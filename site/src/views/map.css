@@ -1,4 +1,4 @@
-svg { display: block; width: 100%; max-height: 50vh; border-radius: 0.4rem; background: #e6e9cf }
+svg { display: block; width: 100%; max-height: var(--map-height); border-radius: 0.4rem; background: #e6e9cf }
 polyline { fill: none; stroke-linecap: round; stroke-linejoin: round }
 .edge { stroke: #7d6a4c; stroke-width: 6 }
 .gravel { stroke: #fffaf0; stroke-width: 3.5 }
@@ -9,7 +9,3 @@ text { fill: var(--ink); font: italic 600 15px var(--font-heading); paint-order:
 .sign { stroke: var(--ink); stroke-width: 1.3 }
 .sign circle { fill: #ffe27a }
 .sign path { fill: none; stroke-linecap: round; stroke-linejoin: round; stroke-width: 2.4 }
-
-@media (max-width: 52rem) {
-  svg { max-height: 32vh }
-}

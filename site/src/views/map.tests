@@ -1,5 +1,5 @@
 import test_tabs { css }
-import ../helpers { open_notebook, rally_after }
+import ../helpers { expect_map_to_stay_in_view, open_notebook, rally_after }
 import ../rules/class { Class, RallyId, club, masters }
 import ../rules/feature { Hazard }
 import ../rules/stage { Leg, Stage }
@@ -54,20 +54,8 @@ test "the words Start and Finish are on the map, and clear of their dots" with t
   }
 }
 
-test "on a phone, the map stays in view, and clear of whichever row is being guessed"
+test "at a stop, the map stays in view, and clear of whichever row is being guessed"
     with test_tabs {
   set_time_limit(120s)
-  id = each(club(1), masters(1))
-  tab = open_notebook(rally_after(id, 2))
-  tab.resize(390, 800)
-  for words in tab.texts(css(".slip")).reversed() {
-    guess = "Meaning of “{words}”"
-    tab.focus(guess)
-    (map, row) = (tab.bounding_box(css(".chart svg")), tab.bounding_box(guess))
-    expect map.y >= 0.0 and map.height > 200.0
-    expect map.y + map.height <= row.y and row.y + row.height <= 800.0
-  }
-
-  expect not tab.overflows_horizontally(css(".veil"))
-    and not tab.overflows_horizontally(css("table"))
+  expect_map_to_stay_in_view(open_notebook(rally_after(each(club(1), masters(1)), 2)))
 }

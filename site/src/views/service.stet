@@ -15,7 +15,7 @@ pub view Service() {
 
   <div class="veil">
     // The focus isn't put on a button, since the player may still be holding the handbrake key.
-    <section class="paper spread" tabindex="-1" autofocus aria-labelledby="heading">
+    <section class="paper spread notebook" tabindex="-1" autofocus aria-labelledby="heading">
       <div>
         <hgroup>
           <p>"{run.stage.leg.title} of 3 complete"</p>
