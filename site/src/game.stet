@@ -85,7 +85,12 @@ pub fn reopen(save: Save) {
   if @rally.is_over() { opponents.record(@rally) }
 }
 
-fn save_rally() { unfinished.keep(Save.of(@rally, @opponent, @ghost)) }
+// Before the first stop, there's nothing to carry on from.
+pub fn has_reached_a_stop() -> Bool { @rally.runs[0].is_over() }
+
+fn save_rally() {
+  if has_reached_a_stop() { unfinished.keep(Save.of(@rally, @opponent, @ghost)) }
+}
 
 pub fn restart_stage() {
   @rally.restart_stage()

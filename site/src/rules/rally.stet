@@ -71,6 +71,11 @@ pub fn Rally.is_over(self) -> Bool { @run().is_over() and @next_leg() is none }
 pub fn Rally.has_finished_a_stage(self) -> Bool { @runs[0].finish_ticks is not none }
 pub fn Rally.time(self) -> Int { @runs.sum(run => run.time()) }
 
+// A stage is still under way between the finish line and the stop.
+pub fn Rally.runs_that_are_over(self) -> [Run] {
+  if @run().is_over() { @runs } else { @runs[..@runs.size - 1] }
+}
+
 pub fn Rally.tick(edit self, controls: Controls) {
   claim @code == old @code
   claim @keeps_all_but_the_last_run_of(old self)

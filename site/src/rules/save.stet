@@ -1,4 +1,4 @@
-// What's kept of a rally between stages, so that it can be carried on after a reload.
+// What's kept of a rally, so that it can be carried on from its last stop after a reload.
 import json { Json }
 import ./class { Class, RallyId, RallyNumber }
 import ./compliment { Compliment }
@@ -23,14 +23,16 @@ pub data Save {
 
 pub Save is Json
 
+// A stage that's under way is left out.
 pub fn Save.of(rally: Rally, opponent: Opponent, ghost: Ghost) -> Save {
-  require rally.run().is_over()
+  require rally.runs[0].is_over()
   claim result.opponent == opponent and identical(result.ghost().trails, ghost.trails)
 
+  runs = rally.runs_that_are_over()
+
   // A drive that's too long will never be a ghost, and could fill the room that the records need.
-  needs_poses = not records.is_too_long(rally.time())
-  stages =
-    rally.runs.map(run => if needs_poses { run.outcome() } else { without_poses(run.outcome()) })
+  needs_poses = not records.is_too_long(runs.sum(run => run.time()))
+  stages = runs.map(run => if needs_poses { run.outcome() } else { without_poses(run.outcome()) })
   Save {
     class: rally.id.class,
     number: rally.id.number,
@@ -51,7 +53,10 @@ pub fn Save.rally(self) -> Rally { Rally.after(@id(), @stages, @guesses, @questi
 pub fn Save.ghost(self) -> Ghost { Ghost { name: @opponent.title(), trails: @ghost_trails } }
 
 pub proof fn a_rally_carries_on_as_it_was(before: Rally, opponent: Opponent, ghost: Ghost) {
-  require before.run().is_over()
+  require before.runs[0].is_over()
+
+  // Only the last stage can be under way, and it counts for nothing if it is.
+  spec finished = before.runs[..before.runs.size - if before.run().is_over() { 0 } else { 1 }]
   claim if Save.of(before, opponent, ghost) returns save {
     if save.rally() returns after {
       after.id == before.id
@@ -59,11 +64,11 @@ pub proof fn a_rally_carries_on_as_it_was(before: Rally, opponent: Opponent, gho
         and identical(after.guesses, before.guesses)
         and after.questions == before.questions
         and after.run().is_over()
-        and after.runs.size == before.runs.size
-        and every i, run in before.runs {
+        and after.runs.size == finished.size
+        and every i, run in finished {
           are_alike(after.runs[i], run)
             // A drive that could still be a record has its whole trail.
-            and (before.runs.sum(it => it.time()) > 120_000
+            and (finished.sum(it => it.time()) > 120_000
               or identical(after.runs[i].trail(), run.trail()))
         }
     }

@@ -51,6 +51,29 @@ test "an hour on the start line doesn't make a save any larger" {
   expect reloaded(rally).time() == rally.time() > 360_000
 }
 
+fn save_of(rally: Rally) -> Save {
+  Save.of(rally, :own_best, Ghost { name: "", trails: List.filled(3, rally.runs[0].trail()) })
+}
+
+test "the stage that's under way is never saved, however long it has taken or far it has got" {
+  var rally = Rally(masters(1))
+  finish_stage(edit rally)
+  for _ in 0..2 {
+    at_stop = save_of(rally)
+    rally.start_next_stage()
+    expect save_of(rally) == at_stop
+
+    // If these 20 minutes counted, the finished stages would lose their trails.
+    for _ in 0..120_300 { rally.tick(Controls {}) }
+    while rally.run().finish_ticks is none { rally.tick(Controls { throttle: true }) }
+    expect save_of(rally) == at_stop
+
+    rally.restart_stage()
+    finish_stage(edit rally)
+    expect save_of(rally).stages == at_stop.stages + [rally.run().outcome()]
+  }
+}
+
 test "a save with three questions at one stop can't be read" {
   var rally = Rally(masters(1))
   finish_stage(edit rally)
