@@ -189,12 +189,25 @@ pub fn Rally.lit_by(self, compliment: Compliment) -> List<Note> {
     and every question in @questions { question.compliment != compliment }
   claim if is_secret { result.is_empty() }
   claim every note in result { @code.translate(note.feature) == compliment }
+
+  // At a stop, each part is lit whole. During a stage, nothing is lit beyond the fog.
   claim every call in @run().navigator.calls {
-    if call.compliment == compliment and not is_secret { result.has(call.note) }
+    if call.compliment == compliment and not is_secret and @run().is_over() {
+      result.has(call.note)
+    }
+  }
+
+  spec last = @run().last_meter_seen()
+  claim every note in result { note.end <= last }
+  claim every call in @run().navigator.calls {
+    if call.compliment == compliment and not is_secret and call.note.start < last {
+      result.has(Note { ..call.note, end: min(call.note.end, last) })
+    }
   }
 
   if @id.class == :masters and not @has_asked_about(compliment) { return [] }
-  @run().navigator.calls.filter(call => call.compliment == compliment).map(call => call.note)
+  calls = @run().navigator.calls.filter(call => call.compliment == compliment)
+  @run().parts_seen(calls.map(call => call.note))
 }
 
 pub data Entry { compliment: Compliment, meaning: Feature, guess: Feature? }

@@ -76,6 +76,22 @@ test "nothing can be asked during a stage" {
   expect rally.questions_left() == 0 and rally.questions == []
 }
 
+// Rally 1's first bend starts at meter 122, and the driver can see 48 meters.
+test "during a stage, a compliment lights only as much of its bend as the fog has shown" {
+  var rally = Rally(club(1))
+  bend = rally.run().stage.road.notes[0]
+  sights: List<(Int, List<Note>)> = [
+    (74, []),
+    (75, [Note { ..bend, end: 123 }]),
+    (90, [Note { ..bend, end: 138 }]),
+    (bend.end - 48, [bend]),
+  ]
+  for (meter, lit) in sights {
+    while rally.run().car.meter < meter { rally.tick(Controls { throttle: true }) }
+    expect rally.compliments_heard().map(compliment => rally.lit_by(compliment)) == [lit]
+  }
+}
+
 type Step = ask(row: u8) | guess(row: u8) | reload | drive_again | drive_on
 type Steps = List<Step> where it.size <= 16
 

@@ -5,6 +5,7 @@ import ./navigator { Navigator }
 import ./rival { Rival }
 import ./road { start_line }
 import ./stage { Stage }
+import ./survey { Note }
 import ./trail { Pose, Trail, ticks_a_pose }
 
 const countdown_ticks = 3 * ticks_a_second
@@ -101,6 +102,25 @@ pub fn Run.is_over(self) -> Bool {
 }
 
 pub fn Run.trail(self) -> Trail { Trail { poses: @poses, ticks: u32(@time()) } }
+
+// Where the stage's map ends. It would be a way round the fog if it went any further.
+pub fn Run.last_meter_seen(self) -> Size {
+  claim start_line < result <= @stage.road.finish_line()
+  claim @finish_ticks is not none or result <= max(@car.meter, start_line) + @stage.sight()
+
+  // The map never shows a feature before its call.
+  claim every i, note in @stage.road.notes { result <= note.start or i < @navigator.calls.size }
+
+  finish = @stage.road.finish_line()
+  if @finish_ticks is not none { return finish }
+  min(max(@car.meter, start_line) + @stage.sight(), finish)
+}
+
+// As much of these features as the map shows.
+pub fn Run.parts_seen(self, notes: [Note]) -> List<Note> {
+  last = @last_meter_seen()
+  notes.filter(note => note.start < last).map(note => Note { ..note, end: min(note.end, last) })
+}
 
 // How many ticks after the ghost the car got to where it is.
 pub fn Run.ticks_behind(self, ghost: Trail) -> Int {

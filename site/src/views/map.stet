@@ -1,9 +1,9 @@
-// A map of a stage, which marks its hazards, and picks out the parts of the road that one
-// compliment stood for.
+// A map of a stage, as far as the driver has seen it. It marks the hazards, and picks out the parts
+// of the road that one compliment stood for.
 import math { pi }
 import ../rules/feature { Feature }
 import ../rules/road { Road, start_line }
-import ../rules/stage { Stage }
+import ../rules/run { Run }
 import ../rules/survey { Note }
 import ../rules/vector { Vector, toward }
 import ./warning
@@ -12,6 +12,9 @@ const width = 480.0
 const height = 380.0
 const margin = 48.0
 const sign_radius = 13.0
+
+// Without a limit, the first straight would be stretched across the whole map.
+const most_zoom = 1.5
 
 data Bounds { low: Vector, high: Vector }
 
@@ -38,23 +41,29 @@ fn turned(road: Road, angle: F64) -> List<Vector> {
   })
 }
 
-// Where each meter of the road is on the map, which is turned so that the road is as large as it
-// can be.
-fn chart(road: Road) -> List<Vector> {
+// The map is turned so that the whole road is as large as it can be.
+fn best_angle(road: Road) -> F64 {
   angles = List.filled_by(12, i => pi * (F64(i) / 12.0 - 0.5))
-  places = turned(road, angles.max_by(angle => bounds_of(turned(road, angle)).zoom()) else 0.0)
+  angles.max_by(angle => bounds_of(turned(road, angle)).zoom()) else 0.0
+}
+
+// Where each meter of the road is on the map. The meters that are still in the fog are left out, so
+// that not even the room for them shows. Past the finish, there's nothing to give away.
+fn chart(road: Road, last_seen: Int) -> List<Vector> {
+  var places = turned(road, best_angle(road))
+  if last_seen < road.finish_line() { places.truncate(last_seen + 1) }
   bounds = bounds_of(places)
-  middle = (bounds.low + bounds.high) / 2.0
-  places.map(place => (place - middle) * bounds.zoom() + Vector { x: width, y: height } / 2.0)
+  (middle, zoom) = ((bounds.low + bounds.high) / 2.0, min(bounds.zoom(), most_zoom))
+  places.map(place => (place - middle) * zoom + Vector { x: width, y: height } / 2.0)
 }
 
 // `foot` is the middle of the hazard, and `place` is the middle of its sign.
 data Signpost { feature: Feature, foot: Vector, place: Vector }
 
 // A sign stands beside its hazard, or further off if there's no room, so that the road is clear.
-fn signposts(road: Road, places: [Vector]) -> List<Signpost> {
+fn signposts(notes: [Note], places: [Vector]) -> List<Signpost> {
   var posts = List<Signpost>()
-  for note in road.notes {
+  for note in notes {
     if note.feature is not :hazard(_) { continue }
     foot = places[(note.start + note.end) / 2]
     spots = [24.0, 36.0, 48.0].filter_map(reach => {
@@ -82,15 +91,15 @@ fn line_through(places: [Vector]) -> Text {
   places.map(place => "{place.x.to_fixed(1)},{place.y.to_fixed(1)}").join(" ")
 }
 
-pub view StageMap(stage: Stage, lit: List<Note>) {
-  live places = chart(stage.road)
-  live posts = signposts(stage.road, @places)
-  finish = stage.road.finish_line()
+pub view StageMap(run: Run, lit: List<Note>) {
+  live last = run.last_meter_seen()
+  live places = chart(run.stage.road, @last)
+  live posts = signposts(run.parts_seen(run.stage.road.notes), @places)
 
-  <svg viewBox="0 0 {width} {height}" role="img" aria-label="A map of {stage.name}">
+  <svg viewBox="0 0 {width} {height}" role="img" aria-label="A map of {run.stage.name}">
     for i, post in @posts key i { <Sign post={post}/> }
-    <polyline class="edge" points={line_through(@places[start_line..finish])}/>
-    <polyline class="gravel" points={line_through(@places[start_line..finish])}/>
+    <polyline class="edge" points={line_through(@places[start_line..@last])}/>
+    <polyline class="gravel" points={line_through(@places[start_line..@last])}/>
     for note in lit key note.start {
       (from, to) = (@places[note.end - 1], @places[note.end])
       <g class="meant">
@@ -102,7 +111,9 @@ pub view StageMap(stage: Stage, lit: List<Note>) {
       </g>
     }
     <Flag place={@places[start_line]} along={@places[start_line + 1]} label="Start"/>
-    <Flag place={@places[finish]} along={@places[finish - 1]} label="Finish"/>
+    if @last == run.stage.road.finish_line() {
+      <Flag place={@places[@last]} along={@places[@last - 1]} label="Finish"/>
+    }
   </svg>
 }
 

@@ -6,7 +6,7 @@ import ../rules/stage { Leg, Stage }
 
 test "a road fits on its map, and its left bends go anticlockwise there" {
   road = Stage(RallyId { class: each(Class.all), number: each(1..=4) }, each(Leg.all)).road
-  places = chart(road)
+  places = chart(road, road.finish_line())
   expect places.all(place => 47.0 < place.x < 433.0 and 47.0 < place.y < 333.0)
   for note in road.notes {
     side = note.feature.side() else continue
@@ -16,11 +16,23 @@ test "a road fits on its map, and its left bends go anticlockwise there" {
   }
 }
 
+test "during a stage, the map has the road up to the fog, in the middle, and no more" {
+  stage = Stage(RallyId { class: each(Class.all), number: each(1, 2) }, :dusk)
+  for last_seen in 41..stage.road.finish_line() by 97 {
+    places = chart(stage.road, last_seen)
+    expect places.size == last_seen + 1
+    expect places.all(place => 47.0 < place.x < 433.0 and 47.0 < place.y < 333.0)
+    bounds = bounds_of(places)
+    expect (bounds.low + bounds.high - Vector { x: 480.0, y: 380.0 }).length() < 0.01
+  }
+}
+
 test "each hazard has a signpost, whose sign is on the map and clear of the road and other signs" {
   id = RallyId { class: each(Class.all), number: each(1..=20) }
   road = Stage(id, each(Leg.dusk, Leg.night)).road
-  places = chart(road)
-  (posts, hazards) = (signposts(road, places), road.notes.filter(it => it.feature is :hazard(_)))
+  places = chart(road, road.finish_line())
+  (posts, hazards) =
+    (signposts(road.notes, places), road.notes.filter(it => it.feature is :hazard(_)))
   expect posts.map(post => post.feature) == hazards.map(note => note.feature)
   for i, post in posts {
     expect places[hazards[i].start..hazards[i].end].has(post.foot)

@@ -32,7 +32,7 @@ pub view Service() {
           <div><dt>"Walls greeted"</dt><dd>{run.crashes}</dd></div>
         </dl>
         <div class="chart">
-          <StageMap stage={run.stage} lit={@chosen.map(it => game.rally.lit_by(it)) else []}/>
+          <StageMap run={run} lit={@chosen.map(it => game.rally.lit_by(it)) else []}/>
           if run.stage.class == :masters { <QuestionsLeft was_refused={@was_refused}/> }
         </div>
         <p class="muted hint">
