@@ -9,3 +9,4 @@ text { fill: var(--ink); font: italic 600 15px var(--font-heading); paint-order:
 .sign { stroke: var(--ink); stroke-width: 1.3 }
 .sign circle { fill: #ffe27a }
 .sign path { fill: none; stroke-linecap: round; stroke-linejoin: round; stroke-width: 2.4 }
+.marker { fill: #1d5866; stroke: white; stroke-linejoin: round; stroke-width: 3; paint-order: stroke }

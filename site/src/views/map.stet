@@ -1,5 +1,5 @@
-// A map of a stage, as far as the driver has seen it. It marks the hazards, and picks out the parts
-// of the road that one compliment stood for.
+// A map of a stage, as far as the driver has seen it. It marks the hazards and the car, and picks
+// out the parts of the road that one compliment stood for.
 import math { pi }
 import ../rules/feature { Feature }
 import ../rules/road { Road, start_line }
@@ -114,7 +114,16 @@ pub view StageMap(run: Run, lit: List<Note>) {
     if @last == run.stage.road.finish_line() {
       <Flag place={@places[@last]} along={@places[@last - 1]} label="Finish"/>
     }
+    if not run.is_over() { <Marker place={@places[run.car.meter]} heading={best_angle(run.stage.road) - run.car.heading}/> }
   </svg>
+}
+
+// The car. As the picture's y goes down, `heading` goes clockwise.
+view Marker(place: Vector, heading: F64) {
+  <g class="marker" transform="translate({place.x} {place.y}) rotate({heading.to_degrees()})">
+    <title>"Your car"</title>
+    <path d="M12 0L-8 8L-4 0L-8 -8z"/>
+  </g>
 }
 
 view Sign(post: Signpost) {

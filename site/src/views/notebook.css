@@ -1,2 +1,6 @@
 .ask { width: 100%; min-width: 3.2rem; height: 2rem; min-height: 0; padding: 0; border: 1px solid var(--rouge); background: none; color: var(--rouge); font-size: inherit }
 .asked { border-color: #1d5866; background: #d9f3f6; color: #1d5866; cursor: default }
+
+.patterns { font-size: 0.875rem; line-height: 1.35 }
+.patterns ol { margin: 0.15rem 0; padding-left: 1.5rem; color: var(--ink) }
+.patterns li { margin: 0 }

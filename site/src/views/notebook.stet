@@ -2,7 +2,9 @@
 import fields
 import extra/data_table { column }
 import ../game
+import ../rules/code { Pattern }
 import ../rules/compliment { Compliment }
+import ../unfinished
 import ./words { Slip }
 
 data Line { words: Text }
@@ -17,7 +19,7 @@ const question_column = column("question", "Question", has_data: false)
 
 // `chosen` is the compliment that's being pointed at.
 pub view Notebook(edit chosen: Compliment?, on.ask: Compliment) {
-  live columns = if game.rally.id.class == :masters {
+  live columns = if game.rally.id.class == :masters and game.rally.run().is_over() {
     guess_columns + [question_column]
   } else {
     guess_columns
@@ -90,4 +92,23 @@ view Ask(compliment: Compliment, on.ask) {
   >
     {@label}
   </button>
+}
+
+// This is the same whichever pattern is in use.
+pub view Patterns() {
+  <div class="patterns muted">
+    <p>"The eight bends follow one of three patterns:"</p>
+    <ol>
+      for pattern in Pattern.all { <li>{pattern.rule}</li> }
+    </ol>
+    <p>
+      "Jumps, water splashes, narrow roads and bends that tighten have topics of their own, whose warmth means nothing."
+    </p>
+  </div>
+}
+
+pub view SavingNotice() {
+  if unfinished.has_failed {
+    <p class="danger" role="alert">"This browser couldn't save the rally, so kindly stay."</p>
+  }
 }

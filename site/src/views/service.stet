@@ -1,9 +1,7 @@
 // The stop after a stage, with its time, its map and the driver's notebook.
 import ../game
-import ../rules/code { Pattern }
-import ../unfinished
 import ./map { StageMap }
-import ./notebook { Notebook }
+import ./notebook { Notebook, Patterns, SavingNotice }
 import ./times
 
 pub view Service() {
@@ -60,9 +58,7 @@ pub view Service() {
         </hgroup>
         if run.stage.class == :masters { <Patterns/> }
         <Notebook chosen={edit @chosen} on.ask={@was_refused = not game.ask(value)}/>
-        if unfinished.has_failed {
-          <p class="danger" role="alert">"This browser couldn't save the rally, so kindly stay."</p>
-        }
+        <SavingNotice/>
         <footer>
           if game.rally.next_leg() is some(leg) {
             <p>"Next: {leg.weather.lower_ascii()}."</p>
@@ -85,17 +81,4 @@ view QuestionsLeft(was_refused: Bool) {
       <span class="danger">" That one couldn't be saved, so it wasn't asked."</span>
     }
   </p>
-}
-
-// This is the same whichever pattern is in use.
-view Patterns() {
-  <div class="patterns muted">
-    <p>"The eight bends follow one of three patterns:"</p>
-    <ol>
-      for pattern in Pattern.all { <li>{pattern.rule}</li> }
-    </ol>
-    <p>
-      "Jumps, water splashes, narrow roads and bends that tighten have topics of their own, whose warmth means nothing."
-    </p>
-  </div>
 }
