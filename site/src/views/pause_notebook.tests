@@ -1,9 +1,13 @@
 import test_tabs { BrowserTab, css, role, wait }
 import ../helpers {
-  QuietVoice, expect_map_to_stay_in_view, finish_stage, open_notebook, rally_after, speed_of,
-  start_rally, text_of,
+  QuietVoice, drive_flat_out, expect_map_to_stay_in_view, finish_stage, open_notebook, rally_after,
+  speed_of, start_rally, text_of,
 }
-import ../rules/class { club, masters }
+import ../rules/car { Controls }
+import ../rules/class { RallyId, club, masters }
+import ../rules/run { Run }
+import ../rules/stage { Leg, Stage }
+import ../rules/vector { Vector, turn_between }
 import ../sound/voice { Voice }
 
 with test_tabs, Voice = QuietVoice {}
@@ -156,6 +160,111 @@ test "a guess in the pause that can't be saved is kept, and the notebook says so
   tab.set_storage_full(true)
   tab.type(meaning(dancing), "Jump")
   expect tab.value(meaning(dancing)) == "Jump" and tab.count(role(:alert)) == 1
+}
+
+// The map's points for each meter of the road, from meter 20.
+fn road_on_map(tab: BrowserTab) -> List<Vector> {
+  numbers = numbers_in(tab.attribute(css(".gravel"), "points") else panic("no road"))
+  numbers.chunks(2).map(pair => Vector { x: pair[0], y: pair[1] })
+}
+
+fn numbers_in(text: Str) -> List<F64> {
+  spaced = text.replace(",", " ").replace("(", " ").replace(")", " ")
+  spaced.split(' ').list().filter_map(word => word.to_float())
+}
+
+// The marker is at the car's meter, and as far to the left of the road's direction as its nose is.
+fn expect_marker(tab: BrowserTab, run: Run) {
+  [x, y, degrees] = numbers_in(tab.attribute(css(".marker"), "transform") else "") else panic("bad")
+  (road, at) = (road_on_map(tab), run.car.meter - 20)
+  expect (road[at] - Vector { x, y }).length() < 0.1
+
+  // The picture's y goes down, so an angle on it goes to the right.
+  to_left = -turn_between((road[at + 4] - road[at - 4]).heading(), degrees.to_radians())
+  askew = turn_between(run.stage.road.points[run.car.meter].heading, run.car.heading)
+  expect to_left.is_near(askew, 0.06)
+}
+
+fn open_after_last_bend(tab: BrowserTab, id: RallyId, leg: Leg) {
+  var run: Run? = none
+  drive_flat_out(tab, id, leg, latest => run = latest)
+  pause_and_open(tab)
+  paused = run else panic("no run")
+  road = paused.stage.road
+  expect road.notes.all(note => note.end <= paused.car.meter < road.finish_line())
+  expect_marker(tab, paused)
+}
+
+fn parts_lit_by(tab: BrowserTab, words: Str) -> Int {
+  tab.hover(meaning(words))
+  tab.count(css(".meant"))
+}
+
+test "after the last bend, the marker is beyond it, and each row lights its bends" {
+  set_time_limit(3m)
+  tab = start_rally()
+  open_after_last_bend(tab, club(1), :dawn)
+  expect rows(tab).size == 8 and tab.texts(css(".flag text")) == ["Start", "Finish"]
+  expect parts_lit_by(tab, "Your handwriting is so pretty.") == 2
+  expect parts_lit_by(tab, "Swans envy your dancing!") == 1
+
+  tab.press("escape")
+  tab.click("Carry on")
+  finish_stage(tab)
+  expect tab.count(css(".marker")) == 0
+}
+
+test "the marker points the way that the car does, when that isn't along the road" {
+  set_time_limit(120s)
+  (key, steer) = each(("left", 1.0), ("right", -1.0))
+  var run = Run(Stage(club(1), :dawn), stage.code_of(club(1)))
+  while run.ticks < 190 {
+    run.tick(Controls { throttle: true, steer: if run.ticks < 150 { 0.0 } else { steer } })
+  }
+
+  tab = start_rally()
+  tab.key_down("up")
+  while text_of(tab, "#time") < "0:01.50" { wait(100ms) }
+  tab.key_down(key)
+  wait(400ms)
+  pause_and_open(tab)
+  expect text_of(tab, "#time") == "0:01.90" and run.car.heading * steer > 0.25
+  expect_marker(tab, run)
+}
+
+test "in Masters, the pause lights only what was asked about, and has no questions" {
+  set_time_limit(3m)
+  tab = open_notebook(rally_after(masters(1), 1))
+  tab.click("Ask about “{dancing}”")
+  tab.click("On to stage 2")
+  open_after_last_bend(tab, masters(1), :dusk)
+  expect rows(tab).size == 13 and tab.count(css("option")) == 13 * (1 + 13)
+  expect tab.texts(css("dialog button")) == ["Back"]
+  for words in rows(tab) {
+    expect parts_lit_by(tab, words) == if words == dancing { 2 } else { 0 }
+  }
+
+  tab.click("Back")
+  tab.click("Carry on")
+  finish_stage(tab)
+  expect text_of(tab, ".questions") == "2 questions left"
+}
+
+test "the map shows no road, sign, lit part or finish that's still in the fog" {
+  set_time_limit(120s)
+  (id, sight) = each((club(1), 42), (masters(1), 21))
+  var rally = rally_after(id, 1)
+  tab = open_notebook(rally)
+  tab.click("On to stage 2")
+  open_after_three_seconds(tab)
+  rally.start_next_stage()
+  while rally.run().time() < 300 { rally.tick(Controls { throttle: true }) }
+
+  // The first feature has been called, but can't be seen yet.
+  expect tab.count(css(".praise")) == 1
+  expect road_on_map(tab).size == rally.run().car.meter + sight - 20
+  expect tab.count(css(".sign")) == 0 and tab.texts(css(".flag text")) == ["Start"]
+  expect rows(tab).all(words => parts_lit_by(tab, words) == 0)
 }
 
 test "in the pause, the map stays in view, and clear of whichever row is being guessed" {
