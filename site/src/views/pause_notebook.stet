@@ -1,15 +1,32 @@
 // The notebook as it's opened from the pause, beside a map of the stage so far.
 import widgets/dialog
 import ../game
+import ../rules/feature { all_features }
 import ./map { StageMap }
 import ./notebook { Notebook, Patterns, SavingNotice }
 
 pub view PauseNotebook(on.back, on.key: KeyEvent) {
   var chosen = game.rally.compliments_heard().first()
 
+  // The letters that have just been typed, which a browser forgets after a second.
+  var typed = ""
+  var typed_at = Clock.monotonic()
+
+  // A guess takes letters, so shortcuts don't work in it. But it still has the focus once it's been
+  // chosen, so P has to, unless it's part of a warning such as "Jump".
+  fn press(event: KeyEvent) {
+    now = Clock.monotonic()
+    if now - @typed_at > 1s { @typed = "" }
+    key = event.key.lower_ascii()
+    @typed = if key.size == 1 { @typed + key } else { "" }
+    @typed_at = now
+    is_spelling = all_features.any(feature => feature.warning().lower_ascii().starts_with(@typed))
+    on.key(KeyEvent { ..event, in_text_field: event.in_text_field and (key != "p" or is_spelling) })
+  }
+
   run = game.rally.run()
 
-  <dialog.Dialog class="veil" aria-label="Notebook" on.close={on.back()} on.keydown={on.key(event)}>
+  <dialog.Dialog class="veil" aria-label="Notebook" on.close={on.back()} on.keydown={press(event)}>
     // The focus isn't put on a guess, which an arrow key that's still held would change.
     <section class="paper spread notebook" tabindex="-1" autofocus aria-labelledby="heading">
       <div>

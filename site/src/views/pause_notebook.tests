@@ -61,6 +61,29 @@ test "P goes from the notebook to the road, and the next pause starts as usual" 
   expect tab.is_focused("Carry on")
 }
 
+test "P goes to the road from a guess too, unless it's part of the warning that's being typed" {
+  set_time_limit(120s)
+  tab = start_rally()
+  open_after_three_seconds(tab)
+  for (letters, delay, warning) in [
+    ("h", 0s, "Hairpin left"),
+    ("hairpin", 0s, "Hairpin left"),
+    ("jump", 0s, "Jump"),
+    ("jum", 2s, "Jump"),
+    ("m", 0s, "Medium left"),
+  ] {
+    tab.type(meaning(dancing), "No idea yet")
+    tab.focus(meaning(dancing))
+    for letter in letters.chars { tab.press("{letter}") }
+    wait(delay)
+    expect rows(tab) == [dancing]
+    tab.press("p")
+    expect tab.count(role(:dialog)) == 0 and text_of(tab, ".pencil") == "{warning} ?"
+    expect tab.attribute("Sound", "aria-pressed") == "true"
+    pause_and_open(tab)
+  }
+}
+
 // The stopwatch, the gap, the speed, the cards, and where the car and the ghost have got to.
 fn cockpit(tab: BrowserTab) -> List<Text?> {
   ["#time", "#gap", "#speed", ".praise .words", ".praise small"].map(it => some(text_of(tab, it)))
