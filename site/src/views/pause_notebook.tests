@@ -1,7 +1,7 @@
 import test_tabs { BrowserTab, css, role, wait }
 import ../helpers {
   QuietVoice, drive_flat_out, expect_map_to_stay_in_view, finish_stage, open_notebook, rally_after,
-  speed_of, start_rally, text_of,
+  speed_of, start_rally, store_rally, text_of,
 }
 import ../rules/car { Controls }
 import ../rules/class { RallyId, club, masters }
@@ -172,6 +172,25 @@ test "from stage 2, a guess outlasts a reload, and the stop is otherwise as it w
   expect tab.value(meaning(garden)) == "Hairpin right"
   tab.press("p")
   expect text_of(tab, ".praise .words") == cardigan and text_of(tab, ".pencil") == "Left tightens ?"
+}
+
+test "with two tabs, a guess in the pause is the latest save, except on stage 1" {
+  set_time_limit(120s)
+  early = start_rally()
+  open_after_three_seconds(early)
+  later = open_notebook(rally_after(club(1), 2))
+  later.click("On to stage 3")
+  pause_and_open(later)
+  store_rally(early, rally_after(club(4321), 1))
+  other_save = early.stored(:unsent, "rally")
+  early.type(meaning(dancing), "Jump")
+  expect early.stored(:unsent, "rally") == other_save
+
+  later.type(meaning(dancing), "Tight left")
+  early.reload()
+  early.click("Carry on with rally 1")
+  expect text_of(early, ".figures dd") == "2:27.48|+69.48|10"
+  expect early.value(meaning(dancing)) == "Tight left"
 }
 
 test "a guess in the pause that can't be saved is kept, and the notebook says so" {
