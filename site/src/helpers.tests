@@ -122,7 +122,9 @@ pub fn open_notebook(rally: Rally) -> BrowserTab {
 
 // Goes through an open notebook's guesses, on phones that are upright and sideways, and a laptop.
 pub fn expect_map_to_stay_in_view(tab: BrowserTab) {
-  sizes = [(390, 800, 200.0), (800, 390, 200.0), (844, 390, 200.0), (667, 375, 190.0), (1280, 720, 200.0)]
+  sizes = [
+    (390, 800, 200.0), (800, 390, 200.0), (844, 390, 200.0), (667, 375, 190.0), (1280, 720, 200.0),
+  ]
   for (width, height, least_map_height) in sizes {
     tab.resize(width, height)
     for words in tab.texts(css(".slip")).reversed() {

@@ -107,6 +107,7 @@ pub fn Run.trail(self) -> Trail { Trail { poses: @poses, ticks: u32(@time()) } }
 pub fn Run.last_meter_seen(self) -> Size {
   claim start_line < result <= @stage.road.finish_line()
   claim @finish_ticks is not none or result <= max(@car.meter, start_line) + @stage.sight()
+  claim result >= min(@car.meter + @stage.sight(), @stage.road.finish_line())
 
   // The map never shows a feature before its call.
   claim every i, note in @stage.road.notes { result <= note.start or i < @navigator.calls.size }

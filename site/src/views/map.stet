@@ -114,7 +114,12 @@ pub view StageMap(run: Run, lit: List<Note>) {
     if @last == run.stage.road.finish_line() {
       <Flag place={@places[@last]} along={@places[@last - 1]} label="Finish"/>
     }
-    if not run.is_over() { <Marker place={@places[run.car.meter]} heading={best_angle(run.stage.road) - run.car.heading}/> }
+    if not run.is_over() {
+      <Marker
+        place={@places[run.car.meter]}
+        heading={best_angle(run.stage.road) - run.car.heading}
+      />
+    }
   </svg>
 }
 

@@ -29,7 +29,9 @@ pub view Pause(on.key: KeyEvent) {
       on.keydown={press(event)}
     >
       <h2>"A pause for tea"</h2>
-      <button class="primary" autofocus={not @has_come_back} on.click={game.resume()}>"Carry on"</button>
+      <button class="primary" autofocus={not @has_come_back} on.click={game.resume()}>
+        "Carry on"
+      </button>
       <button autofocus={@has_come_back} on.click={@is_in_notebook = true}>"Notebook"</button>
       <button on.click={game.restart_stage()}>"Restart this stage"</button>
       <button on.click={game.give_up()}>"Give up the rally"</button>
