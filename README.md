@@ -45,11 +45,13 @@ is on. A touch screen gets pads for your thumbs, without a handbrake.
 ## The notebook in the pause
 
 - **"Notebook" in the pause opens it,** in both classes. "Back" or Escape returns to the pause, and
-  P to the road. The car, the ghost, the stopwatch and the calls stand still meanwhile.
+  P to the road, unless that P is part of a warning that you're typing, such as "Jump". The car, the
+  ghost, the stopwatch and the calls stand still meanwhile.
 - **Its rows** are the compliments heard on finished stages and on this attempt, in the usual order.
   With none yet, it says so.
 - **Its map** has the stage as far as the fog lets you see, and a marker for where the car is and
-  which way it faces. Pointing at a row lights it as at a stop, but nothing can be asked.
+  which way it faces. It's turned as at the stop, and zoomed to the road so far. Pointing at a row
+  lights it as at a stop, but nothing can be asked.
 - **A compliment has one guess,** wherever it was made. Guesses outlast "Restart this stage", even
   if their rows have to be heard again.
 - **From stage 2, a guess is saved at once,** with the finished stages and never the one that's
@@ -98,8 +100,9 @@ is on. A touch screen gets pads for your thumbs, without a handbrake.
 - **The browser asks before you leave** only during a stage, paused or not, or between stages if
   saving failed. The notebook screen then says so, and the game plays on. A save that can't be read
   is ignored.
-- **With two tabs, the latest save wins.** Giving up a rally, or opening its phrase book, leaves the
-  save alone if it has another class or number.
+- **With two tabs, the latest save wins,** even if it's from a guess in a tab that has fewer stages.
+  Giving up a rally, or opening its phrase book, leaves the save alone if it has another class or
+  number.
 
 ## The rules that it keeps
 
@@ -121,11 +124,12 @@ site/src/rules.
 | The car waits for the countdown, and the stopwatch counts every tick from then until the finish line. | run.stet |
 | A rally's class and number decide its code and all three roads. The stages come in order, and the next can't start until the car has finished the last. Restarting one keeps its road, the earlier stages, the guesses and the questions. | rally.stet |
 | The notebook's list has just the compliments from the rally's runs, in the order of their topics and then their warmth. | rally.stet |
-| A rally starts with nothing asked, and no stop ever has more than two questions. A question is taken exactly when it's new, at a Masters stop that has had fewer than two, and it changes no guess. Guessing and driving on change no question. | rally.stet |
-| In Masters, the map is given nothing to light for a compliment that hasn't been asked about. Otherwise it's given every part of the stage that the compliment was said for, and none that has another meaning. | rally.stet |
+| A rally starts with nothing asked, and no stop ever has more than two questions. A question is taken exactly when it's new, at a Masters stop that has had fewer than two, and it changes no guess. Guessing and driving on change no question, and guessing changes no stage and no other guess. | rally.stet |
+| In Masters, the map is given nothing to light for a compliment that hasn't been asked about. Otherwise it's given every part of the stage that the compliment was said for, as far as the map goes, and none that has another meaning. At a stop, those parts are whole. | rally.stet |
+| Until the car has finished, the map is told to end where the fog does, or at the finish line if that's nearer. A car behind the start line counts as on it. Every feature that starts before that end has been called, and nothing beyond it is given to be lit. | run.stet, rally.stet |
 | The phrase book has each of its class's warnings once, and every compliment from the rally's runs, only beside the warning that it stood for and your latest guess at it. | rally.stet |
 | A drive is kept exactly when it's the first or the fastest of its rally, and took no more than 20 minutes. Otherwise the rally's best stays, and becomes the latest record. The latest seven records of other rallies stay as they were. A drive has its rally's class, and is never given as a best in the other. | records.stet |
-| A rally that's rebuilt from its save has the same class, number, code, roads, times, walls, guesses and questions, and has heard just the same calls. If it's within 20 minutes, it has the same trails for a ghost. The save has the trails of the ghost that it was given. | save.stet |
+| A rally that's rebuilt from its save has the same class, number, code, guesses and questions. It has just the stages that were over, and never one that was under way, with the same roads, times, walls and calls. If those took no more than 20 minutes, it has the same trails for a ghost. The save has the trails of the ghost that it was given. | save.stet |
 | The page drops a save only after a yes to a question, or on finding that a rally is over. | site/src/app.stet |
 
 One rule is checked whenever a meter of road is made: it can't have two features, such as a jump in
@@ -148,9 +152,12 @@ which meter each painter is asked to paint. They also count any speed over 100 m
 - In Masters, the cards' colors, the navigator's face and the voice's pitch go by the words alone,
   and the notebook screens explain all three patterns.
 - That a question is saved before it's answered, that the page lights only what it's given, and
-  that each class races its own ghosts.
-- The map has a sign at each hazard, and stays in view on a phone. The title fits a laptop and a
-  phone.
+  that each class races its own ghosts, both the rivals and your best.
+- The map has a sign at each hazard, and its labels are clear of their dots. It stays in view on a
+  laptop, and on a phone either way up. The title fits a laptop and a phone.
+- The notebook in the pause: its keys, its marker, that its map draws no road or sign beyond where
+  it's told to end, and that a drive goes on exactly as if it had never been opened. Also that the
+  pause, the stops, the cards and the phrase book show the same guess.
 - The meter of road that the navigator is given is within one of the nearest to the car. The car
   stays between the walls, and never does more than 40 meters a second.
 - A driver who never lifts still has over two seconds from each call to its bend.
@@ -186,6 +193,6 @@ they don't mark any feature. The handling was tuned against simulated drivers an
 - site/src/game.stet has the state, and site/src/views has the screens.
 - site/src/opponents.stet keeps the records in the browser, and unfinished.stet the saved rally.
 
-The tables are Stet's extra/data_table, and the pause and the questions use its dialog. Its
-shortcuts widget handles P, M and Escape, but not the driving keys, since it reports presses and
-those have to be held.
+The tables are Stet's extra/data_table, and the pause, its notebook and the questions use its
+dialog. Its shortcuts widget handles P, M and Escape, but not the driving keys, since it reports
+presses and those have to be held.
