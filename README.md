@@ -106,39 +106,44 @@ is on. A touch screen gets pads for your thumbs, without a handbrake.
 
 ## The rules that it keeps
 
-These are proved, for every road and every way of driving. A file with no folder is in
-site/src/rules.
+These are proved, for every road and every way of driving. A *feature* is a bend or a hazard. A
+*note* says where one starts and ends and what it is, and a *call* is the compliment that's said for
+it. A file with no folder is in site/src/rules.
 
 | Rule | Where |
 |-|-|
 | Within a rally, two calls have the same words exactly when they stand for the same feature, on whichever stage. | code.stet, rally.stet |
-| The eight bends follow the pattern that the code names, and each other feature has a topic that nothing else uses. In Club, the pattern is always that warmer is tighter. With that one, a bend's words end in an exclamation mark exactly when it's tight or a hairpin. | code.stet, stage.stet |
+| The eight bends follow the rally's pattern, and each other feature has a topic that nothing else uses. In Club, the pattern is always that warmer is tighter. Wherever warmer is tighter, a bend's words end in an exclamation mark exactly when it's tight or a hairpin. | code.stet, stage.stet |
 | The notes are true to the road's turn, height and width at every meter. Every bend and hazard has a note, with its real start and end, and a bend is graded by its sharpest meter, unless it tightens. A note says that it tightens exactly when its first 30 meters are no sharper than easy and a later one is a hairpin's. | survey.stet, road.stet |
 | The car is only ever in water where the notes have a water splash. | car.stet |
 | The calls are those notes in road order, with none skipped, repeated or taken back. Nobody finishes a stage without having had them all. | navigator.stet, run.stet |
 | Each call is made at least 55 meters before its feature. It's also more than three seconds ahead, at the speed that the car had a hundredth of a second earlier. | navigator.stet, run.stet |
-| No call is early: it waits until its feature is within 55 meters, or within 20 meters and three seconds' driving. | navigator.stet, run.stet |
+| No call is early: it waits until its feature is within 55 meters, or within three seconds' driving plus 20 meters. | navigator.stet, run.stet |
 | No piece of gravel, water or wall, and no banner, spectator or ghost, is painted further along the road than the stage's fog lets you see, and every feature that near has been called. | site/src/scene/scene.stet, stretch.stet beside it |
-| The list that the page is given to show has just the calls whose features aren't yet behind the car, with the nearest first. So a call is in it from 55 meters before its feature until the end of it. | navigator.stet |
-| Told how many calls it has spoken, the voice is handed each later one once, in its own words and in road order. Nothing else on the page hands it anything to say, and nothing hushes it while it's meant to be heard. | site/src/sound/voice.stet, site/src/app.stet |
-| The car waits for the countdown, and the stopwatch counts every tick from then until the finish line. | run.stet |
+| The cards are given just the calls whose features aren't yet behind the car, with the nearest first. So each call is there from at least 55 meters before its feature until that ends. | navigator.stet |
+| The voice is handed each new call once, in its own words and in road order, and nothing else. Keeping track of which calls are new, and hushing it only when the sound is off or the driving stops, are only tested. | site/src/sound/voice.stet, site/src/app.stet |
+| The car waits for the countdown, and the stopwatch counts every hundredth of a second that's driven from then until the finish line. | run.stet |
 | A rally's class and number decide its code and all three roads. The stages come in order, and the next can't start until the car has finished the last. Restarting one keeps its road, the earlier stages, the guesses and the questions. | rally.stet |
-| The notebook's list has just the compliments from the rally's runs, in the order of their topics and then their warmth. | rally.stet |
-| A rally starts with nothing asked, and no stop ever has more than two questions. A question is taken exactly when it's new, at a Masters stop that has had fewer than two, and it changes no guess. Guessing and driving on change no question, and guessing changes no stage and no other guess. | rally.stet |
-| In Masters, the map is given nothing to light for a compliment that hasn't been asked about. Otherwise it's given every part of the stage that the compliment was said for, as far as the map goes, and none that has another meaning. At a stop, those parts are whole. | rally.stet |
-| Until the car has finished, the map is told to end where the fog does, or at the finish line if that's nearer. A car behind the start line counts as on it. Every feature that starts before that end has been called, and nothing beyond it is given to be lit. | run.stet, rally.stet |
-| The phrase book has each of its class's warnings once, and every compliment from the rally's runs, only beside the warning that it stood for and your latest guess at it. | rally.stet |
-| A drive is kept exactly when it's the first or the fastest of its rally, and took no more than 20 minutes. Otherwise the rally's best stays, and becomes the latest record. The latest seven records of other rallies stay as they were. A drive has its rally's class, and is never given as a best in the other. | records.stet |
-| A rally that's rebuilt from its save has the same class, number, code, guesses and questions. It has just the stages that were over, and never one that was under way, with the same roads, times, walls and calls. If those took no more than 20 minutes, it has the same trails for a ghost. The save has the trails of the ghost that it was given. | save.stet |
-| The page drops a save only after a yes to a question, or on finding that a rally is over. | site/src/app.stet |
+| The notebook has just the compliments heard on finished stages and on this attempt, in the order of their topics and then their warmth. | rally.stet |
+| A rally starts with nothing asked. The rules allow a question about a new compliment exactly when you're at a Masters stop that has had fewer than two. Asking changes no guess. Guessing and driving on change no question, and guessing changes no stage and no other guess. | rally.stet |
+| In Masters, the map is given nothing to light for a compliment that hasn't been asked about. For any other compliment, and in Club, it's given every part of the stage that the compliment was said for, as far as the map goes. That no other part of the road is lit is only tested. | rally.stet |
+| During a stage, the map is told to end as far ahead of the car (or of the start line, if the car is behind it) as the fog lets you see, and never past the finish. Every feature that starts before that end has been called, and nothing beyond it is given to be lit. | run.stet, rally.stet |
+| The phrase book has each of its class's warnings once, and every compliment that you heard. Each is beside only the warning that it stood for, and your latest guess at it. | rally.stet |
+| A drive becomes your best exactly when it took no more than 20 minutes, and that rally has no record or a slower one. Otherwise the old best stays, and counts as the latest record. The latest seven records of other rallies stay as they were. A best from one class is never offered in the other. Adding up a drive's time, and finding your best again, are only tested. | records.stet |
+| A rally that's rebuilt from its save has the same class, number, code, guesses and questions. It has just the stages that were over, and never one that was under way, with the same roads, times, walls and calls. If those took no more than 20 minutes, your path through them is kept too, to make a ghost from. So is the path of the ghost that you're chasing. | save.stet |
+| The page deletes a save only after you've said yes to a question, or once a rally is over. This doesn't stop it from replacing a save unasked. | site/src/app.stet |
+
+**The proofs are about one copy of the page.** A second tab, or an old copy that the browser's Back
+button brings back, has its own rally. It can allow a stop's two questions again, and a guess there
+replaces the save, even if that had more stages.
 
 One rule is checked whenever a meter of road is made: it can't have two features, such as a jump in
 a bend. The proof about the notes relies on that. Another is checked whenever a stage is made: no
 Club bend tightens. The proof about the phrase book relies on that.
 
-The proofs stop at the road's measurements, at what's handed to the screen and the voice, and at
-which meter each painter is asked to paint. They also count any speed over 100 meters a second as
-100. These are only tested:
+The proofs go by the road's measurements, and cover what's handed to the screen and the voice, but
+not what's then drawn or heard. They count any speed over 100 meters a second as 100. These are only
+tested:
 
 - The road on the ground follows those measurements, is straight where it has no note, and doesn't
   run into itself. Every stage has every kind of bend, and the class's other features join from
