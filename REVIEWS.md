@@ -20,7 +20,7 @@ finished stage without warning.**
   it's still that stop. Stage 2 (3:33.67), the first guess and both questions are gone for good, and
   nothing asked or warned at any point.
 
-**2. Typing "Water Splash" with a capital S in the pause's notebook restarts the drive.** This one
+**2. Typing "Water Splash" with a capital S in the pause's notebook ends the pause.** This one
 is small.
 
 - Input: in Club rally 1, pause on stage 2, open the notebook, and put the focus on a guess. Type
