@@ -62,3 +62,66 @@ The page was the built one, in Chromium, with its frames sped up for the driving
   rally 17.
 
 No real voice, real phone or other browser was tried.
+
+## 2027-01-09, a second review, at 40dc981
+
+This one looked where the first didn't. The code is the same, so the findings above still stand.
+
+### Bugs, worst first
+
+**1. If the browser is killed soon after the phrase book is opened, the whole drive is lost: there's
+no best, and nothing to carry on with.**
+
+- Input: in a fresh profile, drive Club rally 1 by holding ↑, which takes 8:14.63. At the last stop,
+  choose "Open the phrase book" at once. It offers "Race your best". Two seconds later, kill the
+  browser's processes with SIGKILL, as a phone may. Start it again, and open `?rally=1`.
+- Right: the title offers "Your best", 8:14.63, or else still offers to carry on with the rally.
+  README.md says that the browser keeps your best for the last eight rallies that you finished, and
+  that a save outlasts a killed browser.
+- Seen: the title offers neither, and nothing warned of it.
+- Guesses can make the danger last longer. With the frames sped up, each stage lasting 90 seconds by
+  the clock, and four guesses three seconds apart at each stop, the drive was lost to a kill 10
+  seconds after the phrase book opened, and to one after 40. With no guesses, it outlasted a kill
+  after 15. At real speed and the slower pace above, with those guesses, it outlasted one after 30.
+- It wasn't lost when the browser was closed properly, or killed at the last stop.
+
+**2. On a touch screen, the Pause and Sound buttons do nothing while a thumb is on a pad.** This one
+is small, and was seen with Chromium's emulated touches.
+
+- Input: at 390 by 800, start Club rally 1. Keep one thumb on "Go", and tap Pause with the other.
+  Then tap Sound in the same way.
+- Right: the game pauses, and the sound goes off, as P and M do while ↑ is held. A thumb is on a pad
+  for nearly all of a stage, and a phone has no other way to the pause's notebook.
+- Seen: both taps are ignored, and the car drives on. Pause works once every other finger is lifted.
+
+### For the owner to decide
+
+- **Should a key that's down when P ends the pause count?** Pause at speed, hold ↑, and press P. The
+  car coasted from 52 to 38 km/h in two seconds, with ↑ still down. So a player who pauses to pencil
+  in a guess can't have the keys ready for going on. That a pause lets go of the keys is tested, but
+  README.md doesn't mention it.
+- **Should P and M work on a keyboard that has no Latin letters?** With a Russian layout, they do
+  nothing, though W, A, S and D go by their places. Escape and the buttons do the same jobs.
+- **Do the narrowest phones matter?** The second Masters stop needs 350 pixels, so it scrolls
+  sideways at 320 and 344. It fits from 360.
+
+### Tried, and found sound
+
+The page was the released one, in Chromium, with its frames sped up except for bug 1.
+
+- All 9999 Club rallies, through the rules alone. The rivals finish every stage in order, each call
+  is at least 2.6 seconds ahead, and a voice of 16 letters a second is never late.
+- 9990 stages of wild driving, in both classes. No car got stuck, left the walls or passed 40 meters
+  a second.
+- Nine whole rallies of random keys on the page, opening the pause's notebook over 900 times. Nothing
+  panicked or moved during a pause, and the ninth record pushed out only the first.
+- A stage at about the Baron's pace gave the same time on the page as in the rules, at seven sizes.
+  Three cards with guesses leave the car and the pads clear on small phones, either way up.
+- A killed browser keeps a question spent, and a rally given up.
+- A whole rally with site data blocked, and room for the save but not the record. Both give a notice.
+- Where a second tap would land after the buttons of the title, the pause and their questions, at ten
+  sizes. It never spends a question or loses a stage.
+- Two thumbs on the pads, Caps Lock, M from the title's controls, editing the rally number, declining
+  to leave a stage, dark mode, and serving the site from a subfolder.
+
+No real voice, real phone or other browser was tried.
