@@ -21,6 +21,9 @@ function takeOverFrames() {
     }
   };
 
+  // Nobody is here to answer "Leave site?".
+  addEventListener("beforeunload", (event) => event.stopImmediatePropagation(), true);
+
   window.button = (label) =>
     [...document.querySelectorAll("button")].find((it) => (it.ariaLabel ?? it.innerText) == label);
   window.textOf = (selector) => document.querySelector(selector)?.innerText;
@@ -97,7 +100,22 @@ function start(profile, site) {
       return (await send("Runtime.evaluate", options)).result.value;
     }
 
-    return { send, visit, run };
+    async function click(label) {
+      await run(async (label) => {
+        await runUntil(() => button(label));
+        button(label).click();
+      }, label);
+    }
+
+    // The walls do the steering.
+    async function finishStage() {
+      const up = { key: "ArrowUp", code: "ArrowUp" };
+      await send("Input.dispatchKeyEvent", { type: "keyDown", ...up });
+      await run(() => runUntil(() => textOf(".spread")));
+      await send("Input.dispatchKeyEvent", { type: "keyUp", ...up });
+    }
+
+    return { send, visit, run, click, finishStage };
   }
 
   // Ends all of this browser's processes at once, as a phone may.
