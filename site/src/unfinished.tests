@@ -1,5 +1,6 @@
 // Several copies of the page, with the one saved rally between them.
 import json
+import random
 import test_tabs { BrowserTab, css, role }
 import ./helpers { finish_stage, open_notebook, open_title, rally_after, store_rally, text_of }
 import ./rules/class { club, masters }
@@ -135,5 +136,124 @@ test "the browser asks before an unsaved stop is left, and any copy may save onc
   if guesses_after {
     tab.click("Carry on with rally 1")
     expect guesses(tab) == ["Jump", "Tight right"]
+  }
+}
+
+type Deed = guess | ask | go_on | drive | give_up | carry_on | reload
+
+// Those that write are the likeliest.
+const deeds: List<Deed> = [
+  :guess, :guess, :guess, :ask, :ask, :ask, :go_on, :go_on, :drive, :give_up, :carry_on, :carry_on,
+  :reload,
+]
+
+// The button that does the deed, if the tab is showing one.
+fn button_for(tab: BrowserTab, deed: Deed) -> Text? {
+  labels = tab.texts(css("button"))
+  match deed {
+    :ask => {
+      words = try tab.texts(css("tr:has(.ask:enabled:not(.asked)) .slip")).first()
+      ask_about(words)
+    }
+    :go_on => labels.first_where(it => it.starts_with("On to") or it == "Open the phrase book")
+    :carry_on => labels.first_where(it => it.starts_with("Carry on with"))
+    else => none
+  }
+}
+
+// Whether `later` has each of the stages and questions of `earlier`, and each guess but one that
+// the player has just changed.
+fn has_all_of(later: Save, earlier: Save, changed: Str) -> Bool {
+  later.id() == earlier.id()
+    and later.stages.starts_with(earlier.stages)
+    and later.questions.starts_with(earlier.questions)
+    and earlier.guesses.all(
+      (compliment, guess) => compliment.words() == changed or later.guesses.get(compliment) == guess
+    )
+}
+
+fn save_in(text: Text?) -> Save? { json.decode<Save>(try text) }
+
+test "whatever three copies do, a saved stage, guess or question goes only at the player's word" {
+  set_time_limit(5m)
+  var dice = random.new(each(1, 2, 3))
+  starts = [rally_after(masters(1), 1), rally_after(masters(1), 3), rally_after(club(1), 2)]
+  tabs = List.filled_by(3, _ => open_title("/"))
+  for tab in tabs { tab.set_frame_rate(1) }
+
+  // The save that each copy last wrote or carried on from.
+  var known = List<Text?>.filled(3, none)
+  var has_driven = false
+  for _ in 0..70 {
+    at = dice.below(3)
+    tab = tabs[at]
+    if tab.stored(:unsent, "rally") is none and dice.below(3) == 0 {
+      store_rally(tab, starts[dice.below(3)])
+    }
+
+    before = tab.stored(:unsent, "rally")
+    is_behind = before is not none and before != known[at]
+    rows = tab.texts(css(".notebook .slip"))
+    (is_paused, asked) = (tab.count(role(:dialog)) == 1, tab.count(css(".asked")))
+    deed = if rows.is_empty() { Deed.carry_on } else { deeds[dice.below(deeds.size)] }
+    is_full = deed is :guess | :ask and dice.below(4) == 0
+    tab.set_storage_full(is_full)
+
+    var changed = "", may_drop = false
+    if button_for(tab, deed) is some(button) {
+      tab.click(button)
+      if deed == :carry_on { known[at] = before }
+      if button.starts_with("On to") {
+        tab.click("Pause")
+        tab.click("Notebook")
+      } else if button == "Open the phrase book" {
+        may_drop = not is_behind
+        known[at] = none
+        tab.click("A new rally")
+      }
+    } else if deed == :guess {
+      changed = rows[dice.below(3)]
+      tab.type(
+        meaning(changed),
+        if tab.value(meaning(changed)) == "Jump" { "Easy left" } else { "Jump" },
+      )
+    } else if deed == :drive and is_paused and not has_driven {
+      has_driven = true
+      tab.press("p")
+      finish_stage(tab)
+    } else if deed == :give_up and is_paused {
+      for button in ["Back", "Give up the rally", "Give it up"] { tab.click(button) }
+      may_drop = not is_behind
+      known[at] = none
+    } else if deed == :reload {
+      tab.reload()
+      known[at] = none
+    }
+
+    tab.set_storage_full(false)
+    after = tab.stored(:unsent, "rally")
+    (earlier, later) = (save_in(before), save_in(after))
+    is_nothing_lost = match (earlier, later) {
+      (none, _) => true
+      (some(_), none) => may_drop
+      (some(old_save), some(new_save)) => has_all_of(new_save, old_save, changed)
+    }
+
+    expect is_nothing_lost
+
+    // Beside a save, each answer is paid for there, and a save has room for only two at a stop.
+    if deed == :ask and earlier is some(save) {
+      spent = (later?.questions.size else 0) - save.questions.size
+      expect tab.count(css(".asked")) - asked == spent
+    }
+
+    // Refusing to save at all would lose nothing either.
+    is_changed = after != before
+    if deed == :guess { expect is_changed == not (is_behind or is_full) }
+    if is_changed { known[at] = after }
+    for i, other in tabs {
+      is_out_of_date = after is not none and after != known[i]
+      expect has_notice(other) == (is_out_of_date and other.count(css(".notebook")) == 1)
+    }
   }
 }
