@@ -79,8 +79,8 @@ is on. A touch screen gets pads for your thumbs, without a handbrake.
 - **Starting the same rally afresh brings back its questions.** It starts with nothing asked,
   whether it was finished, given up or left unfinished.
 - **A question is saved at once.** If that fails while the browser still holds an older save, the
-  question is neither answered nor spent, since a reload would give it back. Two copies of the page
-  that have the same stop open each allow two questions.
+  question is neither answered nor spent, since a reload would give it back. However many copies of
+  the page have a saved stop open, it allows two questions between them.
 - **The classes share the eight records and the one saved rally,** but nothing of one ever counts
   for the other. Whatever was saved before there were classes is Club's. "A new rally" keeps the
   class.
@@ -98,11 +98,25 @@ is on. A touch screen gets pads for your thumbs, without a handbrake.
   "Start the rally" while a rally is saved. The question names the rally, and starts on the answer
   that keeps it. Agreeing drops that rally's save, and declining changes nothing.
 - **The browser asks before you leave** only during a stage, paused or not, or between stages if
-  saving failed. The notebook screen then says so, and the game plays on. A save that can't be read
+  saving failed or the copy is out of date. The notebook screen then says so, and the game plays on. A save that can't be read
   is ignored.
-- **With two tabs, the latest save wins,** even if it's from a guess in a tab that has fewer stages.
-  Giving up a rally, or opening its phrase book, leaves the save alone if it has another class or
-  number.
+
+## Several copies of the page
+
+A second tab is another copy, and so is a page that the browser's Back button brings back. A copy is
+*out of date* while the browser holds a save, of any rally, other than the one that this copy last
+wrote or carried on from.
+
+- **A saved stage, guess or question is never lost without your say-so.** A copy that's out of date
+  never replaces or drops the save unasked, and it neither answers nor spends a question.
+- **From its first stop, its notebooks say so,** and offer "Carry on with" the saved rally. That
+  opens it as the title does, in place of whatever this copy hadn't saved.
+- **It can still be played, unsaved,** and its drive counts for "Your best". Giving it up, or
+  opening its phrase book, leaves the save alone, even if that's of the same rally.
+- **"Start afresh" drops only the save that it asked about,** and not one that's made while the
+  question is open.
+- **While the browser holds no save, any copy may save.** It does so at its next guess, question or
+  stop.
 
 ## The rules that it keeps
 
@@ -131,11 +145,10 @@ it. A file with no folder is in site/src/rules.
 | The phrase book has each of its class's warnings once, and every compliment that you heard. Each is beside only the warning that it stood for, and your latest guess at it. | rally.stet |
 | A drive becomes your best exactly when it took no more than 20 minutes, and that rally has no record or a slower one. Otherwise the old best stays, and counts as the latest record. The latest seven records of other rallies stay as they were. A best from one class is never offered in the other. Adding up a drive's time, and finding your best again, are only tested. | records.stet |
 | A rally that's rebuilt from its save has the same class, number, code, guesses and questions. It has just the stages that were over, and never one that was under way, with the same roads, times, walls and calls. If those took no more than 20 minutes, your path through them is kept too, to make a ghost from. So is the path of the ghost that you're chasing. | save.stet |
-| The page deletes a save only after you've said yes to a question, or once a rally is over. This doesn't stop it from replacing a save unasked. | site/src/app.stet |
+| The page deletes a save only after you've said yes to a question, or once a rally is over. Which save it deletes, and when it replaces one, are only tested. | site/src/app.stet |
 
-**The proofs are about one copy of the page.** A second tab, or an old copy that the browser's Back
-button brings back, has its own rally. It can allow a stop's two questions again, and a guess there
-replaces the save, even if that had more stages.
+**The proofs are about one copy of the page.** The rules for several copies are only tested, with
+three tabs that act at random, and with the real Back button in test/back.mjs.
 
 One rule is checked whenever a meter of road is made: it can't have two features, such as a jump in
 a bend. The proof about the notes relies on that. Another is checked whenever a stage is made: no

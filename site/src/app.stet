@@ -48,7 +48,7 @@ view Page() {
     match game.screen {
       :title => <Title/>
       :driving | :paused => <Cockpit/>
-      :service => <Service/>
+      :service => <Service key={game.starts}/>
       :phrase_book => <PhraseBook/>
     }
     if game.screen == :paused { <Pause on.key={press(value)}/> }

@@ -39,6 +39,7 @@ pub fn start_rally(id: RallyId, opponent: Opponent) {
   @rally = Rally(id)
   @opponent = opponent
   @ghost = opponents.ghost_of(opponent, id)
+  unfinished.start_from(none)
   show_address(id)
   line_up()
 }
@@ -53,9 +54,9 @@ fn show_address(id: RallyId) {
 pub action start_from_title(id: RallyId, opponent: Opponent) {
   skip if running
 
-  if unfinished.saved?.id() is some(saved) {
-    question = "Start afresh, and lose {saved.name()}?"
-    if not await unfinished.ask_to_drop(saved, question, "Start afresh") { return }
+  if unfinished.saved is some(save) {
+    question = "Start afresh, and lose {save.id().name()}?"
+    if not await unfinished.ask_to_drop(save.id(), save, question, "Start afresh") { return }
   }
 
   start_rally(id, opponent)
@@ -66,7 +67,8 @@ pub action give_up() {
 
   if @rally.has_finished_a_stage() {
     id = @rally.id
-    if not await unfinished.ask_to_drop(id, "Give up {id.name()}?", "Give it up") { return }
+    question = "Give up {id.name()}?"
+    if not await unfinished.ask_to_drop(id, unfinished.own, question, "Give it up") { return }
   }
 
   show_title()
@@ -77,6 +79,7 @@ pub fn reopen(save: Save) {
   @rally = save.rally()
   @opponent = save.opponent
   @ghost = save.ghost()
+  unfinished.start_from(save)
   show_address(save.id())
   @screen = :service
   @starts += 1
@@ -102,19 +105,19 @@ pub fn guess(compliment: Compliment, feature: Feature?) {
   save_rally()
 }
 
-// Returns false, and asks nothing, if a reload would give the question back.
+// Returns false, and asks nothing, if the browser is left with a save that hasn't paid for it.
 pub fn ask(compliment: Compliment) -> Bool {
   var asked = copy @rally
   asked.ask(compliment)
   unfinished.keep(Save.of(asked, @opponent, @ghost))
-  if unfinished.is_out_of_date() { return false }
+  if unfinished.has_failed and unfinished.saved is not none { return false }
   @rally = asked
   true
 }
 
 pub fn carry_on() {
   if @rally.is_over() {
-    unfinished.drop(@rally.id)
+    unfinished.drop(unfinished.own)
     @screen = :phrase_book
   } else {
     @rally.start_next_stage()
@@ -156,14 +159,14 @@ task pause_when_away {
 }
 
 // A stage that's under way is never saved.
-table has_something_to_lose(screen: Screen, has_saving_failed: Bool) -> Bool {
+table has_something_to_lose(screen: Screen, is_unsaved: Bool) -> Bool {
   :driving or :paused | _    => true
   :service            | true => true
   _                   | _    => false
 }
 
 task ask_before_leaving {
-  run while has_something_to_lose(@screen, unfinished.has_failed)
+  run while has_something_to_lose(@screen, unfinished.has_failed or unfinished.is_out_of_date)
 
   await router.ask_before_leaving("Leave the rally?")
 }

@@ -143,7 +143,7 @@ test "if saving fails the game plays on, and the browser asks until it works aga
   expect offer(tab) == "Carry on with rally 1"
 }
 
-test "with two tabs, the latest save wins, and a phrase book drops only its own rally" {
+test "with two tabs, the one that's out of date saves nothing, and its phrase book drops nothing" {
   set_time_limit(120s)
   first = open_notebook(rally_after(club(1), 3))
   second = open_title("/")
@@ -153,7 +153,7 @@ test "with two tabs, the latest save wins, and a phrase book drops only its own 
   guess = "Meaning of “{rally_after(club(4321), 1).compliments_heard()[0].words()}”"
 
   first.type(swans, "Jump")
-  expect offer(watcher) == "Carry on with rally 1"
+  expect offer(watcher) == "Carry on with rally 4321"
   second.type(guess, "Jump")
   expect offer(watcher) == "Carry on with rally 4321"
   first.click("Open the phrase book")

@@ -1,4 +1,5 @@
-// The one unfinished rally that the browser keeps.
+// The one unfinished rally that the browser keeps, which every copy of the page shares.
+import json
 import storage
 import widgets/dialog
 import ./rules/class { RallyId }
@@ -6,19 +7,42 @@ import ./rules/save { Save }
 
 const key = "rally"
 
-// Unlike the usual area, this one outlasts a phone's killing the whole browser. The notebook
-// screen says when saving fails, since the usual notice would stay on over the pedals.
+// Unlike the usual area, this one outlasts a phone's killing the whole browser. The slot is only
+// read, since one that has failed to save no longer hears what other copies write.
 live slot = storage.slot<Save?>(key, none, area: :unsent, shows_notice: false)
 pub live saved = @slot.value
-pub live has_failed = @slot.has_failed
 
-pub fn keep(take save: Save) { @slot.set(save) }
+// The save that this copy's rally was last written to, or carried on from.
+pub var own: Save? = none
+pub live is_out_of_date = @saved is not none and @saved != @own
 
-// Whether a reload would bring back something older than what was last kept.
-pub fn is_out_of_date() -> Bool { @has_failed and Storage.get(:unsent, key) is not none }
+// Whether the rally's latest change went unsaved.
+pub var has_failed = false
 
-// Returns whether the player agreed to lose the rally.
-pub fn ask_to_drop(id: RallyId, question: Str, accept: Str) -> Bool {
+pub fn start_from(take save: Save?) {
+  @own = save
+  @has_failed = false
+}
+
+// A copy that was frozen may not have heard of a save yet, so `keep` and `drop` look for
+// themselves.
+pub fn keep(save: Save) {
+  @slot.read_again()
+  @has_failed = @is_out_of_date or not Storage.set(:unsent, key, json.encode(save))
+  if @has_failed { return }
+  @slot.read_again()
+  @own = @saved
+}
+
+// Does nothing if another copy has saved since.
+pub fn drop(save: Save?) {
+  @slot.read_again()
+  if @saved == save { _ = Storage.set(:unsent, key, none) }
+  @slot.read_again()
+}
+
+// Returns whether the player agreed to lose the rally, and so that save of it.
+pub fn ask_to_drop(id: RallyId, take save: Save?, question: Str, accept: Str) -> Bool {
   agrees = await dialog.confirm(
     question,
     detail: "The stages that you've finished would be lost, and your guesses too.",
@@ -26,14 +50,6 @@ pub fn ask_to_drop(id: RallyId, question: Str, accept: Str) -> Bool {
     decline: "Keep {id.name()}",
     is_destructive: true,
   )
-  if agrees { drop(id) }
+  if agrees { drop(save) }
   agrees
-}
-
-// Another tab may have saved another rally since.
-pub fn drop(id: RallyId) {
-  @slot.change(it => if it?.id() == id { it = none })
-
-  // Storage that's full may refuse even that, but it lets a key be removed.
-  if @has_failed and @saved is none { _ = Storage.set(:unsent, key, none) }
 }

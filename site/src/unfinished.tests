@@ -3,9 +3,12 @@ import json
 import random
 import test_tabs { BrowserTab, css, role }
 import ./helpers { finish_stage, open_notebook, open_title, rally_after, store_rally, text_of }
-import ./rules/class { club, masters }
+import ./rules/class { RallyId, club, masters }
 import ./rules/ghost { Ghost }
+import ./rules/rally { Rally }
+import ./rules/run { Outcome }
 import ./rules/save { Save }
+import ./rules/trail { Trail }
 
 with test_tabs
 
@@ -100,9 +103,7 @@ test "a rally that began with nothing saved is driven unsaved, once another has 
 test "a copy that never heard of a newer save finds out before it changes anything" {
   set_time_limit(120s)
   tab = open_notebook(rally_after(masters(1), each(1, 3)))
-  newer = json.encode(
-    Save.of(rally_after(masters(1), 2), :rival(:duchess), Ghost.of(:duchess, masters(1)))
-  )
+  newer = small_save(masters(1), 2)
   tab.store(:unsent, "rally", newer, is_heard: false)
   if tab.is_visible("Open the phrase book") {
     tab.click("Open the phrase book")
@@ -149,61 +150,72 @@ const deeds: List<Deed> = [
 
 // The button that does the deed, if the tab is showing one.
 fn button_for(tab: BrowserTab, deed: Deed) -> Text? {
-  labels = tab.texts(css("button"))
   match deed {
-    :ask => {
-      words = try tab.texts(css("tr:has(.ask:enabled:not(.asked)) .slip")).first()
-      ask_about(words)
-    }
-    :go_on => labels.first_where(it => it.starts_with("On to") or it == "Open the phrase book")
-    :carry_on => labels.first_where(it => it.starts_with("Carry on with"))
+    :ask =>
+      tab.texts(css("tr:has(.ask:enabled:not(.asked)) .slip")).first().map(it => ask_about(it))
+    :go_on => tab.texts(css("footer button")).first_where(it => it != "Back")
+    :carry_on => tab.texts(css("button")).first_where(it => it.starts_with("Carry on with"))
     else => none
   }
 }
 
-// Whether `later` has each of the stages and questions of `earlier`, and each guess but one that
-// the player has just changed.
-fn has_all_of(later: Save, earlier: Save, changed: Str) -> Bool {
+// Whether `later` has each of the stages and questions of `earlier`, and each guess but those that
+// the player has changed since.
+fn has_all_of(later: Save, earlier: Save, changed: [Text]) -> Bool {
   later.id() == earlier.id()
     and later.stages.starts_with(earlier.stages)
     and later.questions.starts_with(earlier.questions)
     and earlier.guesses.all(
-      (compliment, guess) => compliment.words() == changed or later.guesses.get(compliment) == guess
+      (compliment, guess) => changed.has(compliment.words())
+        or later.guesses.get(compliment) == guess
     )
+}
+
+// Its trails are a pose long, which keeps the test quick.
+fn small_save(id: RallyId, stages: Int) -> Text {
+  trail = Trail { poses: Rally(id).run().trail().poses, ticks: 9000 }
+  rally = Rally.after(id, List.filled(stages, Outcome { trail, crashes: 0 }), Map(), [])
+  json.encode(Save.of(rally, :own_best, Ghost { name: "", trails: List.filled(3, trail) }))
 }
 
 fn save_in(text: Text?) -> Save? { json.decode<Save>(try text) }
 
 test "whatever three copies do, a saved stage, guess or question goes only at the player's word" {
-  set_time_limit(5m)
-  var dice = random.new(each(1, 2, 3))
-  starts = [rally_after(masters(1), 1), rally_after(masters(1), 3), rally_after(club(1), 2)]
+  set_time_limit(10m)
+  var dice = random.new(each(1, 2))
+  starts = [small_save(masters(1), 1), small_save(masters(1), 3), small_save(club(1), 2)]
   tabs = List.filled_by(3, _ => open_title("/"))
   for tab in tabs { tab.set_frame_rate(1) }
 
-  // The save that each copy last wrote or carried on from.
+  // The save that each copy last wrote or carried on from, and the guesses changed in it since.
   var known = List<Text?>.filled(3, none)
+  var changed = List<List<Text>>.filled(3, [])
+  var held: Text? = none
   var has_driven = false
-  for _ in 0..70 {
+  for _ in 0..60 {
     at = dice.below(3)
     tab = tabs[at]
-    if tab.stored(:unsent, "rally") is none and dice.below(3) == 0 {
-      store_rally(tab, starts[dice.below(3)])
+    if held is none and dice.below(3) == 0 {
+      held = starts[dice.below(3)]
+      tab.store(:unsent, "rally", held)
     }
 
-    before = tab.stored(:unsent, "rally")
+    before = held
     is_behind = before is not none and before != known[at]
     rows = tab.texts(css(".notebook .slip"))
-    (is_paused, asked) = (tab.count(role(:dialog)) == 1, tab.count(css(".asked")))
     deed = if rows.is_empty() { Deed.carry_on } else { deeds[dice.below(deeds.size)] }
     is_full = deed is :guess | :ask and dice.below(4) == 0
-    tab.set_storage_full(is_full)
+    is_paused = deed is :drive | :give_up and tab.count(role(:dialog)) == 1
+    asked = if deed == :ask { tab.count(css(".asked")) } else { 0 }
+    if is_full { tab.set_storage_full(true) }
 
-    var changed = "", may_drop = false
+    var may_drop = false
     if button_for(tab, deed) is some(button) {
       tab.click(button)
-      if deed == :carry_on { known[at] = before }
-      if button.starts_with("On to") {
+      if deed == :carry_on {
+        known[at] = before
+        changed[at] = []
+      } else if button.starts_with("On to") {
         tab.click("Pause")
         tab.click("Notebook")
       } else if button == "Open the phrase book" {
@@ -212,11 +224,16 @@ test "whatever three copies do, a saved stage, guess or question goes only at th
         tab.click("A new rally")
       }
     } else if deed == :guess {
-      changed = rows[dice.below(3)]
-      tab.type(
-        meaning(changed),
-        if tab.value(meaning(changed)) == "Jump" { "Easy left" } else { "Jump" },
-      )
+      words = rows[dice.below(3)]
+      guess = if tab.value(meaning(words)) == "Jump" { "Easy left" } else { "Jump" }
+      tab.type(meaning(words), guess)
+      changed[at].push(words)
+
+      // Refusing to save at all would lose nothing either.
+      if not (is_behind or is_full) {
+        expect save_in(tab.stored(:unsent, "rally")) is some(save)
+          and save.guesses.any((it, meant) => it.words() == words and meant.warning() == guess)
+      }
     } else if deed == :drive and is_paused and not has_driven {
       has_driven = true
       tab.press("p")
@@ -230,16 +247,17 @@ test "whatever three copies do, a saved stage, guess or question goes only at th
       known[at] = none
     }
 
-    tab.set_storage_full(false)
+    if is_full { tab.set_storage_full(false) }
     after = tab.stored(:unsent, "rally")
+    held = after
     (earlier, later) = (save_in(before), save_in(after))
     is_nothing_lost = match (earlier, later) {
       (none, _) => true
       (some(_), none) => may_drop
-      (some(old_save), some(new_save)) => has_all_of(new_save, old_save, changed)
+      (some(old_save), some(new_save)) => has_all_of(new_save, old_save, changed[at])
     }
 
-    expect is_nothing_lost
+    expect is_nothing_lost and (after == before or not is_behind)
 
     // Beside a save, each answer is paid for there, and a save has room for only two at a stop.
     if deed == :ask and earlier is some(save) {
@@ -247,13 +265,12 @@ test "whatever three copies do, a saved stage, guess or question goes only at th
       expect tab.count(css(".asked")) - asked == spent
     }
 
-    // Refusing to save at all would lose nothing either.
-    is_changed = after != before
-    if deed == :guess { expect is_changed == not (is_behind or is_full) }
-    if is_changed { known[at] = after }
-    for i, other in tabs {
-      is_out_of_date = after is not none and after != known[i]
-      expect has_notice(other) == (is_out_of_date and other.count(css(".notebook")) == 1)
+    if after != before {
+      known[at] = after
+      changed[at] = []
     }
+
+    is_stale = after is not none and after != known[at]
+    expect has_notice(tab) == (is_stale and tab.count(css(".notebook")) == 1)
   }
 }

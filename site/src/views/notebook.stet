@@ -107,8 +107,19 @@ pub view Patterns() {
   </div>
 }
 
+pub view OutOfDateNotice() {
+  if unfinished.is_out_of_date and unfinished.saved is some(save) {
+    <div class="out-of-date">
+      <p class="danger" role="alert">
+        "Another copy has saved since, so this copy of the game isn't being saved."
+      </p>
+      <button on.click={game.reopen(save)}>"Carry on with {save.id().name()}"</button>
+    </div>
+  }
+}
+
 pub view SavingNotice() {
-  if unfinished.has_failed {
+  if unfinished.has_failed and not unfinished.is_out_of_date {
     <p class="danger" role="alert">"This browser couldn't save the rally, so kindly stay."</p>
   }
 }

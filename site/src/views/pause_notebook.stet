@@ -3,7 +3,7 @@ import widgets/dialog
 import ../game
 import ../rules/feature { all_features }
 import ./map { StageMap }
-import ./notebook { Notebook, Patterns, SavingNotice }
+import ./notebook { Notebook, OutOfDateNotice, Patterns, SavingNotice }
 
 pub view PauseNotebook(on.back, on.key: KeyEvent) {
   var chosen = game.rally.compliments_heard().first()
@@ -34,6 +34,7 @@ pub view PauseNotebook(on.back, on.key: KeyEvent) {
           <p>"{run.stage.leg.title} of 3, paused"</p>
           <h1 id="heading">{run.stage.name}</h1>
         </hgroup>
+        if game.has_reached_a_stop() { <OutOfDateNotice/> }
         <div class="chart">
           <StageMap run={run} lit={@chosen.map(it => game.rally.lit_by(it)) else []}/>
         </div>

@@ -174,7 +174,7 @@ test "from stage 2, a guess outlasts a reload, and the stop is otherwise as it w
   expect text_of(tab, ".praise .words") == cardigan and text_of(tab, ".pencil") == "Left tightens ?"
 }
 
-test "with two tabs, a guess in the pause is the latest save, except on stage 1" {
+test "a guess in the pause leaves another tab's save alone, and is saved once that has gone" {
   set_time_limit(120s)
   early = start_rally()
   open_after_three_seconds(early)
@@ -186,6 +186,10 @@ test "with two tabs, a guess in the pause is the latest save, except on stage 1"
   early.type(meaning(dancing), "Jump")
   expect early.stored(:unsent, "rally") == other_save
 
+  later.type(meaning(dancing), "Easy left")
+  expect early.stored(:unsent, "rally") == other_save
+
+  early.store(:unsent, "rally", none)
   later.type(meaning(dancing), "Tight left")
   early.reload()
   early.click("Carry on with rally 1")

@@ -1,7 +1,7 @@
 // The stop after a stage, with its time, its map and the driver's notebook.
 import ../game
 import ./map { StageMap }
-import ./notebook { Notebook, Patterns, SavingNotice }
+import ./notebook { Notebook, OutOfDateNotice, Patterns, SavingNotice }
 import ./times
 
 pub view Service() {
@@ -19,6 +19,7 @@ pub view Service() {
           <p>"{run.stage.leg.title} of 3 complete"</p>
           <h1 id="heading">{run.stage.name}</h1>
         </hgroup>
+        <OutOfDateNotice/>
         <dl class="figures">
           <div><dt>"Your time"</dt><dd>{times.stopwatch(run.time())}</dd></div>
           <div>
