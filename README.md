@@ -39,7 +39,8 @@ is on. A touch screen gets pads for your thumbs, without a handbrake.
 - **After the rally,** the phrase book gives every compliment's meaning, and marks your guesses.
 - **You chase a ghost:** the Vicar, the Duchess, the Baron, or your own best drive of that rally.
   The browser keeps your best for each of the last eight rallies that you finished, if it took no
-  more than 20 minutes. The results say so when a drive took longer.
+  more than 20 minutes. The results say so when a drive took longer. A best outlasts a killed
+  browser, as a saved rally does.
 - **Hitting a wall hard stalls the engine.** If you face the wrong way, the marshals turn you round.
 
 ## The notebook in the pause
@@ -89,7 +90,9 @@ is on. A touch screen gets pads for your thumbs, without a handbrake.
 
 - **The browser keeps one,** from its first notebook screen until its phrase book is opened. It has
   the class and number, the ghost, the finished stages, the guesses and the questions, and is saved
-  whenever they change.
+  whenever they change. If the browser has no room for your best, the rally stays saved after its
+  phrase book too, and driving it again asks first. So once you've seen the last stop, a killed
+  browser leaves you one or the other, unless the drive was too long to keep.
 - **"Carry on with rally N"** is then on the title, whatever the address. It opens the notebook
   screen after the last finished stage, as you left it, so a stage that was under way is driven
   again. The rally counts for "Your best" like any other. The ghost is the one that you set out
@@ -145,7 +148,7 @@ it. A file with no folder is in site/src/rules.
 | The phrase book has each of its class's warnings once, and every compliment that you heard. Each is beside only the warning that it stood for, and your latest guess at it. | rally.stet |
 | A drive becomes your best exactly when it took no more than 20 minutes, and that rally has no record or a slower one. Otherwise the old best stays, and counts as the latest record. The latest seven records of other rallies stay as they were. A best from one class is never offered in the other. Adding up a drive's time, and finding your best again, are only tested. | records.stet |
 | A rally that's rebuilt from its save has the same class, number, code, guesses and questions. It has just the stages that were over, and never one that was under way, with the same roads, times, walls and calls. If those took no more than 20 minutes, your path through them is kept too, to make a ghost from. So is the path of the ghost that you're chasing. | save.stet |
-| The page deletes a save only after you've said yes to a question, or once a rally is over. Which save it deletes, and when it replaces one, are only tested. | site/src/app.stet |
+| The page deletes a save only after you've said yes to a question, or once a rally is over and the browser has taken the records. Which save it deletes, and when it replaces one, are only tested. | site/src/app.stet |
 
 **The proofs are about one copy of the page.** The rules for several copies are only tested, with
 three tabs that act at random, and with the real Back button in test/back.mjs.
@@ -200,7 +203,8 @@ tested:
 - The rest of what the page shows. The page tests drive a whole rally, and read back its times,
   notebook and phrase book. They check only a few pixels of the canvas.
 
-No test hears the engine or a real voice. That a save outlasts a killed browser was tried by hand.
+No test hears the engine or a real voice. test/killed.mjs kills a real Chromium after the phrase
+book, and looks for the best. That a saved rally outlasts a real kill was tried by hand.
 Trees, bushes, boulders and sheep fade by their distance from the car and not along the road, since
 they don't mark any feature. The handling was tuned against simulated drivers and not by hand.
 

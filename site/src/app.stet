@@ -3,6 +3,7 @@ import widgets/dialog
 import widgets/shortcuts
 import ./controls
 import ./game { Screen }
+import ./opponents
 import ./rules/rally { Rally }
 import ./sound/sound
 import ./sound/voice { BrowserVoice, Voice }
@@ -22,8 +23,11 @@ claim never uses Voice.say except [voice.speak_new_calls]
 // Nothing cuts it short while the driver is listening.
 claim never uses Voice.hush except [voice.hush_unless]
 
-// A save is dropped only if the player agrees, or once its last stage is over.
-claim before unfinished.drop(_) { dialog.confirm returned true or Rally.is_over returned true }
+// A save is dropped only if the player agrees, or once its last stage is over and the records have
+// been stored.
+claim before unfinished.drop(_) {
+  dialog.confirm returned true or (Rally.is_over returned true and opponents.record returned true)
+}
 
 const config = site.Config { base: "./" }
 

@@ -35,7 +35,7 @@ fn show_title() {
   @starts += 1
 }
 
-pub fn start_rally(id: RallyId, opponent: Opponent) {
+fn start_rally(id: RallyId, opponent: Opponent) {
   @rally = Rally(id)
   @opponent = opponent
   @ghost = opponents.ghost_of(opponent, id)
@@ -51,10 +51,19 @@ fn show_address(id: RallyId) {
   }
 }
 
-pub action start_from_title(id: RallyId, opponent: Opponent) {
+pub fn start_from_title(id: RallyId, opponent: Opponent) {
+  start_afresh(id, opponent, unfinished.saved)
+}
+
+// The phrase book's own rally is still saved only if its record couldn't be.
+pub fn drive_again(opponent: Opponent) {
+  start_afresh(@rally.id, opponent, if unfinished.is_out_of_date { none } else { unfinished.saved })
+}
+
+action start_afresh(id: RallyId, opponent: Opponent, in_the_way: Save?) {
   skip if running
 
-  if unfinished.saved is some(save) {
+  if in_the_way is some(save) {
     question = "Start afresh, and lose {save.id().name()}?"
     if not await unfinished.ask_to_drop(save.id(), save, question, "Start afresh") { return }
   }
@@ -85,7 +94,7 @@ pub fn reopen(save: Save) {
   @starts += 1
 
   // A crash, or storage that was full, can lose the record and leave the save.
-  if @rally.is_over() { opponents.record(@rally) }
+  if @rally.is_over() { _ = opponents.record(@rally) }
 }
 
 // Before the first stop, there's nothing to carry on from.
@@ -117,7 +126,7 @@ pub fn ask(compliment: Compliment) -> Bool {
 
 pub fn carry_on() {
   if @rally.is_over() {
-    unfinished.drop(unfinished.own)
+    if opponents.record(@rally) { unfinished.drop(unfinished.own) }
     @screen = :phrase_book
   } else {
     @rally.start_next_stage()
@@ -197,7 +206,7 @@ pub fn advance(seconds: F64) {
 fn end_stage() {
   if @screen == :title { return show_title() }
   @screen = :service
-  if @rally.is_over() { opponents.record(@rally) }
+  if @rally.is_over() { _ = opponents.record(@rally) }
   save_rally()
 }
 

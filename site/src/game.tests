@@ -60,7 +60,7 @@ test "a rally survives a reload at any point, and then counts for your best" {
 
   tab.reload()
   expect offer(tab) == "" and tab.is_visible("8:14.63") and tab.browser_messages().size == 1
-  records = json.decode<Records>(tab.stored(:local, "records") else panic("no records"))
+  records = json.decode<Records>(tab.stored(:unsent, "records") else panic("no records"))
   expect records.drives[0].trails.map(it => it.poses[..700].list())
     == rally_after(club(1), 3).runs.map(run => run.trail().poses[..700].list())
 }

@@ -8,17 +8,37 @@ import ./rules/records { Drive, Records }
 // A first rally has a few crashes in it, and the Vicar stays within reach despite them.
 pub const usual = Opponent.rival(:vicar)
 
-live saved = storage.slot("records", Records {})
+// This area outlasts a killed browser, as the saved rally that a best takes the place of does.
+live saved = storage.slot("records", Records {}, area: :unsent)
 
-pub fn best_time(id: RallyId) -> Int? { @saved.value.best(id)?.time() }
+// Earlier versions kept the records in the usual area. There may not be room for two copies of them
+// all, so each stays there until its rally is finished again, or it has to make way.
+live older = storage.slot("records", Records {})
 
-pub fn record(rally: Rally) {
+fn best_of(id: RallyId) -> Drive? {
+  if @saved.value.best(id) is some(best) { best } else { @older.value.best(id) }
+}
+
+pub fn best_time(id: RallyId) -> Int? { best_of(id)?.time() }
+
+// Returns false if the browser couldn't store the records.
+pub fn record(rally: Rally) -> Bool {
   drive = Drive.of(rally)
-  @saved.change(it => it.add(drive))
+  older_best = copy @older.value.best(rally.id)
+  @saved.change(it => {
+    if older_best is some(best) { it.add(best) }
+    it.add(drive)
+  })
+
+  if @saved.has_failed { return false }
+
+  newer = @saved.value
+  @older.change(it => it.make_way_for(newer))
+  true
 }
 
 pub fn ghost_of(opponent: Opponent, id: RallyId) -> Ghost {
   if opponent is :rival(rival) { return Ghost.of(rival, id) }
-  best = @saved.value.best(id) else return ghost_of(usual, id)
+  best = best_of(id) else return ghost_of(usual, id)
   Ghost { name: opponent.title(), trails: best.trails }
 }

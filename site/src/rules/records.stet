@@ -62,3 +62,12 @@ pub fn Records.add(edit self, drive: Drive) {
   @drives.insert(0, kept)
   @drives.truncate(most_rallies)
 }
+
+// Leaves just those that would still be among the eight, if all of `newer` had been added since.
+pub fn Records.make_way_for(edit self, newer: Records) {
+  spec others = (old @drives).filter(drive => newer.best(drive.id()) is none)
+  claim identical(@drives, others[..min(others.size, max(8 - newer.drives.size, 0))])
+
+  @drives.retain(drive => newer.best(drive.id()) is none)
+  @drives.truncate(max(most_rallies - newer.drives.size, 0))
+}

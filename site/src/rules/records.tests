@@ -70,7 +70,10 @@ test "eight of the slowest drives and a saved rally fit in a browser's five mill
   trails = records.drives[0].trails
   rally = Rally.after(club(9), trails.map(trail => Outcome { trail, crashes: 999 }), Map(), [])
   save = Save.of(rally, :own_best, Ghost { name: "Your best", trails })
-  expect save.stages[2].trail == trails[2] and saved.size + json.encode(save).size < 5_000_000
+  expect save.stages[2].trail == trails[2]
+
+  // A ninth is stored before one that an earlier version kept makes way for it.
+  expect saved.size + json.encode(records.drives[0]).size + json.encode(save).size < 5_000_000
 }
 
 test "each class has its own best for a number, and the two share the eight records" {

@@ -44,11 +44,9 @@ pub view PhraseBook() {
           }
         </data_table.Table>
         <footer>
-          <button on.click={game.start_rally(game.rally.id, game.opponent)}>
-            "Drive it again"
-          </button>
+          <button on.click={game.drive_again(game.opponent)}>"Drive it again"</button>
           if game.opponent != :own_best and opponents.best_time(game.rally.id) is not none {
-            <button on.click={game.start_rally(game.rally.id, :own_best)}>"Race your best"</button>
+            <button on.click={game.drive_again(:own_best)}>"Race your best"</button>
           }
           <button class="primary" on.click={game.leave_rally()}>"A new rally"</button>
         </footer>
