@@ -1,5 +1,5 @@
 import test_tabs { BrowserTab, css, open_blank_tab, wait }
-import ../helpers { speed_of }
+import ../helpers { speed_of, text_of }
 
 with test_tabs
 
@@ -39,4 +39,68 @@ test "with a thumb on Go, the other works Sound and Pause" {
   tab.finger_up()
   wait(1s)
   expect tab.is_visible("A pause for tea")
+}
+
+// What the other fingers are doing during a tap.
+type Others = nothing | on_go | on_both_pads | on_the_road | letting_go
+
+fn put_down(tab: BrowserTab, others: Others) {
+  match others {
+    :nothing => {}
+    :on_go | :letting_go => press_go(tab)
+    :on_both_pads => {
+      press_go(tab)
+      tab.finger_down(css("#wheel"), 20.0, 40.0, finger: 2)
+    }
+    :on_the_road => tab.finger_down(css("canvas"), 200.0, 450.0)
+  }
+}
+
+test "each button of the cockpit and the pause acts once for a tap, whatever other fingers do" {
+  set_time_limit(3m)
+  others = each(Others.all)
+  tab = start_on_phone()
+  for button in ["Carry on", "Restart this stage", "Notebook", "Give up the rally"] {
+    wait(1500ms)
+    put_down(tab, others)
+    (was_on, pads) = (is_sound_on(tab), tab.count(css(".held")))
+    tab.finger_down("Sound", 20.0, 20.0, finger: 3)
+    if others == :letting_go { tab.finger_up() }
+    tab.finger_up(finger: 3)
+    wait(500ms)
+    expect is_sound_on(tab) != was_on
+    expect tab.count(css(".held")) == if others == :letting_go { 0 } else { pads }
+
+    tap(tab, "Pause")
+    wait(500ms)
+    expect tab.is_visible("A pause for tea")
+    tap(tab, button)
+    wait(500ms)
+    expect not tab.is_visible("A pause for tea")
+    expect tab.is_visible("Your notebook") == (button == "Notebook")
+    expect tab.is_visible("Start the rally") == (button == "Give up the rally")
+    expect (text_of(tab, ".notice") == "3") == (button == "Restart this stage")
+
+    if others is :on_go | :on_both_pads | :on_the_road { tab.finger_up() }
+    if others == :on_both_pads { tab.finger_up(finger: 2) }
+    expect tab.count(css(".held")) == 0
+    if button == "Notebook" { tab.press("p") }
+  }
+}
+
+test "a mouse and the keyboard act once too, and a finger that slides off doesn't" {
+  set_time_limit(120s)
+  tab = start_on_phone()
+  tab.tap("Sound")
+  expect not is_sound_on(tab)
+  tab.click("Sound")
+  expect is_sound_on(tab)
+  tab.press_in("Sound", "enter")
+  expect not is_sound_on(tab)
+
+  press_go(tab)
+  tab.finger_down("Sound", 20.0, 20.0, finger: 3)
+  tab.finger_move("Sound", -80.0, 120.0, finger: 3)
+  tab.finger_up(finger: 3)
+  expect not is_sound_on(tab) and tab.count(css(".held")) == 1
 }
