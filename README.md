@@ -24,7 +24,8 @@ ends where the fog begins, and so do its signs and lit parts.
 Steer with ← and →, go with ↑ and brake with ↓, or use W, A, S and D. Space is the handbrake, P or
 Escape starts or ends a pause, and M turns the sound and the voice off or on. M also works on the
 title and in the pause, unless you're typing in a field, and the list of keys says whether the sound
-is on. A touch screen gets pads for your thumbs, without a handbrake.
+is on. A touch screen gets pads for your thumbs, without a handbrake. A tap on Pause, on Sound or on
+one of the pause's four buttons counts once, whatever other fingers are down.
 
 - **A rally is three stages,** at dawn, dusk and midnight. Its class, Club or Masters, and its
   number decide the roads and the code. Both are in the address, so you can send a rally to a

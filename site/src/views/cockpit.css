@@ -44,7 +44,7 @@
 .player { background: var(--rouge) }
 
 .buttons { position: absolute; top: 1rem; right: 1rem; display: grid; gap: 0.4rem; pointer-events: auto }
-.buttons :global(button) { width: 2.6rem; height: 2.6rem; border: 0; background: rgb(28 24 26 / 65%); color: var(--paper) }
+.buttons :global(button) { width: 2.6rem; height: 2.6rem; border: 0; background: rgb(28 24 26 / 65%); color: var(--paper); touch-action: none }
 
 @media (hover: none) {
   .reminder { display: none }

@@ -8,6 +8,7 @@ import ../sound/sound
 import ./calls { Calls }
 import ./keys { Keys }
 import ./pedals { Pedals }
+import ./tap_button { TapButton }
 import ./times
 
 pub view Cockpit() {
@@ -25,12 +26,12 @@ pub view Cockpit() {
       <strong id="gap">{times.gap(behind)}</strong>
     </div>
     <div class="buttons">
-      <button class="icon" aria-label="Pause" on.click={game.pause()}>
+      <TapButton class="icon" aria-label="Pause" on.press={game.pause()}>
         <Icon name={icons.pause}/>
-      </button>
-      <button class="icon" aria-label="Sound" aria-pressed={sound.is_on} on.click={sound.toggle()}>
+      </TapButton>
+      <TapButton class="icon" aria-label="Sound" aria-pressed={sound.is_on} on.press={sound.toggle()}>
         <Icon name={if sound.is_on { icons.volume_2 } else { icons.volume_x }}/>
-      </button>
+      </TapButton>
     </div>
     <div class="pedals"><Pedals/></div>
     <p class="notice" role="status">{notice(run)}</p>

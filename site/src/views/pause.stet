@@ -2,6 +2,7 @@ import widgets/dialog
 import ../game
 import ./keys { Keys }
 import ./pause_notebook { PauseNotebook }
+import ./tap_button { TapButton }
 
 // A key's event doesn't leave a dialog, so `on.key` passes it on.
 pub view Pause(on.key: KeyEvent) {
@@ -29,12 +30,12 @@ pub view Pause(on.key: KeyEvent) {
       on.keydown={press(event)}
     >
       <h2>"A pause for tea"</h2>
-      <button class="primary" autofocus={not @has_come_back} on.click={game.resume()}>
+      <TapButton class="primary" autofocus={not @has_come_back} on.press={game.resume()}>
         "Carry on"
-      </button>
-      <button autofocus={@has_come_back} on.click={@is_in_notebook = true}>"Notebook"</button>
-      <button on.click={game.restart_stage()}>"Restart this stage"</button>
-      <button on.click={game.give_up()}>"Give up the rally"</button>
+      </TapButton>
+      <TapButton autofocus={@has_come_back} on.press={@is_in_notebook = true}>"Notebook"</TapButton>
+      <TapButton on.press={game.restart_stage()}>"Restart this stage"</TapButton>
+      <TapButton on.press={game.give_up()}>"Give up the rally"</TapButton>
       <Keys/>
     </dialog.Dialog>
   }
