@@ -1,4 +1,4 @@
-import test_tabs { BrowserTab, css, open_blank_tab, wait }
+import test_tabs { BrowserTab, becomes_true, css, open_blank_tab, wait }
 import ./helpers { open_title, speed_of, start_rally, text_of }
 
 test for_key {
@@ -153,4 +153,63 @@ fn hold_down(tab: BrowserTab, key: Str, is_paused: Bool) {
 
   tab.key_up(key)
   expect tab.is_visible("A pause for tea") == is_paused
+}
+
+// Holds ↑ from the countdown, and leaves it down.
+fn pause_at_three_seconds() -> BrowserTab {
+  tab = start_rally()
+  tab.key_down("up")
+  while text_of(tab, "#time") < "0:03.00" { wait(100ms) }
+  tab.press("p")
+  expect text_of(tab, "#time") == "0:03.00" and speed_of(tab) == 92
+  tab
+}
+
+fn speed_at_four_seconds(tab: BrowserTab) -> Int {
+  while text_of(tab, "#time") < "0:04.00" { wait(100ms) }
+  expect text_of(tab, "#time") == "0:04.00"
+  speed_of(tab)
+}
+
+// Presses no key.
+fn time_at_stop(tab: BrowserTab) -> Text {
+  tab.set_frame_rate(4)
+  expect becomes_true(5m, () => tab.count(css(".spread")) == 1)
+  tab.texts(css(".figures dd"))[0]
+}
+
+test "a key that's down when the pause ends counts at once" with test_tabs {
+  set_time_limit(3m)
+  (end, is_pressed_again) =
+    each(("p", false), ("p", true), ("escape", false), ("Carry on", true), ("Restart", false))
+  tab = pause_at_three_seconds()
+  if is_pressed_again {
+    tab.key_up("up")
+    tab.key_down("up")
+  }
+
+  match end {
+    "Carry on" => tab.click("Carry on")
+    "Restart" => tab.click("Restart this stage")
+    else => tab.press(end)
+  }
+
+  expect speed_at_four_seconds(tab) == 110
+  if end is "p" | "Restart" and not is_pressed_again { expect time_at_stop(tab) == "2:47.64" }
+}
+
+test "a key that's let go in the notebook or in a guess's open list doesn't count" with test_tabs {
+  set_time_limit(120s)
+  is_in_list = each(false, true)
+  tab = pause_at_three_seconds()
+  tab.click("Notebook")
+  if is_in_list {
+    tab.press_in("Meaning of “Your dancing harms nobody.”", "space")
+    wait(200ms)
+  }
+
+  tab.key_up("up")
+  if is_in_list { tab.press("enter") }
+  tab.press("p")
+  expect speed_at_four_seconds(tab) == 84
 }
