@@ -1,5 +1,8 @@
+import random
 import test_tabs { BrowserTab, becomes_true, css, open_blank_tab, wait }
 import ./helpers { open_title, speed_of, start_rally, text_of }
+import ./rules/class { club }
+import ./views/times
 
 test for_key {
   "KeyW" => some(:throttle)
@@ -212,4 +215,57 @@ test "a key that's let go in the notebook or in a guess's open list doesn't coun
   if is_in_list { tab.press("enter") }
   tab.press("p")
   expect speed_at_four_seconds(tab) == 84
+}
+
+// The buttons that lead from the road to each other screen of a stage, and back again.
+const detours: List<List<Text>> = [
+  [],
+  ["Pause", "Carry on"],
+  ["Pause", "Notebook", "Back", "Carry on"],
+  ["Pause", "Give up the rally", "Keep rally 1", "Carry on"],
+  ["Pause", "Restart this stage"],
+]
+
+// Presses or lets go of a key.
+fn flip_a_key(tab: BrowserTab, edit down: Set<Text>, draw: Int) {
+  key = ["up", "up", "w", "left", "d", "down"][draw]
+  if down.has(key) {
+    _ = down.swap_remove(key)
+    tab.key_up(key)
+  } else {
+    down.add(key)
+    tab.key_down(key)
+  }
+}
+
+test "the car goes by the keys that are down, on whichever screen they were pressed or let go"
+    with test_tabs {
+  set_time_limit(5m)
+  var dice = random.new(each(1, 2))
+  var rally = helpers.rally_after(club(1), 1)
+  var down = Set<Text>()
+  tab = helpers.open_notebook(rally)
+  tab.set_frame_rate(4)
+  tab.key_down("w")
+  down.add("w")
+  tab.click("On to stage 2")
+  rally.start_next_stage()
+  for _ in 0..20 {
+    // This is longer than a countdown, so that the stopwatch says how far the page has got.
+    wait(if rally.run().ticks < 0 { 4s } else { 500ms })
+    (time, steer) = (
+      text_of(tab, "#time"),
+      (if down.has("left") { 1.0 } else { 0.0 }) - (if down.has("d") { 1.0 } else { 0.0 }),
+    )
+    hands = Controls { throttle: down.has("up") or down.has("w"), brake: down.has("down"), steer }
+    while times.stopwatch(rally.run().time()) < time { rally.tick(hands) }
+    expect text_of(tab, "#speed") == (rally.run().car.speed * 3.6).to_fixed(0)
+
+    flip_a_key(tab, edit down, dice.below(6))
+    for button in detours[dice.below(detours.size)] {
+      tab.click(button)
+      if button == "Restart this stage" { rally.restart_stage() }
+      if dice.below(2) == 0 { flip_a_key(tab, edit down, dice.below(6)) }
+    }
+  }
 }
