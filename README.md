@@ -27,6 +27,13 @@ title and in the pause, unless you're typing in a field, and the list of keys sa
 is on. A touch screen gets pads for your thumbs, without a handbrake. A tap on Pause, on Sound or on
 one of the pause's four buttons counts once, whatever other fingers are down.
 
+- **A driving key counts whenever it's down** while the car is being driven, even if it was pressed
+  before a pause, during it, or before the stage began. So with the same keys down, a stage takes the
+  same time however often you pause. A thumb that stays on a pad counts after a pause too. A held
+  key never ends a pause.
+- **A key that has been let go never counts,** wherever that happened. Leaving the window pauses and
+  forgets the keys. They're also forgotten wherever the browser hides them from the page: in a
+  guess's open list, in the browser's own menu, and under the Command key.
 - **A rally is three stages,** at dawn, dusk and midnight. Its class, Club or Masters, and its
   number decide the roads and the code. Both are in the address, so you can send a rally to a
   friend: `?rally=7&class=masters` is Masters rally 7, and any other class means Club.

@@ -47,7 +47,7 @@ table commands_on(screen: Screen) -> List<shortcuts.Command<Shortcut>> {
 var listener = shortcuts.Listener()
 
 view Page() {
-  <main class="light" on.keydown={press(event)} on.keyup={controls.release(event.code)}>
+  <main class="light" on.keydown={press(event)}>
     <Windscreen/>
     match game.screen {
       :title => <Title/>
@@ -64,9 +64,8 @@ fn press(event: KeyEvent) {
   if event.ctrl or event.meta or event.alt { return }
 
   // The keys belong to the car only while it's being driven.
-  if game.screen == :driving and controls.for_key(event.code) is some(control) {
+  if game.screen == :driving and controls.for_key(event.code) is not none {
     event.prevent_default()
-    controls.hold(event.code, control)
   } else if not event.repeat
       and @listener.press(event, commands_on(game.screen)) is some(shortcut) {
     match shortcut {

@@ -68,7 +68,7 @@ test "a link with a bad number offers a rally anyway" {
   expect not open_title("/?rally=-3").is_disabled("Start the rally")
 }
 
-test "a pause stops the clock and lets go of the keys" {
+test "a pause stops the clock, and a key that's held through it still counts" {
   tab = start_rally()
   tab.key_down("up")
   wait(5s)
@@ -78,7 +78,7 @@ test "a pause stops the clock and lets go of the keys" {
   expect text_of(tab, "#time") == time and speed > 50
   tab.click("Carry on")
   wait(1s)
-  expect text_of(tab, "#time") > time and speed_of(tab) < speed
+  expect text_of(tab, "#time") > time and speed_of(tab) > speed
 }
 
 test "leaving the tab pauses a stage, but not the title" {
@@ -90,6 +90,26 @@ test "leaving the tab pauses a stage, but not the title" {
   tab.hide()
   tab.show()
   expect tab.is_visible("A pause for tea")
+}
+
+test "leaving the tab forgets the keys, and so do the browser's menu and a Mac's Command key" {
+  set_time_limit(120s)
+  tab = start_rally()
+  tab.key_down("up")
+  wait(5s)
+  match each("tab", "menu", "command") {
+    "menu" => tab.right_click(css("canvas"))
+    "command" => tab.press("meta")
+    else => {
+      tab.hide()
+      tab.show()
+      tab.click("Carry on")
+    }
+  }
+
+  speed = speed_of(tab)
+  wait(1s)
+  expect 50 < speed_of(tab) < speed
 }
 
 test "a stage can be restarted, and a rally given up" {

@@ -147,12 +147,10 @@ pub fn leave_rally() {
 fn line_up() {
   @screen = :driving
   @starts += 1
-  controls.release_all()
 }
 
 pub fn pause() {
   if @screen == :driving { @screen = :paused }
-  controls.release_all()
 }
 
 pub fn resume() {
@@ -162,8 +160,10 @@ pub fn resume() {
 // A key that's let go in another window is never reported, and nobody is watching the road.
 task pause_when_away {
   loop {
-    await Window.wait_for(["blur"])
+    await Window.wait_for(["blur", "pagehide"])
     pause()
+    controls.release_keys()
+    controls.release_pads()
   }
 }
 
@@ -189,7 +189,11 @@ pub fn is_moving() -> Bool {
 }
 
 pub fn hands_on_wheel() -> Controls {
-  if @screen == :title { demonstration.controls(@rally.run()) } else { controls.current }
+  match @screen {
+    :title => demonstration.controls(@rally.run())
+    :driving => controls.current
+    else => Controls {}
+  }
 }
 
 pub fn advance(seconds: F64) {

@@ -29,7 +29,12 @@ pub view Cockpit() {
       <TapButton class="icon" aria-label="Pause" on.press={game.pause()}>
         <Icon name={icons.pause}/>
       </TapButton>
-      <TapButton class="icon" aria-label="Sound" aria-pressed={sound.is_on} on.press={sound.toggle()}>
+      <TapButton
+        class="icon"
+        aria-label="Sound"
+        aria-pressed={sound.is_on}
+        on.press={sound.toggle()}
+      >
         <Icon name={if sound.is_on { icons.volume_2 } else { icons.volume_x }}/>
       </TapButton>
     </div>

@@ -3,7 +3,8 @@ import icons { Icon }
 import ../controls { Control }
 
 pub view Pedals() {
-  <div class="pads" aria-hidden="true">
+  // A thumb may never be heard to leave a pad that has gone from under it.
+  <div class="pads" aria-hidden="true" on.mount={controls.release_pads()}>
     <Pad id="wheel" left={:left} right={:right}/>
     <Pad id="pedals" left={:brake} right={:throttle}/>
   </div>
@@ -20,8 +21,6 @@ view Pad(id: HtmlName, left: Control, right: Control) {
     class="pad"
     on.pointerdown={point(event)}
     on.pointermove={if controls.is_holding("pointer {event.id}") { point(event) }}
-    on.pointerup={controls.release("pointer {event.id}")}
-    on.pointercancel={controls.release("pointer {event.id}")}
     on.contextmenu.prevent={}
   >
     for control in [left, right] {

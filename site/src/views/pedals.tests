@@ -104,3 +104,17 @@ test "a mouse and the keyboard act once too, and a finger that slides off doesn'
   tab.finger_up(finger: 3)
   expect not is_sound_on(tab) and tab.count(css(".held")) == 1
 }
+
+test "a thumb that stays on Go counts after a pause, and one that's lifted in it doesn't" {
+  set_time_limit(120s)
+  is_lifted = each(false, true)
+  tab = start_on_phone()
+  press_go(tab)
+  wait(4s)
+  tap(tab, "Pause")
+  speed = speed_of(tab)
+  if is_lifted { tab.finger_up() }
+  tap(tab, "Carry on")
+  wait(1s)
+  expect if is_lifted { speed_of(tab) < speed } else { speed_of(tab) > speed }
+}
