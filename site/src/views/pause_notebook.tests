@@ -320,3 +320,26 @@ test "in the pause, the map stays in view, and clear of whichever row is being g
   pause_and_open(tab)
   expect_map_to_stay_in_view(tab)
 }
+
+// A capital is typed with Shift, which the page hears as a key of its own.
+fn spell(tab: BrowserTab, letters: Str) {
+  for letter in letters.chars {
+    is_capital = letter is 'A'..='Z'
+    if is_capital { tab.key_down("shift") }
+    tab.press(if letter == ' ' { "space" } else { "{letter}" })
+    if is_capital { tab.key_up("shift") }
+  }
+}
+
+test "Water Splash can be typed with both its capitals, and P alone then goes to the road" {
+  set_time_limit(120s)
+  tab = open_notebook(rally_after(club(1), 1))
+  tab.click("On to stage 2")
+  pause_and_open(tab)
+  tab.focus(meaning(dancing))
+  spell(tab, "Water Splash")
+  expect tab.count(role(:dialog)) == 1 and tab.value(meaning(dancing)) == "Water splash"
+  wait(2s)
+  tab.press("p")
+  expect tab.count(role(:dialog)) == 0
+}
