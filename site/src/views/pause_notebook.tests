@@ -1,3 +1,4 @@
+import random
 import test_tabs { BrowserTab, css, role, wait }
 import ../helpers {
   QuietVoice, drive_flat_out, expect_map_to_stay_in_view, finish_stage, open_notebook, rally_after,
@@ -5,6 +6,7 @@ import ../helpers {
 }
 import ../rules/car { Controls }
 import ../rules/class { RallyId, club, masters }
+import ../rules/feature { all_features }
 import ../rules/run { Run }
 import ../rules/stage { Leg, Stage }
 import ../rules/vector { Vector, turn_between }
@@ -342,4 +344,33 @@ test "Water Splash can be typed with both its capitals, and P alone then goes to
   wait(2s)
   tab.press("p")
   expect tab.count(role(:dialog)) == 0
+}
+
+test "every warning is chosen by typing it in any mix of capitals, and the notebook stays open" {
+  set_time_limit(5m)
+  case_key = each("shift", "capslock")
+  var dice = random.new(1)
+  tab = open_notebook(rally_after(masters(1), 1))
+  tab.click("On to stage 2")
+  pause_and_open(tab)
+  for feature in all_features {
+    warning = feature.warning()
+    tab.focus(meaning(dancing))
+    for letter in warning.lower_ascii().chars {
+      key = if letter == ' ' { "space" } else { "{letter}" }
+      if dice.below(2) == 0 {
+        tab.press(key)
+      } else if case_key == "shift" {
+        tab.press("shift+{key}")
+      } else {
+        tab.press("capslock")
+        tab.press(if letter == ' ' { key } else { key.upper_ascii() })
+      }
+    }
+
+    expect tab.count(role(:dialog)) == 1 and tab.value(meaning(dancing)) == warning
+
+    // Leaving the guess starts the next warning afresh.
+    tab.press("tab")
+  }
 }
