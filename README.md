@@ -54,8 +54,8 @@ one of the pause's four buttons counts once, whatever other fingers are down.
 ## The notebook in the pause
 
 - **"Notebook" in the pause opens it,** in both classes. "Back" or Escape returns to the pause, and
-  P to the road, unless that P is part of a warning that you're typing, such as "Jump". The car, the
-  ghost, the stopwatch and the calls stand still meanwhile.
+  P to the road, unless that P is part of a warning that you're typing, such as "Jump", in any mix
+  of capitals. The car, the ghost, the stopwatch and the calls stand still meanwhile.
 - **Its rows** are the compliments heard on finished stages and on this attempt, in the usual order.
   With none yet, it says so.
 - **Its map** has the stage as far as the fog lets you see, and a marker for where the car is and

@@ -15,13 +15,19 @@ pub view PauseNotebook(on.back, on.key: KeyEvent) {
   // A guess takes letters, so shortcuts don't work in it. But it still has the focus once it's been
   // chosen, so P has to, unless it's part of a warning such as "Jump".
   fn press(event: KeyEvent) {
+    // These only make capitals, and don't interrupt a word.
+    if event.key is "Shift" | "CapsLock" { return }
+
     now = Clock.monotonic()
     if now - @typed_at > 1s { @typed = "" }
     key = event.key.lower_ascii()
     @typed = if key.size == 1 { @typed + key } else { "" }
     @typed_at = now
     is_spelling = all_features.any(feature => feature.warning().lower_ascii().starts_with(@typed))
-    on.key(KeyEvent { ..event, in_text_field: event.in_text_field and (key != "p" or is_spelling) })
+    is_for_the_road = key == "p" and not (event.in_text_field and is_spelling)
+    on.key(
+      if is_for_the_road { KeyEvent { ..event, in_text_field: false, shift: false } } else { event }
+    )
   }
 
   run = game.rally.run()

@@ -363,7 +363,7 @@ test "every warning is chosen by typing it in any mix of capitals, and the noteb
       } else if case_key == "shift" {
         tab.press("shift+{key}")
       } else {
-        tab.press("capslock")
+        // A test has no Caps Lock key, so this is just the letter that it would make.
         tab.press(if letter == ' ' { key } else { key.upper_ascii() })
       }
     }
@@ -373,4 +373,7 @@ test "every warning is chosen by typing it in any mix of capitals, and the noteb
     // Leaving the guess starts the next warning afresh.
     tab.press("tab")
   }
+
+  tab.press_in(meaning(dancing), if case_key == "shift" { "shift+p" } else { "P" })
+  expect tab.count(role(:dialog)) == 0
 }
