@@ -118,3 +118,14 @@ test "a thumb that stays on Go counts after a pause, and one that's lifted in it
   wait(1s)
   expect if is_lifted { speed_of(tab) < speed } else { speed_of(tab) > speed }
 }
+
+test "the pause's buttons are of one size, and evenly spaced" {
+  tab = start_on_phone()
+  tab.tap("Pause")
+  boxes = tab.bounding_boxes(css(".pause button"))
+  expect boxes.size == 4
+  for i in 1..4 {
+    expect boxes[i].width == boxes[0].width
+      and (boxes[i].y - boxes[i - 1].y).is_near(boxes[1].y - boxes[0].y, 0.5)
+  }
+}
