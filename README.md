@@ -12,13 +12,6 @@ one has been tried only in Chromium.
     stet test --thorough --scripts    # needs Node 22.15 or later, and Chromium
     stet release                      # writes the site to site/dist
 
-## An open question
-
-**Should the map in the pause show the road that's still ahead?** For now it doesn't. The ticket
-asks for "a map of the stage", but nothing may be shown further along the road than the fog lets you
-see, and a whole map would let a player pause and read each bend in place of its call. So the map
-ends where the fog begins, and so do its signs and lit parts.
-
 ## How to play
 
 Steer with ← and →, go with ↑ and brake with ↓, or use W, A, S and D. Space is the handbrake, P or
@@ -58,9 +51,10 @@ one of the pause's four buttons counts once, whatever other fingers are down.
   of capitals. The car, the ghost, the stopwatch and the calls stand still meanwhile.
 - **Its rows** are the compliments heard on finished stages and on this attempt, in the usual order.
   With none yet, it says so.
-- **Its map** has the stage as far as the fog lets you see, and a marker for where the car is and
-  which way it faces. It's turned as at the stop, and zoomed to the road so far. Pointing at a row
-  lights it as at a stop, but nothing can be asked.
+- **Its map ends where the fog begins,** and so do its signs and lit parts, so that a pause is no way
+  to read a bend in place of its call. A marker shows where the car is and which way it faces. The
+  map is turned as at the stop, and zoomed to the road so far. Pointing at a row lights it as at a
+  stop, but nothing can be asked.
 - **A compliment has one guess,** wherever it was made. Guesses outlast "Restart this stage", even
   if their rows have to be heard again.
 - **From stage 2, a guess is saved at once,** with the finished stages and never the one that's
@@ -128,6 +122,17 @@ wrote or carried on from.
   question is open.
 - **While the browser holds no save, any copy may save.** It does so at its next guess, question or
   stop.
+
+## Limits
+
+- P and M need a keyboard with Latin letters. Escape and the buttons do the same jobs.
+- A Masters stop scrolls sideways on a screen under about 350 pixels wide.
+- A slow voice can end a call late, after its feature has begun. The cards are never late.
+- A key that's held all through opening a guess's list has to be pressed again, since the page can't
+  tell whether it was let go there. A browser too old for CSS's `:open` can't tell that a list is
+  open, so there a key that's let go in one counts until it's pressed again.
+- A browser has no lock on its storage, so of two copies that save within a few milliseconds, the
+  later wins. The other is then out of date.
 
 ## The rules that it keeps
 
@@ -205,7 +210,11 @@ tested:
 - The fog thickens until it hides everything at the stage's sight, and the road reaches that far.
 - The handling, the keys and pads, the ghosts and that they drive your roads, the gaps to them, and
   saving the records.
-- M works wherever it's listed, and a pause outlasts a key that's still held.
+- M works wherever it's listed, and a pause outlasts a key that's still held. The car goes by the
+  keys that are down, through random presses on every screen of a stage. Each warning can be typed
+  in mixed capitals. A tap counts once among other fingers, which are Chromium's emulated ones.
+- From the last stop on, the storage that outlasts a kill has your best or the rally, even if it's
+  full. Bests that an earlier version stored are still offered, raced, beaten and pushed out.
 - When a rally is saved, that its text reads back, and that it fits beside eight records. Also when
   the page asks before losing or leaving a rally, and which rally's save a yes drops.
 - The rest of what the page shows. The page tests drive a whole rally, and read back its times,
@@ -222,6 +231,8 @@ they don't mark any feature. The handling was tuned against simulated drivers an
 - site/src/scene paints the view through the fog, and site/src/sound makes the noise.
 - site/src/game.stet has the state, and site/src/views has the screens.
 - site/src/opponents.stet keeps the records in the browser, and unfinished.stet the saved rally.
+- site/src/controls.stet follows the keys and thumbs that are down.
+- test/ has scripts for what only a real browser shows: its speech, its Back button and a kill.
 
 The tables are Stet's extra/data_table, and the pause, its notebook and the questions use its
 dialog. Its shortcuts widget handles P, M and Escape, but not the driving keys, since it reports
