@@ -21,9 +21,9 @@ is on. A touch screen gets pads for your thumbs, without a handbrake. A tap on P
 one of the pause's four buttons counts once, whatever other fingers are down.
 
 - **A driving key counts whenever it's down** while the car is being driven, even if it was pressed
-  before a pause, during it, or before the stage began. So with the same keys down, a stage takes the
-  same time however often you pause. A thumb that stays on a pad counts after a pause too. A held
-  key never ends a pause.
+  before a pause, during it, or before the stage began. So with the same keys down, a stage takes
+  the same time however often you pause. A thumb that stays on a pad counts after a pause too. A
+  held key never ends a pause.
 - **A key that has been let go never counts,** wherever that happened. Leaving the window pauses and
   forgets the keys. They're also forgotten wherever the browser hides them from the page: in a
   guess's open list, in the browser's own menu, and under the Command key.
@@ -51,10 +51,10 @@ one of the pause's four buttons counts once, whatever other fingers are down.
   of capitals. The car, the ghost, the stopwatch and the calls stand still meanwhile.
 - **Its rows** are the compliments heard on finished stages and on this attempt, in the usual order.
   With none yet, it says so.
-- **Its map ends where the fog begins,** and so do its signs and lit parts, so that a pause is no way
-  to read a bend in place of its call. A marker shows where the car is and which way it faces. The
-  map is turned as at the stop, and zoomed to the road so far. Pointing at a row lights it as at a
-  stop, but nothing can be asked.
+- **Its map ends where the fog begins,** and so do its signs and lit parts, so that a pause is no
+  way to read a bend in place of its call. A marker shows where the car is and which way it faces.
+  The map is turned as at the stop, and zoomed to the road so far. Pointing at a row lights it as at
+  a stop, but nothing can be asked.
 - **A compliment has one guess,** wherever it was made. Guesses outlast "Restart this stage", even
   if their rows have to be heard again.
 - **From stage 2, a guess is saved at once,** with the finished stages and never the one that's
@@ -94,17 +94,19 @@ one of the pause's four buttons counts once, whatever other fingers are down.
   the class and number, the ghost, the finished stages, the guesses and the questions, and is saved
   whenever they change. If the browser has no room for your best, the rally stays saved after its
   phrase book too, and driving it again asks first. So once you've seen the last stop, a killed
-  browser leaves you one or the other, unless the drive was too long to keep.
+  browser leaves you one or the other, unless the drive was too long to keep, or the browser could
+  store neither.
 - **"Carry on with rally N"** is then on the title, whatever the address. It opens the notebook
   screen after the last finished stage, as you left it, so a stage that was under way is driven
   again. The rally counts for "Your best" like any other. The ghost is the one that you set out
   against, even if your best has changed since.
 - **"Give up the rally" asks first** once the car has crossed stage 1's finish line, and so does
   "Start the rally" while a rally is saved. The question names the rally, and starts on the answer
-  that keeps it. Agreeing drops that rally's save, and declining changes nothing.
+  that keeps it. Agreeing drops that rally's save, unless another copy has saved since, and
+  declining changes nothing.
 - **The browser asks before you leave** only during a stage, paused or not, or between stages if
-  saving failed or the copy is out of date. The notebook screen then says so, and the game plays on. A save that can't be read
-  is ignored.
+  saving failed or the copy is out of date. The notebook screen then says so, and the game plays on.
+  A save that can't be read is ignored.
 
 ## Several copies of the page
 
@@ -159,7 +161,7 @@ it. A file with no folder is in site/src/rules.
 | In Masters, the map is given nothing to light for a compliment that hasn't been asked about. For any other compliment, and in Club, it's given every part of the stage that the compliment was said for, as far as the map goes. That no other part of the road is lit is only tested. | rally.stet |
 | During a stage, the map is told to end as far ahead of the car (or of the start line, if the car is behind it) as the fog lets you see, and never past the finish. Every feature that starts before that end has been called, and nothing beyond it is given to be lit. | run.stet, rally.stet |
 | The phrase book has each of its class's warnings once, and every compliment that you heard. Each is beside only the warning that it stood for, and your latest guess at it. | rally.stet |
-| A drive becomes your best exactly when it took no more than 20 minutes, and that rally has no record or a slower one. Otherwise the old best stays, and counts as the latest record. The latest seven records of other rallies stay as they were. A best from one class is never offered in the other. Adding up a drive's time, and finding your best again, are only tested. | records.stet |
+| A drive becomes your best exactly when it took no more than 20 minutes, and that rally has no record or a slower one. Otherwise the old best stays, and counts as the latest record. The latest seven records of other rallies stay as they were. A best from one class is never offered in the other. Adding up a drive's time, finding your best again, and joining the records with those that an earlier version stored, are only tested. | records.stet |
 | A rally that's rebuilt from its save has the same class, number, code, guesses and questions. It has just the stages that were over, and never one that was under way, with the same roads, times, walls and calls. If those took no more than 20 minutes, your path through them is kept too, to make a ghost from. So is the path of the ghost that you're chasing. | save.stet |
 | The page deletes a save only after you've said yes to a question, or once a rally is over and the browser has taken the records. Which save it deletes, and when it replaces one, are only tested. | site/src/app.stet |
 
