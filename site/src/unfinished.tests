@@ -140,6 +140,28 @@ test "the browser asks before an unsaved stop is left, and any copy may save onc
   }
 }
 
+test "a yes to giving up or starting afresh leaves what another copy has since saved of that rally" {
+  set_time_limit(120s)
+  tab = open_notebook(rally_after(masters(1), 1))
+  is_giving_up = each(true, false)
+  if is_giving_up {
+    for button in ["On to stage 2", "Pause", "Give up the rally"] { tab.click(button) }
+  } else {
+    tab.reload()
+    tab.click("Start the rally")
+  }
+
+  newer = small_save(masters(1), 2)
+  tab.store(:unsent, "rally", newer)
+  tab.click(if is_giving_up { "Give it up" } else { "Start afresh" })
+  expect tab.stored(:unsent, "rally") == newer
+  expect if is_giving_up {
+    tab.is_visible("Carry on with Masters rally 1")
+  } else {
+    tab.is_visible("Pause")
+  }
+}
+
 type Deed = guess | ask | go_on | drive | give_up | carry_on | reload
 
 // Those that write are the likeliest.

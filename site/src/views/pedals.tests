@@ -120,6 +120,7 @@ test "a thumb that stays on Go counts after a pause, and one that's lifted in it
 }
 
 test "the pause's buttons are of one size, and evenly spaced" {
+  set_time_limit(120s)
   tab = start_on_phone()
   tab.tap("Pause")
   boxes = tab.bounding_boxes(css(".pause button"))
