@@ -135,6 +135,8 @@ wrote or carried on from.
   open, so there a key that's let go in one counts until it's pressed again.
 - A browser has no lock on its storage, so of two copies that save within a few milliseconds, the
   later wins. The other is then out of date.
+- Once a tab's best has found no room, and a second tab has then stored one, the first tab stores no
+  more bests. It says that it couldn't save, and its next rally stays saved.
 
 ## The rules that it keeps
 
