@@ -1,6 +1,7 @@
-import test_tabs { becomes_true, css, open_blank_tab, wait }
+import test_tabs { becomes_true, css, wait }
 import ./helpers {
-  arrow_bearings, color_class, finish_stage, flat_out, open_title, speed_of, start_rally, text_of,
+  arrow_bearings, color_class, finish_stage, flat_out, harmless, is_sound_on, meaning, open_title,
+  open_title_on_phone, rows, speed_of, start_rally, swans, text_of,
 }
 import ./rules/feature { Severity }
 import ./rules/stage { Leg }
@@ -29,7 +30,7 @@ test "a compliment comes before the first bend, stays through it, and then goes"
   expect text_of(tab, ".notice") == "1"
     and text_of(tab, "#speed") == "0"
     and tab.count(css(".praise")) == 0
-  expect becomes_true(5s, () => text_of(tab, ".praise .words") == "Your dancing harms nobody.")
+  expect becomes_true(5s, () => text_of(tab, ".praise .words") == harmless)
   expect text_of(tab, ".praise small") == "80 m" and text_of(tab, ".praise b") == "dancing"
   expect becomes_true(5s, () => text_of(tab, ".praise small") == "now")
   expect becomes_true(20s, () => tab.count(css(".praise")) == 0)
@@ -154,7 +155,7 @@ test "the notebook lists what was heard, and a guess shows on the next stage eve
   set_time_limit(120s)
   tab = start_rally()
   finish_stage(tab)
-  expect tab.texts(css(".slip")) == [
+  expect rows(tab) == [
     "Your dancing harms nobody.",
     "Your dancing is quite charming.",
     "Swans envy your dancing!",
@@ -166,25 +167,25 @@ test "the notebook lists what was heard, and a guess shows on the next stage eve
   ]
 
   for severity in Severity.all {
-    slips = tab.texts(css(".slip"))
+    slips = rows(tab)
     expect tab.texts(css(".slip.{color_class(severity)}"))
       == [slips[Int(severity)], slips[4 + Int(severity)]]
   }
 
   // The stage has two easy rights, and one tight one.
   expect tab.count(css(".meant")) == 2
-  tab.focus("Meaning of “Swans envy your dancing!”")
+  tab.focus(meaning(swans))
   expect tab.count(css(".meant")) == 1
 
   // That one takes up meters 487 to 537, and the map begins at meter 20.
   whole_road = (tab.attribute(css(".gravel"), "points") else "").words().list()
   expect tab.attribute(css(".meant polyline"), "points") == whole_road[467..=517].join(" ").utf8()
 
-  tab.type("Meaning of “Swans envy your dancing!”", "Hairpin left")
+  tab.type(meaning(swans), "Hairpin left")
   tab.click("On to stage 2")
   tab.key_down("up")
   expect becomes_true(3m, () => tab.count(css(".pencil")) > 0)
-  expect text_of(tab, ".praise:has(.pencil) .words") == "Swans envy your dancing!"
+  expect text_of(tab, ".praise:has(.pencil) .words") == swans
   expect text_of(tab, ".pencil") == "Hairpin left ?"
 
   // The sign is the guess's too, though the bend really goes right.
@@ -196,15 +197,15 @@ test "a whole rally ends with its times and a marked phrase book" {
   set_time_limit(5m)
   tab = start_rally()
   finish_stage(tab)
-  tab.type("Meaning of “Swans envy your dancing!”", "Hairpin left")
-  tab.type("Meaning of “Your dancing harms nobody.”", "Easy right")
-  tab.type("Meaning of “Your handwriting is legible.”", "Easy left")
+  tab.type(meaning(swans), "Hairpin left")
+  tab.type(meaning(harmless), "Easy right")
+  tab.type(meaning("Your handwriting is legible."), "Easy left")
   tab.click("On to stage 2")
   finish_stage(tab)
-  tab.type("Meaning of “Your handwriting is legible.”", "No idea yet")
+  tab.type(meaning("Your handwriting is legible."), "No idea yet")
   tab.click("On to stage 3")
   finish_stage(tab)
-  tab.type("Meaning of “Your wit is coming along.”", "Jump")
+  tab.type(meaning("Your wit is coming along."), "Jump")
   tab.click("Open the phrase book")
 
   expect Leg.all.map(leg => flat_out(leg).time()) == [16764, 14748, 17951]
@@ -261,11 +262,7 @@ test "a whole rally ends with its times and a marked phrase book" {
 }
 
 test "on a phone, a thumb works the pedals and can slide from one to the other" {
-  tab = open_blank_tab()
-  tab.add_touch_screen()
-  tab.resize(390, 800)
-  tab.set_frame_rate(10)
-  tab.visit("/?rally=1")
+  tab = open_title_on_phone()
   expect not tab.overflows_horizontally(css(".title"))
   tab.tap("Start the rally")
   tab.finger_down(css("#pedals"), 130.0, 40.0)
@@ -282,7 +279,7 @@ test "the handbrake key doesn't press the button that was last clicked" {
   tab = start_rally()
   tab.click("Sound")
   tab.press("space")
-  expect tab.attribute("Sound", "aria-pressed") == "false"
+  expect not is_sound_on(tab)
 }
 
 test "records that can't be read don't stop a rally" {

@@ -1,6 +1,9 @@
 import random
-import test_tabs { BrowserTab, becomes_true, css, open_blank_tab, wait }
-import ./helpers { open_title, speed_of, start_rally, text_of }
+import test_tabs { BrowserTab, css, wait }
+import ./helpers {
+  harmless, is_sound_on, meaning, open_title, open_title_on_phone, speed_of, start_rally, text_of,
+  wait_for_stop, wait_until,
+}
 import ./rules/class { club }
 import ./views/times
 
@@ -31,11 +34,7 @@ test "a thumb steers the way that its half of the pad points, until it's interru
     with test_tabs {
   set_time_limit(120s)
   (part, nth) = each((0.2, 1), (0.8, 2))
-  tab = open_blank_tab()
-  tab.add_touch_screen()
-  tab.resize(640, 400)
-  tab.set_frame_rate(10)
-  tab.visit("/?rally=1")
+  tab = open_title_on_phone(width: 640, height: 400)
   tab.tap("Start the rally")
   tab.key_down("up")
   wait(4500ms)
@@ -80,11 +79,11 @@ test "M on the title turns the sound off for the rally" with test_tabs {
   tab = open_title("/?rally=1")
   tab.press("m")
   tab.click("Start the rally")
-  expect tab.attribute("Sound", "aria-pressed") == "false"
+  expect not is_sound_on(tab)
 }
 
 // Without a setting, the sound is on.
-fn is_sound_on(tab: BrowserTab) -> Bool { tab.stored(:local, "sound") != "false" }
+fn is_sound_stored_as_on(tab: BrowserTab) -> Bool { tab.stored(:local, "sound") != "false" }
 
 // Wherever the focus is, a press of M switches the sound once, and the list says how it stands.
 fn expect_m_to_work(tab: BrowserTab, place: Str) {
@@ -92,7 +91,7 @@ fn expect_m_to_work(tab: BrowserTab, place: Str) {
     tab.key_down("m")
     tab.key_repeat("m")
     tab.key_up("m")
-    expect is_sound_on(tab) == is_on
+    expect is_sound_stored_as_on(tab) == is_on
     expect tab.texts(css("{place} [aria-label=Keys] li")).last()
       == if is_on { "M sound is on" } else { "M sound is off" }
   }
@@ -108,7 +107,7 @@ test "M switches the sound wherever it's listed, but not in a field" with test_t
 
   tab.press("ctrl+m")
   tab.press_in("Rally number", "m")
-  expect is_sound_on(tab) and tab.value("Rally number").contains("m")
+  expect is_sound_stored_as_on(tab) and tab.value("Rally number").contains("m")
 
   tab.type("Rally number", "1")
   tab.click("Start the rally")
@@ -129,7 +128,7 @@ test "P ends the pause that it started, and the game goes on with the sound as i
   tab.press("m")
   expect text_of(tab, ".pause li:last-child") == "M sound is on"
   tab.press("p")
-  expect not tab.is_visible("A pause for tea") and tab.attribute("Sound", "aria-pressed") == "true"
+  expect not tab.is_visible("A pause for tea") and is_sound_on(tab)
 }
 
 test "each fresh press of a pause key starts or ends the pause, and its repeats never do"
@@ -162,22 +161,21 @@ fn hold_down(tab: BrowserTab, key: Str, is_paused: Bool) {
 fn pause_at_three_seconds() -> BrowserTab {
   tab = start_rally()
   tab.key_down("up")
-  while text_of(tab, "#time") < "0:03.00" { wait(100ms) }
+  wait_until(tab, "0:03.00")
   tab.press("p")
   expect text_of(tab, "#time") == "0:03.00" and speed_of(tab) == 92
   tab
 }
 
 fn speed_at_four_seconds(tab: BrowserTab) -> Int {
-  while text_of(tab, "#time") < "0:04.00" { wait(100ms) }
+  wait_until(tab, "0:04.00")
   expect text_of(tab, "#time") == "0:04.00"
   speed_of(tab)
 }
 
 // Presses no key.
 fn time_at_stop(tab: BrowserTab) -> Text {
-  tab.set_frame_rate(4)
-  expect becomes_true(5m, () => tab.count(css(".spread")) == 1)
+  wait_for_stop(tab)
   tab.texts(css(".figures dd"))[0]
 }
 
@@ -207,7 +205,7 @@ test "a key that's let go in the notebook or in a guess's open list doesn't coun
   tab = pause_at_three_seconds()
   tab.click("Notebook")
   if is_in_list {
-    tab.press_in("Meaning of “Your dancing harms nobody.”", "space")
+    tab.press_in(meaning(harmless), "space")
     wait(200ms)
   }
 

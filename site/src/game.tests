@@ -1,6 +1,8 @@
 import json
 import test_tabs { BrowserTab, becomes_true, css, role, wait }
-import ./helpers { finish_stage, open_notebook, open_title, rally_after, store_rally, text_of }
+import ./helpers {
+  finish_stage, meaning, open_notebook, open_title, rally_after, store_rally, swans, text_of,
+}
 import ./rules/class { club, masters }
 import ./rules/ghost { Ghost }
 import ./rules/records { Drive, Records }
@@ -8,8 +10,6 @@ import ./rules/trail { Trail }
 import ./views/times
 
 with test_tabs
-
-const swans = "Meaning of “Swans envy your dancing!”"
 
 // What the title offers to carry on with.
 fn offer(tab: BrowserTab) -> Text {
@@ -19,7 +19,7 @@ fn offer(tab: BrowserTab) -> Text {
 
 // The map's road, and the parts of it that the swans stood for.
 fn map_of(tab: BrowserTab) -> List<Text?> {
-  tab.focus(swans)
+  tab.focus(meaning(swans))
   [tab.attribute(css(".gravel"), "points"), tab.attribute(css(".meant polyline"), "points")]
 }
 
@@ -27,13 +27,14 @@ test "a rally survives a reload at any point, and then counts for your best" {
   set_time_limit(8m)
   tab = helpers.start_rally()
   finish_stage(tab)
-  tab.type(swans, "Tight right")
+  tab.type(meaning(swans), "Tight right")
   (notebook, map) = (tab.screen(), map_of(tab))
   tab.reload()
   expect tab.browser_messages() == [] and offer(tab) == "Carry on with rally 1"
   tab.click("Carry on with rally 1")
   expect tab.screen() == notebook and map_of(tab) == map
-  expect text_of(tab, ".figures dd") == "2:47.64|+83.52|12" and tab.value(swans) == "Tight right"
+  expect text_of(tab, ".figures dd") == "2:47.64|+83.52|12"
+    and tab.value(meaning(swans)) == "Tight right"
 
   // A stage that was under way is driven again.
   tab.click("On to stage 2")
@@ -53,8 +54,7 @@ test "a rally survives a reload at any point, and then counts for your best" {
   tab.reload()
   tab.click("Carry on with rally 1")
   tab.click("Open the phrase book")
-  expect tab.texts(css(".book td"))[18..21]
-    == ["Swans envy your dancing!", "Tight right", "Quite so"]
+  expect tab.texts(css(".book td"))[18..21] == [swans, "Tight right", "Quite so"]
   expect tab.texts(css(".times td")).chunks(4).map(row => row[1])
     == ["2:47.64", "2:27.48", "2:59.51", "8:14.63"]
 
@@ -88,10 +88,10 @@ test "a guess that's changed or rubbed out is saved at once" {
   set_time_limit(120s)
   tab = open_notebook(rally_after(club(1), 1))
   for (choice, kept) in [("Jump", "Jump"), ("Easy left", "Easy left"), ("No idea yet", "")] {
-    tab.type(swans, choice)
+    tab.type(meaning(swans), choice)
     tab.reload()
     tab.click("Carry on with rally 1")
-    expect tab.value(swans) == kept
+    expect tab.value(meaning(swans)) == kept
   }
 }
 
@@ -124,12 +124,12 @@ test "if saving fails the game plays on, and the browser asks until it works aga
   set_time_limit(120s)
   tab = open_notebook(rally_after(club(1), 1))
   tab.set_storage_full(true)
-  tab.type(swans, "Jump")
-  expect tab.value(swans) == "Jump" and tab.count(role(:alert)) == 1
+  tab.type(meaning(swans), "Jump")
+  expect tab.value(meaning(swans)) == "Jump" and tab.count(role(:alert)) == 1
   (is_mended, leaves_during_stage) = each((false, false), (false, true), (true, false))
   if is_mended {
     tab.set_storage_full(false)
-    tab.type(swans, "Tight right")
+    tab.type(meaning(swans), "Tight right")
     expect tab.count(role(:alert)) == 0
   }
 
@@ -150,9 +150,9 @@ test "with two tabs, the one that's out of date saves nothing, and its phrase bo
   store_rally(second, rally_after(club(4321), 1))
   second.click("Carry on with rally 4321")
   watcher = open_title("/")
-  guess = "Meaning of “{rally_after(club(4321), 1).compliments_heard()[0].words()}”"
+  guess = meaning(rally_after(club(4321), 1).compliments_heard()[0].words())
 
-  first.type(swans, "Jump")
+  first.type(meaning(swans), "Jump")
   expect offer(watcher) == "Carry on with rally 4321"
   second.type(guess, "Jump")
   expect offer(watcher) == "Carry on with rally 4321"
@@ -272,7 +272,7 @@ test "a rally that was never saved can be given up all the same" {
   tab = open_notebook(rally_after(club(1), 1))
   tab.store(:unsent, "rally", none)
   tab.set_storage_full(true)
-  tab.type(swans, "Jump")
+  tab.type(meaning(swans), "Jump")
   tab.click("On to stage 2")
   tab.click("Pause")
   tab.click("Give up the rally")
@@ -311,7 +311,7 @@ test "a best and a rally from before there were classes are Club's" {
   expect not tab.is_visible("Your best")
   tab.click("Carry on with rally 2")
   expect tab.address() == "/?rally=2" and text_of(tab, ".figures dd") == "1:30.00|+0.00|2"
-  expect tab.value("Meaning of “You have such kind eyes.”") == "Tight left"
+  expect tab.value(meaning("You have such kind eyes.")) == "Tight left"
 
   tab.visit("/?rally=2&class=masters")
   tab.click("Start the rally")

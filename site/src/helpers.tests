@@ -12,6 +12,11 @@ import ./rules/stage { Leg, Stage }
 import ./sound/voice { Voice }
 import ./views/times
 
+// The first three rows of the notebook, in rally 1 of either class.
+pub const harmless = "Your dancing harms nobody."
+pub const charming = "Your dancing is quite charming."
+pub const swans = "Swans envy your dancing!"
+
 pub data QuietVoice {}
 
 pub QuietVoice is Voice {
@@ -28,6 +33,19 @@ pub fn open_title(address: Str) -> BrowserTab {
   tab
 }
 
+pub fn open_title_on_phone(
+  width: Int = 390,
+  height: Int = 800,
+  frame_rate: Int = 10,
+) -> BrowserTab {
+  tab = open_blank_tab()
+  tab.add_touch_screen()
+  tab.resize(width, height)
+  tab.set_frame_rate(frame_rate)
+  tab.visit("/?rally=1")
+  tab
+}
+
 pub fn start_rally() -> BrowserTab {
   tab = open_title("/?rally=1")
   tab.click("The Duchess")
@@ -38,6 +56,37 @@ pub fn start_rally() -> BrowserTab {
 pub fn text_of(tab: BrowserTab, selector: Str) -> Text { tab.texts(css(selector)).join("|") }
 
 pub fn speed_of(tab: BrowserTab) -> Int { text_of(tab, "#speed").to_int() else panic("no speed") }
+
+// This goes by the cockpit's button.
+pub fn is_sound_on(tab: BrowserTab) -> Bool {
+  match tab.attribute("Sound", "aria-pressed") else "" {
+    "true" => true
+    "false" => false
+    else => panic("the button doesn't say")
+  }
+}
+
+// Lets the car drive until the stopwatch shows `time`, such as "0:03.00".
+pub fn wait_until(tab: BrowserTab, time: Str) {
+  while text_of(tab, "#time") < time { wait(100ms) }
+}
+
+// The labels of a row's guess, and of its question.
+pub fn meaning(words: Str) -> Text { "Meaning of “{words}”" }
+pub fn ask_about(words: Str) -> Text { "Ask about “{words}”" }
+
+// The compliments in the notebook that's open.
+pub fn rows(tab: BrowserTab) -> List<Text> { tab.texts(css(".slip")) }
+
+// Points at a row, and counts the parts of the map that light up.
+pub fn parts_lit_by(tab: BrowserTab, words: Str) -> Int {
+  tab.hover(meaning(words))
+  tab.count(css(".meant"))
+}
+
+pub fn rows_that_light(tab: BrowserTab) -> List<Text> {
+  rows(tab).filter(words => parts_lit_by(tab, words) > 0)
+}
 
 // The class in style.css that colors the praise for such a bend.
 pub table color_class(severity: Severity) -> Str {
@@ -60,11 +109,16 @@ pub fn arrow_bearings(tab: BrowserTab, selector: Str) -> List<F64> {
   })
 }
 
+// The car goes on with whatever keys are down.
+pub fn wait_for_stop(tab: BrowserTab) {
+  tab.set_frame_rate(4)
+  expect becomes_true(5m, () => tab.count(css(".spread")) == 1)
+}
+
 // The walls do the steering.
 pub fn finish_stage(tab: BrowserTab) {
-  tab.set_frame_rate(4)
   tab.key_down("up")
-  expect becomes_true(5m, () => tab.count(css(".spread")) == 1)
+  wait_for_stop(tab)
   tab.key_up("up")
 }
 
@@ -95,12 +149,17 @@ pub fn drive_flat_out(tab: BrowserTab, id: RallyId, leg: Leg, look: fn(Run)) {
   tab.key_up("up")
 }
 
+// Does to a rally what `finish_stage` does to a page.
+pub fn finish_flat_out(edit rally: Rally) {
+  while not rally.run().is_over() { rally.tick(Controls { throttle: true }) }
+}
+
 // A rally after this many stages that were driven flat out.
 pub fn rally_after(id: RallyId, stages: Int) -> Rally {
   var rally = Rally(id)
   for _ in 0..stages {
     rally.start_next_stage()
-    while not rally.run().is_over() { rally.tick(Controls { throttle: true }) }
+    finish_flat_out(edit rally)
   }
 
   rally
@@ -127,8 +186,8 @@ pub fn expect_map_to_stay_in_view(tab: BrowserTab) {
   ]
   for (width, height, least_map_height) in sizes {
     tab.resize(width, height)
-    for words in tab.texts(css(".slip")).reversed() {
-      guess = "Meaning of “{words}”"
+    for words in rows(tab).reversed() {
+      guess = meaning(words)
       tab.focus(guess)
       (map, row) = (tab.bounding_box(css(".chart svg")), tab.bounding_box(guess))
       expect map.y >= 0.0 and map.height > least_map_height and map.y + map.height <= F64(height)

@@ -2,7 +2,10 @@
 import json
 import random
 import test_tabs { BrowserTab, css, role }
-import ./helpers { finish_stage, open_notebook, open_title, rally_after, store_rally, text_of }
+import ./helpers {
+  ask_about, charming, finish_stage, harmless, meaning, open_notebook, open_title, rally_after,
+  rows, rows_that_light, store_rally, swans, text_of,
+}
 import ./rules/class { RallyId, club, masters }
 import ./rules/ghost { Ghost }
 import ./rules/rally { Rally }
@@ -12,26 +15,12 @@ import ./rules/trail { Trail }
 
 with test_tabs
 
-const harmless = "Your dancing harms nobody."
-const charming = "Your dancing is quite charming."
-const swans = "Swans envy your dancing!"
-
-fn meaning(words: Str) -> Text { "Meaning of “{words}”" }
-fn ask_about(words: Str) -> Text { "Ask about “{words}”" }
-
 fn has_notice(tab: BrowserTab) -> Bool {
   text_of(tab, "[role=alert]").contains("Another copy has saved since")
 }
 
 fn guesses(tab: BrowserTab) -> List<Text> {
-  tab.texts(css(".slip")).map(words => tab.value(meaning(words))).filter(it => not it.is_empty())
-}
-
-fn rows_that_light(tab: BrowserTab) -> List<Text> {
-  tab.texts(css(".slip")).filter(words => {
-    tab.hover(meaning(words))
-    tab.count(css(".meant")) > 0
-  })
+  rows(tab).map(words => tab.value(meaning(words))).filter(it => not it.is_empty())
 }
 
 fn carry_on_in_new_tab(name: Str) -> BrowserTab {
@@ -224,8 +213,8 @@ test "whatever three copies do, a saved stage, guess or question goes only at th
 
     before = held
     is_behind = before is not none and before != known[at]
-    rows = tab.texts(css(".notebook .slip"))
-    deed = if rows.is_empty() { Deed.carry_on } else { deeds[dice.below(deeds.size)] }
+    slips = tab.texts(css(".notebook .slip"))
+    deed = if slips.is_empty() { Deed.carry_on } else { deeds[dice.below(deeds.size)] }
     is_full = deed is :guess | :ask and dice.below(4) == 0
     is_paused = deed is :drive | :give_up and tab.count(role(:dialog)) == 1
     asked = if deed == :ask { tab.count(css(".asked")) } else { 0 }
@@ -246,7 +235,7 @@ test "whatever three copies do, a saved stage, guess or question goes only at th
         tab.click("A new rally")
       }
     } else if deed == :guess {
-      words = rows[dice.below(3)]
+      words = slips[dice.below(3)]
       guess = if tab.value(meaning(words)) == "Jump" { "Easy left" } else { "Jump" }
       tab.type(meaning(words), guess)
       changed[at].push(words)

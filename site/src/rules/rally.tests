@@ -3,7 +3,7 @@ import ./ghost { Ghost }
 import ./rival { Rival }
 import ./save { Save }
 
-fn finish_stage(edit rally: Rally) {
+fn finish_as_the_baron(edit rally: Rally) {
   while not rally.run().is_over() {
     controls = Rival.baron.controls(rally.run().car, rally.run().stage.road)
     rally.tick(controls)
@@ -16,7 +16,7 @@ test "a rally is three stages, and none can be skipped" {
     rally.start_next_stage()
     rally.start_next_stage()
     expect rally.run().stage.leg == leg and not rally.is_over()
-    finish_stage(edit rally)
+    finish_as_the_baron(edit rally)
   }
 
   rally.start_next_stage()
@@ -29,14 +29,14 @@ test "a rally is three stages, and none can be skipped" {
 test "the notebook has only what has been heard" {
   var rally = Rally(club(12))
   expect rally.compliments_heard() == []
-  finish_stage(edit rally)
+  finish_as_the_baron(edit rally)
   expect Set.of(rally.compliments_heard())
     == Set.of(rally.run().navigator.calls.map(call => call.compliment))
 }
 
 test "restarting a stage keeps the guesses and the stages before it" {
   var rally = Rally(club(12))
-  finish_stage(edit rally)
+  finish_as_the_baron(edit rally)
   first = rally.time()
   rally.guess(rally.compliments_heard()[0], :hazard(:jump))
   rally.start_next_stage()
@@ -64,7 +64,7 @@ fn compliments_that_light(rally: Rally) -> Set<Compliment> {
 
 test "Club has no questions, and every compliment lights its map" {
   var rally = Rally(club(12))
-  finish_stage(edit rally)
+  finish_as_the_baron(edit rally)
   rally.ask(rally.compliments_heard()[0])
   expect rally.questions_left() == 0 and rally.questions == []
   expect compliments_that_light(rally).size == 8
@@ -100,7 +100,7 @@ test "whatever the player does, the map answers just two new questions at each s
 ) {
   set_time_limit(120s)
   var rally = Rally(masters(2)), known = Set<Compliment>(), left = 2
-  finish_stage(edit rally)
+  finish_as_the_baron(edit rally)
   for step in steps + [:ask(0), :ask(1), :ask(0), :ask(2)] {
     heard = rally.compliments_heard()
     match step {
@@ -124,7 +124,7 @@ test "whatever the player does, the map answers just two new questions at each s
       }
     }
 
-    finish_stage(edit rally)
+    finish_as_the_baron(edit rally)
     expect compliments_that_light(rally) == known and rally.questions_left() == left
   }
 }

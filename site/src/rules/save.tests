@@ -1,9 +1,6 @@
+import ../helpers { finish_flat_out }
 import ./car { Controls }
 import ./class { club, masters }
-
-fn finish_stage(edit rally: Rally) {
-  while not rally.run().is_over() { rally.tick(Controls { throttle: true }) }
-}
 
 fn reloaded(rally: Rally) -> Rally {
   text = json.encode(Save.of(rally, :rival(:baron), Ghost.of(:baron, rally.id)))
@@ -16,8 +13,8 @@ test "a rally that's reloaded after each stage goes just as one that isn't" {
   for _ in 0..3 {
     straight.start_next_stage()
     broken.start_next_stage()
-    finish_stage(edit straight)
-    finish_stage(edit broken)
+    finish_flat_out(edit straight)
+    finish_flat_out(edit broken)
     heard = straight.compliments_heard()
     unguessed = heard.filter(it => not straight.guesses.has(it))
     straight.guess(unguessed[0], :bend(:left, :tight))
@@ -37,7 +34,7 @@ test "a rally that's reloaded after each stage goes just as one that isn't" {
 
 test "a saved ghost comes back with its name and its trails" {
   var rally = Rally(club(1))
-  finish_stage(edit rally)
+  finish_flat_out(edit rally)
   ghost = Ghost.of(:duchess, club(1))
   expect Save.of(rally, :rival(:duchess), ghost).ghost() == ghost
   expect Save.of(rally, :own_best, ghost).ghost() == Ghost { ..ghost, name: "Your best" }
@@ -46,7 +43,7 @@ test "a saved ghost comes back with its name and its trails" {
 test "an hour on the start line doesn't make a save any larger" {
   var rally = Rally(club(1))
   for _ in 0..360_300 { rally.tick(Controls {}) }
-  finish_stage(edit rally)
+  finish_flat_out(edit rally)
   expect reloaded(rally).run().trail().poses.size == 1
   expect reloaded(rally).time() == rally.time() > 360_000
 }
@@ -57,7 +54,7 @@ fn save_of(rally: Rally) -> Save {
 
 test "the stage that's under way is never saved, however long it has taken or far it has got" {
   var rally = Rally(masters(1))
-  finish_stage(edit rally)
+  finish_flat_out(edit rally)
   for _ in 0..2 {
     at_stop = save_of(rally)
     rally.start_next_stage()
@@ -69,14 +66,14 @@ test "the stage that's under way is never saved, however long it has taken or fa
     expect save_of(rally) == at_stop
 
     rally.restart_stage()
-    finish_stage(edit rally)
+    finish_flat_out(edit rally)
     expect save_of(rally).stages == at_stop.stages + [rally.run().outcome()]
   }
 }
 
 test "a save with three questions at one stop can't be read" {
   var rally = Rally(masters(1))
-  finish_stage(edit rally)
+  finish_flat_out(edit rally)
   text = json.encode(Save.of(rally, :rival(:baron), Ghost.of(:baron, rally.id)))
   question = `{"compliment":{"topic":"hair","warmth":"fond"},"stop":"dawn"}`
   count = each(2, 3)

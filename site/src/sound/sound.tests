@@ -1,5 +1,5 @@
 import test_tabs { becomes_true, css, wait }
-import ../helpers { QuietVoice, drive_flat_out, finish_stage, start_rally }
+import ../helpers { QuietVoice, drive_flat_out, finish_stage, harmless, is_sound_on, start_rally }
 import ../rules/class { club }
 import ../rules/stage { Leg }
 
@@ -20,18 +20,18 @@ test "each call is spoken once, even across a pause" {
   tab.click("Pause")
   tab.click("Carry on")
   wait(500ms)
-  expect spoken() == ["Your dancing harms nobody."]
+  expect spoken() == [harmless]
 }
 
 test "the sound stays off once it's turned off" {
   tab = start_rally()
-  expect tab.attribute("Sound", "aria-pressed") == "true"
+  expect is_sound_on(tab)
   tab.press("m")
   tab.reload()
   tab.click("Start the rally")
   tab.key_down("up")
   wait(7s)
-  expect tab.attribute("Sound", "aria-pressed") == "false"
+  expect not is_sound_on(tab)
   expect tab.count(css(".praise")) == 1 and Voice.say.calls.is_empty()
 }
 
@@ -73,7 +73,7 @@ test "a stage that's restarted has its calls spoken again from the first" {
     tab.click("Restart this stage")
   }
 
-  expect spoken() == ["Your dancing harms nobody.", "Your dancing harms nobody."]
+  expect spoken() == [harmless, harmless]
 }
 
 test "the voice is cut off when the sound goes off, and doesn't catch up later" {

@@ -1,24 +1,12 @@
 import test_tabs { BrowserTab, css, wait }
-import ../helpers { finish_stage, open_notebook, open_title, rally_after, text_of }
+import ../helpers {
+  ask_about, charming, finish_stage, harmless, meaning, open_notebook, open_title, rally_after,
+  rows, rows_that_light, swans, text_of,
+}
 import ../rules/class { club, masters }
 import ../rules/stage { Leg, Stage }
 
 with test_tabs
-
-// In Masters rally 1, dancing is left and the garden is right, and cooler is tighter.
-const first_row = "Your dancing harms nobody."
-const second_row = "Your dancing is quite charming."
-
-fn meaning(words: Str) -> Text { "Meaning of “{words}”" }
-fn ask_about(words: Str) -> Text { "Ask about “{words}”" }
-
-// The compliments that light the map when they're pointed at.
-fn rows_that_light(tab: BrowserTab) -> List<Text> {
-  tab.texts(css(".slip")).filter(words => {
-    tab.hover(meaning(words))
-    tab.count(css(".meant")) > 0
-  })
-}
 
 // The lit parts of the map are just those of this warning. The map begins at meter 20.
 fn expect_lit(tab: BrowserTab, leg: Leg, warning: Str) {
@@ -36,22 +24,23 @@ fn reload(tab: BrowserTab) {
   tab.click("Carry on with Masters rally 1")
 }
 
+// In Masters rally 1, dancing is left and the garden is right, and cooler is tighter.
 test "a Masters rally answers two questions at each stop, through reloads and a restart" {
   set_time_limit(8m)
   tab = open_title("/?rally=1&class=masters")
   tab.click("Start the rally")
   finish_stage(tab)
-  expect tab.count(css(".slip")) == 8 and tab.texts(css(".slip"))[..2] == [first_row, second_row]
+  expect tab.count(css(".slip")) == 8 and rows(tab)[..2] == [harmless, charming]
   expect tab.count(css(".meant")) == 0 and rows_that_light(tab) == []
   expect text_of(tab, ".questions") == "2 questions left"
 
-  tab.click(ask_about(first_row))
+  tab.click(ask_about(harmless))
   expect_lit(tab, :dawn, "Hairpin left")
-  expect text_of(tab, ".questions") == "1 question left" and tab.value(meaning(first_row)) == ""
+  expect text_of(tab, ".questions") == "1 question left" and tab.value(meaning(harmless)) == ""
   reload(tab)
-  tab.click("Asked about “{first_row}”")
-  expect text_of(tab, ".questions") == "1 question left" and rows_that_light(tab) == [first_row]
-  tab.click(ask_about(second_row))
+  tab.click("Asked about “{harmless}”")
+  expect text_of(tab, ".questions") == "1 question left" and rows_that_light(tab) == [harmless]
+  tab.click(ask_about(charming))
   expect_lit(tab, :dawn, "Tight left")
   expect tab.texts(css(".ask:enabled")) == ["Asked", "Asked"] and tab.count(css(".ask")) == 8
 
@@ -63,8 +52,8 @@ test "a Masters rally answers two questions at each stop, through reloads and a 
   tab.click("Pause")
   tab.click("Restart this stage")
   finish_stage(tab)
-  expect tab.count(css(".slip")) == 13 and rows_that_light(tab) == [first_row, second_row]
-  tab.hover(meaning(second_row))
+  expect tab.count(css(".slip")) == 13 and rows_that_light(tab) == [harmless, charming]
+  tab.hover(meaning(charming))
   expect_lit(tab, :dusk, "Tight left")
   expect text_of(tab, ".questions") == "2 questions left"
 
@@ -90,8 +79,8 @@ test "a Masters rally answers two questions at each stop, through reloads and a 
 test "starting the same Masters rally afresh brings back its questions" {
   set_time_limit(3m)
   tab = open_notebook(rally_after(masters(1), 1))
-  tab.click(ask_about(first_row))
-  tab.click(ask_about(second_row))
+  tab.click(ask_about(harmless))
+  tab.click(ask_about(charming))
   expect text_of(tab, ".questions") == "0 questions left"
   tab.reload()
   tab.click("Start the rally")
@@ -105,14 +94,14 @@ test "a question that can't be saved isn't answered, unless there's no older sav
   set_time_limit(120s)
   tab = open_notebook(rally_after(masters(1), 1))
   tab.set_storage_full(true)
-  tab.click(ask_about(first_row))
+  tab.click(ask_about(harmless))
   expect rows_that_light(tab) == []
   expect text_of(tab, ".questions")
     == "2 questions left That one couldn't be saved, so it wasn't asked."
 
   if each(true, false) { tab.set_storage_full(false) } else { tab.store(:unsent, "rally", none) }
-  tab.click(ask_about(second_row))
-  expect rows_that_light(tab) == [second_row] and text_of(tab, ".questions") == "1 question left"
+  tab.click(ask_about(charming))
+  expect rows_that_light(tab) == [charming] and text_of(tab, ".questions") == "1 question left"
 }
 
 test "every row offers all of its class's warnings, and Club needs no questions" {
@@ -126,6 +115,6 @@ test "every row offers all of its class's warnings, and Club needs no questions"
 
 test "the Masters notebook is in the order of the words, whatever they mean" {
   set_time_limit(120s)
-  expect open_notebook(rally_after(masters(1), 1)).texts(css(".slip"))[..4]
-    == [first_row, second_row, "Swans envy your dancing!", "Your dancing has healed my soul!"]
+  expect rows(open_notebook(rally_after(masters(1), 1)))[..4]
+    == [harmless, charming, swans, "Your dancing has healed my soul!"]
 }

@@ -1,8 +1,9 @@
 import random
 import test_tabs { BrowserTab, css, role, wait }
 import ../helpers {
-  QuietVoice, drive_flat_out, expect_map_to_stay_in_view, finish_stage, open_notebook, rally_after,
-  speed_of, start_rally, store_rally, text_of,
+  QuietVoice, ask_about, drive_flat_out, expect_map_to_stay_in_view, finish_stage, harmless,
+  is_sound_on, meaning, open_notebook, parts_lit_by, rally_after, rows, rows_that_light, speed_of,
+  start_rally, store_rally, swans, text_of, wait_until,
 }
 import ../rules/car { Controls }
 import ../rules/class { RallyId, club, masters }
@@ -14,11 +15,6 @@ import ../sound/voice { Voice }
 
 with test_tabs, Voice = QuietVoice {}
 
-const dancing = "Your dancing harms nobody."
-
-fn meaning(words: Str) -> Text { "Meaning of “{words}”" }
-fn rows(tab: BrowserTab) -> List<Text> { tab.texts(css(".slip")) }
-
 fn pause_and_open(tab: BrowserTab) {
   tab.press("p")
   tab.click("Notebook")
@@ -27,7 +23,7 @@ fn pause_and_open(tab: BrowserTab) {
 // Holds the throttle down from the countdown until the stopwatch says three seconds.
 fn open_after_three_seconds(tab: BrowserTab) {
   tab.key_down("up")
-  while text_of(tab, "#time") < "0:03.00" { wait(100ms) }
+  wait_until(tab, "0:03.00")
   tab.key_up("up")
   pause_and_open(tab)
 }
@@ -74,14 +70,14 @@ test "P goes to the road from a guess too, unless it's part of the warning that'
     ("jum", 2s, "Jump"),
     ("m", 0s, "Medium left"),
   ] {
-    tab.type(meaning(dancing), "No idea yet")
-    tab.focus(meaning(dancing))
+    tab.type(meaning(harmless), "No idea yet")
+    tab.focus(meaning(harmless))
     for letter in letters.chars { tab.press("{letter}") }
     wait(delay)
-    expect rows(tab) == [dancing]
+    expect rows(tab) == [harmless]
     tab.press("p")
     expect tab.count(role(:dialog)) == 0 and text_of(tab, ".pencil") == "{warning} ?"
-    expect tab.attribute("Sound", "aria-pressed") == "true"
+    expect is_sound_on(tab)
     pause_and_open(tab)
   }
 }
@@ -97,11 +93,11 @@ test "a guess is made by keyboard while everything stands still, and lasts until
   tab = start_rally()
   open_after_three_seconds(tab)
   before = cockpit(tab)
-  expect rows(tab) == [dancing] and not tab.is_visible("Nothing has been heard yet.")
+  expect rows(tab) == [harmless] and not tab.is_visible("Nothing has been heard yet.")
 
   // The first Tab goes to the table itself.
   for key in ["tab", "tab", "down", "down", "down", "down"] { tab.press(key) }
-  expect tab.value(meaning(dancing)) == "Hairpin left"
+  expect tab.value(meaning(harmless)) == "Hairpin left"
   wait(10s)
   tab.press("tab")
   expect tab.is_focused("Back")
@@ -115,19 +111,19 @@ test "a guess is made by keyboard while everything stands still, and lasts until
   wait(500ms)
   tab.key_up("up")
   expect text_of(tab, "#time") == "0:03.50" and text_of(tab, ".pencil") == "Hairpin left ?"
-  expect Voice.say.calls.map(call => call.args.words) == [dancing]
+  expect Voice.say.calls.map(call => call.args.words) == [harmless]
 
   // These are the figures of a drive that was never paused.
   finish_stage(tab)
   expect text_of(tab, ".figures dd") == "2:47.64|+83.52|12"
-  expect tab.value(meaning(dancing)) == "Hairpin left"
+  expect tab.value(meaning(harmless)) == "Hairpin left"
   for button in ["On to stage 2", "On to stage 3"] {
     tab.click(button)
     finish_stage(tab)
   }
 
   tab.click("Open the phrase book")
-  expect tab.texts(css(".book td"))[12..15] == [dancing, "Easy right", "Hairpin left"]
+  expect tab.texts(css(".book td"))[12..15] == [harmless, "Easy right", "Hairpin left"]
   expect text_of(tab, ".book .lost") == "Hairpin left"
 }
 
@@ -135,7 +131,7 @@ test "a guess outlasts a restart though its row doesn't, and stage 1 saves nothi
   set_time_limit(120s)
   tab = start_rally()
   open_after_three_seconds(tab)
-  tab.type(meaning(dancing), "Hairpin left")
+  tab.type(meaning(harmless), "Hairpin left")
   tab.click("Back")
   tab.click("Restart this stage")
   pause_and_open(tab)
@@ -143,7 +139,7 @@ test "a guess outlasts a restart though its row doesn't, and stage 1 saves nothi
   tab.press("p")
   open_after_three_seconds(tab)
   expect text_of(tab, ".pencil") == "Hairpin left ?"
-    and tab.value(meaning(dancing)) == "Hairpin left"
+    and tab.value(meaning(harmless)) == "Hairpin left"
 
   tab.reload()
   expect tab.browser_messages() == ["Leave site?"] and tab.is_visible("Start the rally")
@@ -154,7 +150,7 @@ test "from stage 2, a guess outlasts a reload, and the stop is otherwise as it w
   set_time_limit(120s)
   (cardigan, garden) = ("Empires will fall for that cardigan!", "Your garden is well kept.")
   tab = open_notebook(rally_after(masters(1), 1))
-  tab.click("Ask about “{dancing}”")
+  tab.click(ask_about(harmless))
   (figures, rows_at_stop) = (text_of(tab, ".figures dd"), rows(tab))
   tab.click("On to stage 2")
   open_after_three_seconds(tab)
@@ -185,18 +181,18 @@ test "a guess in the pause leaves another tab's save alone, and is saved once th
   pause_and_open(later)
   store_rally(early, rally_after(club(4321), 1))
   other_save = early.stored(:unsent, "rally")
-  early.type(meaning(dancing), "Jump")
+  early.type(meaning(harmless), "Jump")
   expect early.stored(:unsent, "rally") == other_save
 
-  later.type(meaning(dancing), "Easy left")
+  later.type(meaning(harmless), "Easy left")
   expect early.stored(:unsent, "rally") == other_save
 
   early.store(:unsent, "rally", none)
-  later.type(meaning(dancing), "Tight left")
+  later.type(meaning(harmless), "Tight left")
   early.reload()
   early.click("Carry on with rally 1")
   expect text_of(early, ".figures dd") == "2:27.48|+69.48|10"
-  expect early.value(meaning(dancing)) == "Tight left"
+  expect early.value(meaning(harmless)) == "Tight left"
 }
 
 test "a guess in the pause that can't be saved is kept, and the notebook says so" {
@@ -206,8 +202,8 @@ test "a guess in the pause that can't be saved is kept, and the notebook says so
   pause_and_open(tab)
   expect tab.count(role(:alert)) == 0
   tab.set_storage_full(true)
-  tab.type(meaning(dancing), "Jump")
-  expect tab.value(meaning(dancing)) == "Jump" and tab.count(role(:alert)) == 1
+  tab.type(meaning(harmless), "Jump")
+  expect tab.value(meaning(harmless)) == "Jump" and tab.count(role(:alert)) == 1
 }
 
 // The map's points for each meter of the road, from meter 20.
@@ -243,18 +239,13 @@ fn open_after_last_bend(tab: BrowserTab, id: RallyId, leg: Leg) {
   expect_marker(tab, paused)
 }
 
-fn parts_lit_by(tab: BrowserTab, words: Str) -> Int {
-  tab.hover(meaning(words))
-  tab.count(css(".meant"))
-}
-
 test "after the last bend, the marker is beyond it, and each row lights its bends" {
   set_time_limit(3m)
   tab = start_rally()
   open_after_last_bend(tab, club(1), :dawn)
   expect rows(tab).size == 8 and tab.texts(css(".flag text")) == ["Start", "Finish"]
   expect parts_lit_by(tab, "Your handwriting is so pretty.") == 2
-  expect parts_lit_by(tab, "Swans envy your dancing!") == 1
+  expect parts_lit_by(tab, swans) == 1
 
   tab.press("escape")
   tab.click("Carry on")
@@ -272,7 +263,7 @@ test "the marker points the way that the car does, when that isn't along the roa
 
   tab = start_rally()
   tab.key_down("up")
-  while text_of(tab, "#time") < "0:01.50" { wait(100ms) }
+  wait_until(tab, "0:01.50")
   tab.key_down(key)
   wait(400ms)
   pause_and_open(tab)
@@ -283,13 +274,13 @@ test "the marker points the way that the car does, when that isn't along the roa
 test "in Masters, the pause lights only what was asked about, and has no questions" {
   set_time_limit(3m)
   tab = open_notebook(rally_after(masters(1), 1))
-  tab.click("Ask about “{dancing}”")
+  tab.click(ask_about(harmless))
   tab.click("On to stage 2")
   open_after_last_bend(tab, masters(1), :dusk)
   expect rows(tab).size == 13 and tab.count(css("option")) == 13 * (1 + 13)
   expect tab.texts(css("dialog button")) == ["Back"]
   for words in rows(tab) {
-    expect parts_lit_by(tab, words) == if words == dancing { 2 } else { 0 }
+    expect parts_lit_by(tab, words) == if words == harmless { 2 } else { 0 }
   }
 
   tab.click("Back")
@@ -312,7 +303,7 @@ test "the map shows no road, sign, lit part or finish that's still in the fog" {
   expect tab.count(css(".praise")) == 1
   expect road_on_map(tab).size == rally.run().car.meter + sight - 20
   expect tab.count(css(".sign")) == 0 and tab.texts(css(".flag text")) == ["Start"]
-  expect rows(tab).all(words => parts_lit_by(tab, words) == 0)
+  expect rows_that_light(tab) == []
 }
 
 test "in the pause, the map stays in view, and clear of whichever row is being guessed" {
@@ -338,9 +329,9 @@ test "Water Splash can be typed with both its capitals, and P alone then goes to
   tab = open_notebook(rally_after(club(1), 1))
   tab.click("On to stage 2")
   pause_and_open(tab)
-  tab.focus(meaning(dancing))
+  tab.focus(meaning(harmless))
   spell(tab, "Water Splash")
-  expect tab.count(role(:dialog)) == 1 and tab.value(meaning(dancing)) == "Water splash"
+  expect tab.count(role(:dialog)) == 1 and tab.value(meaning(harmless)) == "Water splash"
   wait(2s)
   tab.press("p")
   expect tab.count(role(:dialog)) == 0
@@ -355,7 +346,7 @@ test "every warning is chosen by typing it in any mix of capitals, and the noteb
   pause_and_open(tab)
   for feature in all_features {
     warning = feature.warning()
-    tab.focus(meaning(dancing))
+    tab.focus(meaning(harmless))
     for letter in warning.lower_ascii().chars {
       key = if letter == ' ' { "space" } else { "{letter}" }
       if dice.below(2) == 0 {
@@ -368,12 +359,12 @@ test "every warning is chosen by typing it in any mix of capitals, and the noteb
       }
     }
 
-    expect tab.count(role(:dialog)) == 1 and tab.value(meaning(dancing)) == warning
+    expect tab.count(role(:dialog)) == 1 and tab.value(meaning(harmless)) == warning
 
     // Leaving the guess starts the next warning afresh.
     tab.press("tab")
   }
 
-  tab.press_in(meaning(dancing), if case_key == "shift" { "shift+p" } else { "P" })
+  tab.press_in(meaning(harmless), if case_key == "shift" { "shift+p" } else { "P" })
   expect tab.count(role(:dialog)) == 0
 }

@@ -1,14 +1,10 @@
-import test_tabs { BrowserTab, css, open_blank_tab, wait }
-import ../helpers { speed_of, text_of }
+import test_tabs { BrowserTab, css, wait }
+import ../helpers { is_sound_on, open_title_on_phone, speed_of, text_of }
 
 with test_tabs
 
 fn start_on_phone() -> BrowserTab {
-  tab = open_blank_tab()
-  tab.add_touch_screen()
-  tab.resize(390, 800)
-  tab.set_frame_rate(4)
-  tab.visit("/?rally=1")
+  tab = open_title_on_phone(frame_rate: 4)
   tab.tap("Start the rally")
   tab
 }
@@ -19,8 +15,6 @@ fn tap(tab: BrowserTab, button: Str) {
   tab.finger_down(button, 20.0, 20.0, finger: 3)
   tab.finger_up(finger: 3)
 }
-
-fn is_sound_on(tab: BrowserTab) -> Bool { tab.attribute("Sound", "aria-pressed") == "true" }
 
 test "with a thumb on Go, the other works Sound and Pause" {
   set_time_limit(120s)
