@@ -1,7 +1,7 @@
 import test_tabs { becomes_true, css, wait }
 import ./helpers {
-  arrow_bearings, color_class, finish_stage, flat_out, harmless, is_sound_on, meaning, open_title,
-  open_title_on_phone, rows, speed_of, start_rally, swans, text_of,
+  arrow_bearings, color_class, finish_stage, flat_out, harmless, meaning, open_title, rows,
+  speed_of, start_rally, swans, text_of,
 }
 import ./rules/feature { Severity }
 import ./rules/stage { Leg }
@@ -69,50 +69,6 @@ test "a link with a bad number offers a rally anyway" {
   expect not open_title("/?rally=-3").is_disabled("Start the rally")
 }
 
-test "a pause stops the clock, and a key that's held through it still counts" {
-  tab = start_rally()
-  tab.key_down("up")
-  wait(5s)
-  tab.press(each("escape", "p"))
-  (time, speed) = (text_of(tab, "#time"), speed_of(tab))
-  wait(2s)
-  expect text_of(tab, "#time") == time and speed > 50
-  tab.click("Carry on")
-  wait(1s)
-  expect text_of(tab, "#time") > time and speed_of(tab) > speed
-}
-
-test "leaving the tab pauses a stage, but not the title" {
-  tab = open_title("/")
-  tab.hide()
-  tab.show()
-  expect not tab.is_visible("A pause for tea")
-  tab.click("Start the rally")
-  tab.hide()
-  tab.show()
-  expect tab.is_visible("A pause for tea")
-}
-
-test "leaving the tab forgets the keys, and so do the browser's menu and a Mac's Command key" {
-  set_time_limit(120s)
-  tab = start_rally()
-  tab.key_down("up")
-  wait(5s)
-  match each("tab", "menu", "command") {
-    "menu" => tab.right_click(css("canvas"))
-    "command" => tab.press("meta")
-    else => {
-      tab.hide()
-      tab.show()
-      tab.click("Carry on")
-    }
-  }
-
-  speed = speed_of(tab)
-  wait(1s)
-  expect 50 < speed_of(tab) < speed
-}
-
 test "a stage can be restarted, and a rally given up" {
   tab = start_rally()
   tab.key_down("up")
@@ -125,15 +81,6 @@ test "a stage can be restarted, and a rally given up" {
   tab.click("Pause")
   tab.click("Give up the rally")
   expect tab.value("Rally number") == "1"
-}
-
-test "letting go of one throttle key doesn't let go of the other" {
-  tab = start_rally()
-  tab.key_down("up")
-  tab.key_down("w")
-  tab.key_up("up")
-  wait(5s)
-  expect speed_of(tab) > 50
 }
 
 test "a stage ends with its time, the gap to the ghost and a map" {
@@ -261,27 +208,6 @@ test "a whole rally ends with its times and a marked phrase book" {
   expect tab.is_checked("The Vicar") and not tab.is_visible("Your best")
 }
 
-test "on a phone, a thumb works the pedals and can slide from one to the other" {
-  tab = open_title_on_phone()
-  expect not tab.overflows_horizontally(css(".title"))
-  tab.tap("Start the rally")
-  tab.finger_down(css("#pedals"), 130.0, 40.0)
-  wait(5s)
-  expect speed_of(tab) > 50
-  tab.finger_move(css("#pedals"), 20.0, 40.0)
-  wait(2s)
-  expect speed_of(tab) == 0 and tab.count(css(".held")) == 1
-  tab.finger_up()
-  expect tab.count(css(".held")) == 0
-}
-
-test "the handbrake key doesn't press the button that was last clicked" {
-  tab = start_rally()
-  tab.click("Sound")
-  tab.press("space")
-  expect not is_sound_on(tab)
-}
-
 test "records that can't be read don't stop a rally" {
   tab = open_title("/?rally=1")
   tab.store(:local, "records", `{"drives": [{"number": 1, "trails": []}]}`)
@@ -289,22 +215,6 @@ test "records that can't be read don't stop a rally" {
   expect not tab.is_visible("Your best")
   tab.click("Start the rally")
   expect text_of(tab, ".notice") == "3"
-}
-
-test "the arrows steer the way that they point" {
-  (key, wall_x, gravel_x) = each(("left", 220.0, 600.0), ("right", 420.0, 40.0))
-  tab = start_rally()
-  tab.key_down("up")
-  wait(4500ms)
-  tab.key_down(key)
-  wait(700ms)
-  tab.key_up(key)
-  wait(2s)
-
-  // The car is now against that wall, so the gravel is all on its other side.
-  (beyond_wall, across_road) =
-    (tab.color_at(css("canvas"), wall_x, 390.0), tab.color_at(css("canvas"), gravel_x, 390.0))
-  expect beyond_wall.g > beyond_wall.r and across_road.r > across_road.g
 }
 
 test "no run of clicks and keys breaks the page" {

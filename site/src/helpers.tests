@@ -179,6 +179,19 @@ pub fn open_notebook(rally: Rally) -> BrowserTab {
   tab
 }
 
+pub fn pause_and_open(tab: BrowserTab) {
+  tab.press("p")
+  tab.click("Notebook")
+}
+
+// Holds the throttle down from the countdown until the stopwatch says three seconds.
+pub fn open_after_three_seconds(tab: BrowserTab) {
+  tab.key_down("up")
+  wait_until(tab, "0:03.00")
+  tab.key_up("up")
+  pause_and_open(tab)
+}
+
 // Goes through an open notebook's guesses, on phones that are upright and sideways, and a laptop.
 pub fn expect_map_to_stay_in_view(tab: BrowserTab) {
   sizes = [

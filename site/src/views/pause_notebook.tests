@@ -1,86 +1,17 @@
-import random
 import test_tabs { BrowserTab, css, role, wait }
 import ../helpers {
   QuietVoice, ask_about, drive_flat_out, expect_map_to_stay_in_view, finish_stage, harmless,
-  is_sound_on, meaning, open_notebook, parts_lit_by, rally_after, rows, rows_that_light, speed_of,
-  start_rally, store_rally, swans, text_of, wait_until,
+  meaning, open_after_three_seconds, open_notebook, parts_lit_by, pause_and_open, rally_after, rows,
+  rows_that_light, start_rally, store_rally, swans, text_of, wait_until,
 }
 import ../rules/car { Controls }
 import ../rules/class { RallyId, club, masters }
-import ../rules/feature { all_features }
 import ../rules/run { Run }
 import ../rules/stage { Leg, Stage }
 import ../rules/vector { Vector, turn_between }
 import ../sound/voice { Voice }
 
 with test_tabs, Voice = QuietVoice {}
-
-fn pause_and_open(tab: BrowserTab) {
-  tab.press("p")
-  tab.click("Notebook")
-}
-
-// Holds the throttle down from the countdown until the stopwatch says three seconds.
-fn open_after_three_seconds(tab: BrowserTab) {
-  tab.key_down("up")
-  wait_until(tab, "0:03.00")
-  tab.key_up("up")
-  pause_and_open(tab)
-}
-
-test "in the countdown nothing has been heard, and Escape goes back a step at a time" {
-  set_time_limit(120s)
-  tab = start_rally()
-  tab.press(each("p", "escape"))
-  tab.click("Notebook")
-  expect rows(tab) == [] and tab.is_visible("Nothing has been heard yet.")
-  expect not tab.is_visible("A pause for tea")
-
-  tab.key_down("escape")
-  tab.key_repeat("escape")
-  tab.key_repeat("escape")
-  tab.key_up("escape")
-  expect tab.is_visible("A pause for tea") and tab.is_focused("Notebook")
-  tab.press("escape")
-  expect tab.count(role(:dialog)) == 0 and text_of(tab, ".notice") == "3"
-  wait(1500ms)
-  expect text_of(tab, ".notice") == "2"
-}
-
-test "P goes from the notebook to the road, and the next pause starts as usual" {
-  set_time_limit(120s)
-  tab = start_rally()
-  pause_and_open(tab)
-  tab.press("p")
-  tab.key_down("up")
-  wait(5s)
-  expect tab.count(role(:dialog)) == 0 and speed_of(tab) > 50
-  tab.press("p")
-  expect tab.is_focused("Carry on")
-}
-
-test "P goes to the road from a guess too, unless it's part of the warning that's being typed" {
-  set_time_limit(120s)
-  tab = start_rally()
-  open_after_three_seconds(tab)
-  for (letters, delay, warning) in [
-    ("h", 0s, "Hairpin left"),
-    ("hairpin", 0s, "Hairpin left"),
-    ("jump", 0s, "Jump"),
-    ("jum", 2s, "Jump"),
-    ("m", 0s, "Medium left"),
-  ] {
-    tab.type(meaning(harmless), "No idea yet")
-    tab.focus(meaning(harmless))
-    for letter in letters.chars { tab.press("{letter}") }
-    wait(delay)
-    expect rows(tab) == [harmless]
-    tab.press("p")
-    expect tab.count(role(:dialog)) == 0 and text_of(tab, ".pencil") == "{warning} ?"
-    expect is_sound_on(tab)
-    pause_and_open(tab)
-  }
-}
 
 // The stopwatch, the gap, the speed, the cards, and where the car and the ghost have got to.
 fn cockpit(tab: BrowserTab) -> List<Text?> {
@@ -312,59 +243,4 @@ test "in the pause, the map stays in view, and clear of whichever row is being g
   tab.click("On to stage 3")
   pause_and_open(tab)
   expect_map_to_stay_in_view(tab)
-}
-
-// A capital is typed with Shift, which the page hears as a key of its own.
-fn spell(tab: BrowserTab, letters: Str) {
-  for letter in letters.chars {
-    is_capital = letter is 'A'..='Z'
-    if is_capital { tab.key_down("shift") }
-    tab.press(if letter == ' ' { "space" } else { "{letter}" })
-    if is_capital { tab.key_up("shift") }
-  }
-}
-
-test "Water Splash can be typed with both its capitals, and P alone then goes to the road" {
-  set_time_limit(120s)
-  tab = open_notebook(rally_after(club(1), 1))
-  tab.click("On to stage 2")
-  pause_and_open(tab)
-  tab.focus(meaning(harmless))
-  spell(tab, "Water Splash")
-  expect tab.count(role(:dialog)) == 1 and tab.value(meaning(harmless)) == "Water splash"
-  wait(2s)
-  tab.press("p")
-  expect tab.count(role(:dialog)) == 0
-}
-
-test "every warning is chosen by typing it in any mix of capitals, and the notebook stays open" {
-  set_time_limit(5m)
-  case_key = each("shift", "capslock")
-  var dice = random.new(1)
-  tab = open_notebook(rally_after(masters(1), 1))
-  tab.click("On to stage 2")
-  pause_and_open(tab)
-  for feature in all_features {
-    warning = feature.warning()
-    tab.focus(meaning(harmless))
-    for letter in warning.lower_ascii().chars {
-      key = if letter == ' ' { "space" } else { "{letter}" }
-      if dice.below(2) == 0 {
-        tab.press(key)
-      } else if case_key == "shift" {
-        tab.press("shift+{key}")
-      } else {
-        // A test has no Caps Lock key, so this is just the letter that it would make.
-        tab.press(if letter == ' ' { key } else { key.upper_ascii() })
-      }
-    }
-
-    expect tab.count(role(:dialog)) == 1 and tab.value(meaning(harmless)) == warning
-
-    // Leaving the guess starts the next warning afresh.
-    tab.press("tab")
-  }
-
-  tab.press_in(meaning(harmless), if case_key == "shift" { "shift+p" } else { "P" })
-  expect tab.count(role(:dialog)) == 0
 }

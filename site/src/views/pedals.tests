@@ -124,3 +124,43 @@ test "the pause's buttons are of one size, and evenly spaced" {
       and (boxes[i].y - boxes[i - 1].y).is_near(boxes[1].y - boxes[0].y, 0.5)
   }
 }
+
+test "on a phone, a thumb works the pedals and can slide from one to the other" {
+  tab = open_title_on_phone()
+  expect not tab.overflows_horizontally(css(".title"))
+  tab.tap("Start the rally")
+  tab.finger_down(css("#pedals"), 130.0, 40.0)
+  wait(5s)
+  expect speed_of(tab) > 50
+  tab.finger_move(css("#pedals"), 20.0, 40.0)
+  wait(2s)
+  expect speed_of(tab) == 0 and tab.count(css(".held")) == 1
+  tab.finger_up()
+  expect tab.count(css(".held")) == 0
+}
+
+test "a thumb steers the way that its half of the pad points, until it's interrupted" {
+  set_time_limit(120s)
+  (part, nth) = each((0.2, 1), (0.8, 2))
+  tab = open_title_on_phone(width: 640, height: 400)
+  tab.tap("Start the rally")
+  tab.key_down("up")
+  wait(4500ms)
+  tab.finger_down(css("#wheel"), part * tab.bounding_box(css("#wheel")).width, 40.0)
+  wait(700ms)
+  expect tab.count(css("#wheel .held:nth-child({nth})")) == 1
+  tab.cancel_touch()
+  expect tab.count(css("#wheel .held")) == 0
+  wait(2s)
+  expect wall_beside_car(tab) == if nth == 1 { "left" } else { "right" }
+}
+
+// Once the car is against a wall, the gravel is all on its other side.
+fn wall_beside_car(tab: BrowserTab) -> Str {
+  [left, right] = [40.0, 600.0].map(x => tab.color_at(css("canvas"), x, 390.0)) else panic("two")
+  match (left.r > left.g, right.r > right.g) {
+    (false, true) => "left"
+    (true, false) => "right"
+    else => "neither"
+  }
+}
