@@ -208,15 +208,6 @@ test "a whole rally ends with its times and a marked phrase book" {
   expect tab.is_checked("The Vicar") and not tab.is_visible("Your best")
 }
 
-test "records that can't be read don't stop a rally" {
-  tab = open_title("/?rally=1")
-  tab.store(:local, "records", `{"drives": [{"number": 1, "trails": []}]}`)
-  tab.reload()
-  expect not tab.is_visible("Your best")
-  tab.click("Start the rally")
-  expect text_of(tab, ".notice") == "3"
-}
-
 test "no run of clicks and keys breaks the page" {
   set_time_limit(120s)
   open_title("/").run_random_steps(60)

@@ -171,6 +171,12 @@ pub fn store_rally(tab: BrowserTab, rally: Rally) {
   tab.store(:unsent, "rally", json.encode(save))
 }
 
+// What the title offers to carry on with.
+pub fn offer(tab: BrowserTab) -> Text {
+  expect tab.is_visible("Start the rally")
+  text_of(tab, ".carry-on")
+}
+
 // Opens the notebook screen after a rally's latest stage.
 pub fn open_notebook(rally: Rally) -> BrowserTab {
   tab = open_title("/")

@@ -1,7 +1,8 @@
 import json
 import test_tabs { BrowserTab, css, open_blank_tab }
-import ./helpers { finish_stage, open_notebook, open_title, rally_after, store_rally, text_of }
-import ./rules/class { RallyNumber, club }
+import ./helpers { finish_stage, open_title, rally_after, store_rally, text_of }
+import ./rules/class { club }
+import ./rules/save { Save }
 import ./rules/trail { Trail }
 
 with test_tabs
@@ -59,29 +60,30 @@ test "a rally whose record couldn't be stored stays saved, and driving it again 
   expect tab.is_visible("8:14.63") and tab.count(css(".carry-on")) == 0
 }
 
-test "bests that an earlier version kept are beaten, renewed and pushed out like any others" {
+test "the gap to your best stays, though the last stage has just replaced that best" {
   set_time_limit(3m)
-
-  // Rally 1 is the oldest of eight, or isn't among them. Driving it takes 8:14.63.
-  (oldest, ticks, best): (RallyNumber, u32, Text) =
-    each((1, 9000, "4:30.00"), (1, 20_000, "8:14.63"), (2, 9000, "8:14.63"))
-  trails = List.filled(3, Trail { poses: Rally(club(1)).run().trail().poses, ticks })
-  drives = List.filled_by(8, i => Drive { number: oldest + 7 - i, trails })
   tab = open_title("/")
-  tab.store(:local, "records", json.encode(Records { drives }))
-  for number in [1, 4321] {
-    store_rally(tab, rally_after(club(number), 3))
-    for button in ["Carry on with rally {number}", "Open the phrase book", "A new rally"] {
-      tab.click(button)
-    }
-  }
+  trails = rally_after(club(1), 3).runs.map(run => Trail { ..run.trail(), ticks: 20_000 })
+  tab.store(:local, "records", json.encode(Records { drives: [Drive { number: 1, trails }] }))
+  save = Save.of(rally_after(club(1), 2), :own_best, Ghost { name: "Your best", trails })
+  tab.store(:unsent, "rally", json.encode(save))
+  tab.click("Carry on with rally 1")
+  tab.click("On to stage 3")
+  finish_stage(tab)
+  tab.reload()
+  expect tab.is_visible("8:14.63")
+  tab.click("Carry on with rally 1")
+  expect text_of(tab, ".figures dd").contains("2:59.51|−20.49")
+  tab.click("Open the phrase book")
+  expect text_of(tab, "h1") == "Ahead of your best" and not tab.is_visible("Race your best")
+  expect tab.texts(css(".times .total")) == ["In all", "8:14.63", "10:00.00", "−105.37"]
+}
 
-  tab.visit("/?rally=1")
-  expect tab.is_visible(best)
-  with_a_best = [1, 2, 3, 4, 8, 9, 4321].filter(number => {
-    tab.type("Rally number", "{number}")
-    tab.is_visible("Your best")
-  })
-
-  expect with_a_best == if oldest == 1 { [1, 3, 4, 8, 4321] } else { [1, 4, 8, 9, 4321] }
+test "records that can't be read don't stop a rally" {
+  tab = open_title("/?rally=1")
+  tab.store(:local, "records", `{"drives": [{"number": 1, "trails": []}]}`)
+  tab.reload()
+  expect not tab.is_visible("Your best")
+  tab.click("Start the rally")
+  expect text_of(tab, ".notice") == "3"
 }

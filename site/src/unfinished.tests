@@ -1,19 +1,203 @@
-// Several copies of the page, with the one saved rally between them.
 import json
 import random
-import test_tabs { BrowserTab, css, role }
+import test_tabs { BrowserTab, css, role, wait }
 import ./helpers {
-  ask_about, charming, finish_stage, harmless, meaning, open_notebook, open_title, rally_after,
-  rows, rows_that_light, store_rally, swans, text_of,
+  ask_about, charming, finish_stage, harmless, meaning, offer, open_after_three_seconds,
+  open_notebook, open_title, pause_and_open, rally_after, rows, rows_that_light, start_rally,
+  store_rally, swans, text_of,
 }
 import ./rules/class { RallyId, club, masters }
 import ./rules/ghost { Ghost }
 import ./rules/rally { Rally }
+import ./rules/records { Drive, Records }
 import ./rules/run { Outcome }
 import ./rules/save { Save }
 import ./rules/trail { Trail }
 
 with test_tabs
+
+// One copy of the page.
+
+// The map's road, and the parts of it that the swans stood for.
+fn map_of(tab: BrowserTab) -> List<Text?> {
+  tab.focus(meaning(swans))
+  [tab.attribute(css(".gravel"), "points"), tab.attribute(css(".meant polyline"), "points")]
+}
+
+test "a rally survives a reload at any point, and then counts for your best" {
+  set_time_limit(8m)
+  tab = start_rally()
+  finish_stage(tab)
+  tab.type(meaning(swans), "Tight right")
+  (notebook, map) = (tab.screen(), map_of(tab))
+  tab.reload()
+  expect tab.browser_messages() == [] and offer(tab) == "Carry on with rally 1"
+  tab.click("Carry on with rally 1")
+  expect tab.screen() == notebook and map_of(tab) == map
+  expect text_of(tab, ".figures dd") == "2:47.64|+83.52|12"
+    and tab.value(meaning(swans)) == "Tight right"
+
+  // A stage that was under way is driven again.
+  tab.click("On to stage 2")
+  tab.key_down("up")
+  wait(10s)
+  tab.key_up("up")
+  tab.visit("/?rally=2")
+  expect tab.browser_messages() == ["Leave site?"] and tab.value("Rally number") == "2"
+  tab.click("Carry on with rally 1")
+  expect tab.address() == "/?rally=1" and tab.screen() == notebook
+  tab.click("On to stage 2")
+  expect text_of(tab, ".notice") == "3" and text_of(tab, "#time") == "0:00.00"
+  finish_stage(tab)
+  tab.click("On to stage 3")
+  finish_stage(tab)
+
+  tab.reload()
+  tab.click("Carry on with rally 1")
+  tab.click("Open the phrase book")
+  expect tab.texts(css(".book td"))[18..21] == [swans, "Tight right", "Quite so"]
+  expect tab.texts(css(".times td")).chunks(4).map(row => row[1])
+    == ["2:47.64", "2:27.48", "2:59.51", "8:14.63"]
+
+  tab.reload()
+  expect offer(tab) == "" and tab.is_visible("8:14.63") and tab.browser_messages().size == 1
+  records = json.decode<Records>(tab.stored(:unsent, "records") else panic("no records"))
+  expect records.drives[0].trails.map(it => it.poses[..700].list())
+    == rally_after(club(1), 3).runs.map(run => run.trail().poses[..700].list())
+}
+
+test "a guess that's changed or rubbed out is saved at once" {
+  set_time_limit(120s)
+  tab = open_notebook(rally_after(club(1), 1))
+  for (choice, kept) in [("Jump", "Jump"), ("Easy left", "Easy left"), ("No idea yet", "")] {
+    tab.type(meaning(swans), choice)
+    tab.reload()
+    tab.click("Carry on with rally 1")
+    expect tab.value(meaning(swans)) == kept
+  }
+}
+
+test "a guess outlasts a restart though its row doesn't, and stage 1 saves nothing" {
+  set_time_limit(120s)
+  tab = start_rally()
+  open_after_three_seconds(tab)
+  tab.type(meaning(harmless), "Hairpin left")
+  tab.click("Back")
+  tab.click("Restart this stage")
+  pause_and_open(tab)
+  expect rows(tab) == []
+  tab.press("p")
+  open_after_three_seconds(tab)
+  expect text_of(tab, ".pencil") == "Hairpin left ?"
+    and tab.value(meaning(harmless)) == "Hairpin left"
+
+  tab.reload()
+  expect tab.browser_messages() == ["Leave site?"] and tab.is_visible("Start the rally")
+  expect tab.count(css(".carry-on")) == 0 and tab.stored(:unsent, "rally") is none
+}
+
+test "from stage 2, a guess outlasts a reload, and the stop is otherwise as it was" {
+  set_time_limit(120s)
+  (cardigan, garden) = ("Empires will fall for that cardigan!", "Your garden is well kept.")
+  tab = open_notebook(rally_after(masters(1), 1))
+  tab.click(ask_about(harmless))
+  (figures, rows_at_stop) = (text_of(tab, ".figures dd"), rows(tab))
+  tab.click("On to stage 2")
+  open_after_three_seconds(tab)
+  expect rows(tab).size == 9 and tab.count(css(".patterns li")) == 3
+  tab.type(meaning(cardigan), "Left tightens")
+  tab.type(meaning(garden), "Hairpin right")
+
+  tab.reload()
+  tab.click("Carry on with Masters rally 1")
+  expect tab.is_visible("Stage 1 of 3 complete") and text_of(tab, ".figures dd") == figures
+  expect rows(tab) == rows_at_stop and rows_at_stop.size == 8
+  expect text_of(tab, ".questions") == "1 question left"
+  expect tab.value(meaning(garden)) == "Hairpin right"
+
+  tab.click("On to stage 2")
+  open_after_three_seconds(tab)
+  expect tab.value(meaning(garden)) == "Hairpin right"
+  tab.press("p")
+  expect text_of(tab, ".praise .words") == cardigan and text_of(tab, ".pencil") == "Left tightens ?"
+}
+
+test "a save that can't be read is ignored, and costs no record" {
+  set_time_limit(120s)
+  finished = rally_after(club(1), 3)
+  trails = finished.runs.map(run => run.trail())
+  records = json.encode(Records { drives: [Drive { number: 1, trails }] })
+  good = json.encode(Save.of(finished, :own_best, Ghost { name: "Your best", trails }))
+  tab = open_title("/?rally=1")
+  tab.store(:local, "records", records)
+  for nonsense in [
+    "tea",
+    good[..good.size / 2],
+    good.replace(`"number":1`, `"number":0`),
+    good.replace(`"stages":[`, `"stages":[],"other":[`),
+    good.replace(`"ghost_trails":[`, `"ghost_trails":[],"other":[`),
+    good.replace(`"poses":[`, `"poses":[],"other":[`),
+  ] {
+    tab.store(:unsent, "rally", nonsense)
+    tab.reload()
+    expect offer(tab) == "" and tab.is_visible("8:14.63")
+  }
+
+  tab.click("Start the rally")
+  expect text_of(tab, ".notice") == "3" and tab.stored(:local, "records") == records
+}
+
+// Storage that has no room.
+
+test "if saving fails the game plays on, and the browser asks until it works again" {
+  set_time_limit(120s)
+  tab = open_notebook(rally_after(club(1), 1))
+  tab.set_storage_full(true)
+  tab.type(meaning(swans), "Jump")
+  expect tab.value(meaning(swans)) == "Jump" and tab.count(role(:alert)) == 1
+  (is_mended, leaves_during_stage) = each((false, false), (false, true), (true, false))
+  if is_mended {
+    tab.set_storage_full(false)
+    tab.type(meaning(swans), "Tight right")
+    expect tab.count(role(:alert)) == 0
+  }
+
+  if leaves_during_stage {
+    tab.click("On to stage 2")
+    expect text_of(tab, ".notice") == "3" and tab.count(role(:alert)) == 0
+  }
+
+  tab.reload()
+  expect tab.browser_messages() == if is_mended { [] } else { ["Leave site?"] }
+  expect offer(tab) == "Carry on with rally 1"
+}
+
+test "a guess in the pause that can't be saved is kept, and the notebook says so" {
+  set_time_limit(120s)
+  tab = open_notebook(rally_after(club(1), 1))
+  tab.click("On to stage 2")
+  pause_and_open(tab)
+  expect tab.count(role(:alert)) == 0
+  tab.set_storage_full(true)
+  tab.type(meaning(harmless), "Jump")
+  expect tab.value(meaning(harmless)) == "Jump" and tab.count(role(:alert)) == 1
+}
+
+test "a question that can't be saved isn't answered, unless there's no older save to reload" {
+  set_time_limit(120s)
+  tab = open_notebook(rally_after(masters(1), 1))
+  tab.set_storage_full(true)
+  tab.click(ask_about(harmless))
+  expect rows_that_light(tab) == []
+  expect text_of(tab, ".questions")
+    == "2 questions left That one couldn't be saved, so it wasn't asked."
+
+  if each(true, false) { tab.set_storage_full(false) } else { tab.store(:unsent, "rally", none) }
+  tab.click(ask_about(charming))
+  expect rows_that_light(tab) == [charming] and text_of(tab, ".questions") == "1 question left"
+}
+
+// Several copies of the page, with the one saved rally between them.
 
 fn has_notice(tab: BrowserTab) -> Bool {
   text_of(tab, "[role=alert]").contains("Another copy has saved since")
@@ -52,6 +236,47 @@ test "a guess in a tab that's behind loses nothing, and it can carry on from the
   a.reload()
   a.click("Carry on with rally 1")
   expect guesses(a) == ["Jump", "Tight right"] and a.browser_messages() == [] and has_notice(b)
+}
+
+test "a guess in the pause leaves another tab's save alone, and is saved once that has gone" {
+  set_time_limit(120s)
+  early = start_rally()
+  open_after_three_seconds(early)
+  later = open_notebook(rally_after(club(1), 2))
+  later.click("On to stage 3")
+  pause_and_open(later)
+  store_rally(early, rally_after(club(4321), 1))
+  other_save = early.stored(:unsent, "rally")
+  early.type(meaning(harmless), "Jump")
+  expect early.stored(:unsent, "rally") == other_save
+
+  later.type(meaning(harmless), "Easy left")
+  expect early.stored(:unsent, "rally") == other_save
+
+  early.store(:unsent, "rally", none)
+  later.type(meaning(harmless), "Tight left")
+  early.reload()
+  early.click("Carry on with rally 1")
+  expect text_of(early, ".figures dd") == "2:27.48|+69.48|10"
+  expect early.value(meaning(harmless)) == "Tight left"
+}
+
+test "with two tabs, the one that's out of date saves nothing, and its phrase book drops nothing" {
+  set_time_limit(120s)
+  first = open_notebook(rally_after(club(1), 3))
+  second = open_title("/")
+  store_rally(second, rally_after(club(4321), 1))
+  second.click("Carry on with rally 4321")
+  watcher = open_title("/")
+  guess = meaning(rally_after(club(4321), 1).compliments_heard()[0].words())
+
+  first.type(meaning(swans), "Jump")
+  expect offer(watcher) == "Carry on with rally 4321"
+  second.type(guess, "Jump")
+  expect offer(watcher) == "Carry on with rally 4321"
+  first.click("Open the phrase book")
+  watcher.click("Carry on with rally 4321")
+  expect watcher.value(guess) == "Jump" and first.has_text(css(".book"), "Swans")
 }
 
 test "two tabs at one stop have two questions between them" {

@@ -90,20 +90,6 @@ test "starting the same Masters rally afresh brings back its questions" {
   expect tab.address() == "/?rally=1&class=masters"
 }
 
-test "a question that can't be saved isn't answered, unless there's no older save to reload" {
-  set_time_limit(120s)
-  tab = open_notebook(rally_after(masters(1), 1))
-  tab.set_storage_full(true)
-  tab.click(ask_about(harmless))
-  expect rows_that_light(tab) == []
-  expect text_of(tab, ".questions")
-    == "2 questions left That one couldn't be saved, so it wasn't asked."
-
-  if each(true, false) { tab.set_storage_full(false) } else { tab.store(:unsent, "rally", none) }
-  tab.click(ask_about(charming))
-  expect rows_that_light(tab) == [charming] and text_of(tab, ".questions") == "1 question left"
-}
-
 test "every row offers all of its class's warnings, and Club needs no questions" {
   set_time_limit(120s)
   (id, warnings, buttons) = each((club(1), 11, 0), (masters(1), 13, 8))

@@ -1,8 +1,8 @@
-import test_tabs { BrowserTab, css, role, wait }
+import test_tabs { BrowserTab, css, wait }
 import ../helpers {
   QuietVoice, ask_about, drive_flat_out, expect_map_to_stay_in_view, finish_stage, harmless,
   meaning, open_after_three_seconds, open_notebook, parts_lit_by, pause_and_open, rally_after, rows,
-  rows_that_light, start_rally, store_rally, swans, text_of, wait_until,
+  rows_that_light, start_rally, swans, text_of, wait_until,
 }
 import ../rules/car { Controls }
 import ../rules/class { RallyId, club, masters }
@@ -56,85 +56,6 @@ test "a guess is made by keyboard while everything stands still, and lasts until
   tab.click("Open the phrase book")
   expect tab.texts(css(".book td"))[12..15] == [harmless, "Easy right", "Hairpin left"]
   expect text_of(tab, ".book .lost") == "Hairpin left"
-}
-
-test "a guess outlasts a restart though its row doesn't, and stage 1 saves nothing" {
-  set_time_limit(120s)
-  tab = start_rally()
-  open_after_three_seconds(tab)
-  tab.type(meaning(harmless), "Hairpin left")
-  tab.click("Back")
-  tab.click("Restart this stage")
-  pause_and_open(tab)
-  expect rows(tab) == []
-  tab.press("p")
-  open_after_three_seconds(tab)
-  expect text_of(tab, ".pencil") == "Hairpin left ?"
-    and tab.value(meaning(harmless)) == "Hairpin left"
-
-  tab.reload()
-  expect tab.browser_messages() == ["Leave site?"] and tab.is_visible("Start the rally")
-  expect tab.count(css(".carry-on")) == 0 and tab.stored(:unsent, "rally") is none
-}
-
-test "from stage 2, a guess outlasts a reload, and the stop is otherwise as it was" {
-  set_time_limit(120s)
-  (cardigan, garden) = ("Empires will fall for that cardigan!", "Your garden is well kept.")
-  tab = open_notebook(rally_after(masters(1), 1))
-  tab.click(ask_about(harmless))
-  (figures, rows_at_stop) = (text_of(tab, ".figures dd"), rows(tab))
-  tab.click("On to stage 2")
-  open_after_three_seconds(tab)
-  expect rows(tab).size == 9 and tab.count(css(".patterns li")) == 3
-  tab.type(meaning(cardigan), "Left tightens")
-  tab.type(meaning(garden), "Hairpin right")
-
-  tab.reload()
-  tab.click("Carry on with Masters rally 1")
-  expect tab.is_visible("Stage 1 of 3 complete") and text_of(tab, ".figures dd") == figures
-  expect rows(tab) == rows_at_stop and rows_at_stop.size == 8
-  expect text_of(tab, ".questions") == "1 question left"
-  expect tab.value(meaning(garden)) == "Hairpin right"
-
-  tab.click("On to stage 2")
-  open_after_three_seconds(tab)
-  expect tab.value(meaning(garden)) == "Hairpin right"
-  tab.press("p")
-  expect text_of(tab, ".praise .words") == cardigan and text_of(tab, ".pencil") == "Left tightens ?"
-}
-
-test "a guess in the pause leaves another tab's save alone, and is saved once that has gone" {
-  set_time_limit(120s)
-  early = start_rally()
-  open_after_three_seconds(early)
-  later = open_notebook(rally_after(club(1), 2))
-  later.click("On to stage 3")
-  pause_and_open(later)
-  store_rally(early, rally_after(club(4321), 1))
-  other_save = early.stored(:unsent, "rally")
-  early.type(meaning(harmless), "Jump")
-  expect early.stored(:unsent, "rally") == other_save
-
-  later.type(meaning(harmless), "Easy left")
-  expect early.stored(:unsent, "rally") == other_save
-
-  early.store(:unsent, "rally", none)
-  later.type(meaning(harmless), "Tight left")
-  early.reload()
-  early.click("Carry on with rally 1")
-  expect text_of(early, ".figures dd") == "2:27.48|+69.48|10"
-  expect early.value(meaning(harmless)) == "Tight left"
-}
-
-test "a guess in the pause that can't be saved is kept, and the notebook says so" {
-  set_time_limit(120s)
-  tab = open_notebook(rally_after(club(1), 1))
-  tab.click("On to stage 2")
-  pause_and_open(tab)
-  expect tab.count(role(:alert)) == 0
-  tab.set_storage_full(true)
-  tab.type(meaning(harmless), "Jump")
-  expect tab.value(meaning(harmless)) == "Jump" and tab.count(role(:alert)) == 1
 }
 
 // The map's points for each meter of the road, from meter 20.
