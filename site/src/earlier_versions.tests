@@ -1,7 +1,7 @@
 // What earlier versions of the page left in a browser still opens.
 import json
 import test_tabs { BrowserTab, wait }
-import ./helpers { meaning, open_title, rally_after, store_rally, text_of }
+import ./helpers { meaning, offer, open_title, rally_after, store_rally, text_of }
 import ./rules/class { RallyNumber, club, masters }
 import ./rules/rally { Rally }
 import ./rules/records { Drive, Records }
@@ -9,6 +9,9 @@ import ./rules/trail { Trail }
 import ./views/times
 
 with test_tabs
+
+// Earlier versions kept the records in `:local`, where the page no longer adds any.
+fn store_older_records(tab: BrowserTab, text: Str) { tab.store(:local, "records", text) }
 
 // This is how the page wrote a trail, a best for rally 1 and a saved rally 2, before it had
 // classes.
@@ -27,7 +30,7 @@ const old_save = `{"number":2,"opponent":{"rival":"duchess"},"ghost_trails":`
 
 fn open_with_old_data(address: Str) -> BrowserTab {
   tab = open_title(address)
-  tab.store(:local, "records", old_records)
+  store_older_records(tab, old_records)
   tab.store(:unsent, "rally", old_save)
   tab.reload()
   tab
@@ -86,7 +89,7 @@ test "bests that an earlier version kept are beaten, renewed and pushed out like
   trails = List.filled(3, Trail { poses: Rally(club(1)).run().trail().poses, ticks })
   drives = List.filled_by(8, i => Drive { number: oldest + 7 - i, trails })
   tab = open_title("/")
-  tab.store(:local, "records", json.encode(Records { drives }))
+  store_older_records(tab, json.encode(Records { drives }))
   for number in [1, 4321] {
     store_rally(tab, rally_after(club(number), 3))
     for button in ["Carry on with rally {number}", "Open the phrase book", "A new rally"] {
@@ -102,4 +105,22 @@ test "bests that an earlier version kept are beaten, renewed and pushed out like
   })
 
   expect with_a_best == if oldest == 1 { [1, 3, 4, 8, 4321] } else { [1, 4, 8, 9, 4321] }
+}
+
+test "older records that can't be read don't stop a rally" {
+  tab = open_title("/?rally=1")
+  store_older_records(tab, `{"drives": [{"number": 1, "trails": []}]}`)
+  tab.reload()
+  expect not tab.is_visible("Your best")
+  tab.click("Start the rally")
+  expect text_of(tab, ".notice") == "3"
+}
+
+test "a save that can't be read costs no older record" {
+  tab = open_with_old_data("/?rally=1")
+  tab.store(:unsent, "rally", "tea")
+  tab.reload()
+  expect offer(tab) == "" and tab.is_visible("4:30.00")
+  tab.click("Start the rally")
+  expect tab.stored(:local, "records") == old_records
 }

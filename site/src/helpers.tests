@@ -6,6 +6,7 @@ import ./rules/class { RallyId, club }
 import ./rules/feature { Severity }
 import ./rules/ghost { Ghost }
 import ./rules/rally { Rally }
+import ./rules/records { Drive, Records }
 import ./rules/run { Run }
 import ./rules/save { Save }
 import ./rules/stage { Leg, Stage }
@@ -169,6 +170,12 @@ pub fn rally_after(id: RallyId, stages: Int) -> Rally {
 pub fn store_rally(tab: BrowserTab, rally: Rally) {
   save = Save.of(rally, :rival(:duchess), Ghost.of(:duchess, rally.id))
   tab.store(:unsent, "rally", json.encode(save))
+}
+
+// Stores these bests where the page does. earlier_versions.tests has those that it once kept
+// elsewhere.
+pub fn store_bests(tab: BrowserTab, take drives: List<Drive>) {
+  tab.store(:unsent, "records", json.encode(Records { drives }))
 }
 
 // What the title offers to carry on with.

@@ -1,6 +1,6 @@
 import json
 import test_tabs { BrowserTab, css, open_blank_tab }
-import ./helpers { finish_stage, open_title, rally_after, store_rally, text_of }
+import ./helpers { finish_stage, open_title, rally_after, store_bests, store_rally, text_of }
 import ./rules/class { club }
 import ./rules/save { Save }
 import ./rules/trail { Trail }
@@ -64,7 +64,7 @@ test "the gap to your best stays, though the last stage has just replaced that b
   set_time_limit(3m)
   tab = open_title("/")
   trails = rally_after(club(1), 3).runs.map(run => Trail { ..run.trail(), ticks: 20_000 })
-  tab.store(:local, "records", json.encode(Records { drives: [Drive { number: 1, trails }] }))
+  store_bests(tab, [Drive { number: 1, trails }])
   save = Save.of(rally_after(club(1), 2), :own_best, Ghost { name: "Your best", trails })
   tab.store(:unsent, "rally", json.encode(save))
   tab.click("Carry on with rally 1")
@@ -81,7 +81,7 @@ test "the gap to your best stays, though the last stage has just replaced that b
 
 test "records that can't be read don't stop a rally" {
   tab = open_title("/?rally=1")
-  tab.store(:local, "records", `{"drives": [{"number": 1, "trails": []}]}`)
+  tab.store(:unsent, "records", `{"drives": [{"number": 1, "trails": []}]}`)
   tab.reload()
   expect not tab.is_visible("Your best")
   tab.click("Start the rally")

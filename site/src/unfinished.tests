@@ -4,7 +4,7 @@ import test_tabs { BrowserTab, css, role, wait }
 import ./helpers {
   ask_about, charming, finish_stage, harmless, meaning, offer, open_after_three_seconds,
   open_notebook, open_title, pause_and_open, rally_after, rows, rows_that_light, start_rally,
-  store_rally, swans, text_of,
+  store_bests, store_rally, swans, text_of,
 }
 import ./rules/class { RallyId, club, masters }
 import ./rules/ghost { Ghost }
@@ -126,10 +126,10 @@ test "a save that can't be read is ignored, and costs no record" {
   set_time_limit(120s)
   finished = rally_after(club(1), 3)
   trails = finished.runs.map(run => run.trail())
-  records = json.encode(Records { drives: [Drive { number: 1, trails }] })
   good = json.encode(Save.of(finished, :own_best, Ghost { name: "Your best", trails }))
   tab = open_title("/?rally=1")
-  tab.store(:local, "records", records)
+  store_bests(tab, [Drive { number: 1, trails }])
+  records = tab.stored(:unsent, "records")
   for nonsense in [
     "tea",
     good[..good.size / 2],
@@ -144,7 +144,7 @@ test "a save that can't be read is ignored, and costs no record" {
   }
 
   tab.click("Start the rally")
-  expect text_of(tab, ".notice") == "3" and tab.stored(:local, "records") == records
+  expect text_of(tab, ".notice") == "3" and tab.stored(:unsent, "records") == records
 }
 
 // Storage that has no room.

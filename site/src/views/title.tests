@@ -1,8 +1,7 @@
-import json
 import test_tabs { BrowserTab, css }
-import ../helpers { open_title, rally_after, store_rally, text_of }
+import ../helpers { open_title, rally_after, store_bests, store_rally, text_of }
 import ../rules/class { club, masters }
-import ../rules/records { Drive, Records }
+import ../rules/records { Drive }
 
 with test_tabs
 
@@ -41,8 +40,7 @@ test "the class that's chosen is the one that's driven, and is put in the addres
 test "the title fits a laptop and a phone, even with a saved rally and a best to race" {
   set_time_limit(120s)
   tab = open_title("/?rally=1")
-  drives = [club(1), masters(1)].map(id => Drive.of(rally_after(id, 3)))
-  tab.store(:local, "records", json.encode(Records { drives }))
+  store_bests(tab, [club(1), masters(1)].map(id => Drive.of(rally_after(id, 3))))
   store_rally(tab, rally_after(masters(9999), 1))
   for (width, height) in [(1280, 720), (390, 800)] {
     for address in ["/?rally=1", "/?rally=1&class=masters"] {
