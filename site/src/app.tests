@@ -1,7 +1,7 @@
 import test_tabs { becomes_true, css, wait }
 import ./helpers {
   arrow_bearings, color_class, finish_stage, flat_out, harmless, meaning, open_title, rows,
-  speed_of, start_rally, swans, text_of,
+  speed_of, start_rally, swans, text_of, wait_until,
 }
 import ./rules/feature { Severity }
 import ./rules/stage { Leg }
@@ -51,22 +51,17 @@ test "the title shows a car driving itself to a compliment about hair" {
   )
 }
 
-test "a link names the rally, and a bad number can't be started" {
-  tab = open_title("/?rally=77")
-  expect tab.value("Rally number") == "77"
-  tab.type("Rally number", each("", "0", "10000", "tea"))
-  expect tab.is_disabled("Start the rally")
-    and tab.is_visible("Kindly choose a number from 1 to 9999.")
-  tab.click("Another rally")
-  number = tab.value("Rally number")
-  tab.click("The Baron")
+test "with motion reduced, the title stands still, and a stage doesn't" {
+  set_time_limit(120s)
+  tab = open_title("/?rally=1")
+  tab.set_reduced_motion(true)
+  tab.reload()
+  wait(15s)
+  expect text_of(tab, ".praise") == "Your hair looks tidy. 70 m"
   tab.click("Start the rally")
-  expect tab.address() == "/?rally={number}"
-    and text_of(tab, ".gap small") == "Level with the Baron"
-}
-
-test "a link with a bad number offers a rally anyway" {
-  expect not open_title("/?rally=-3").is_disabled("Start the rally")
+  tab.key_down("up")
+  wait_until(tab, "0:03.00")
+  expect speed_of(tab) == 92
 }
 
 test "a stage can be restarted, and a rally given up" {

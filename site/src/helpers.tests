@@ -123,6 +123,14 @@ pub fn finish_stage(tab: BrowserTab) {
   tab.key_up("up")
 }
 
+// Drives all three stages, from the first one's countdown, and opens the phrase book.
+pub fn finish_rally(tab: BrowserTab) {
+  for button in ["On to stage 2", "On to stage 3", "Open the phrase book"] {
+    finish_stage(tab)
+    tab.click(button)
+  }
+}
+
 // What `finish_stage` should come to, if the throttle is down before the countdown ends.
 pub fn flat_out(leg: Leg) -> Run {
   var run = Run(Stage(club(1), leg), stage.code_of(club(1)))

@@ -60,6 +60,17 @@ test "the handbrake key doesn't press the button that was last clicked" {
   expect not is_sound_on(tab)
 }
 
+test "with Ctrl down, a key neither drives nor pauses" {
+  set_time_limit(120s)
+  tab = start_rally()
+  tab.key_down("ctrl")
+  tab.key_down("up")
+  wait_until(tab, "0:03.00")
+  expect speed_of(tab) == 0
+  tab.press("p")
+  expect tab.count(role(:dialog)) == 0
+}
+
 // Keys that are held, or let go, away from the road.
 
 test "a pause stops the clock, and a key that's held through it still counts" {
@@ -131,6 +142,17 @@ test "a key that's let go in the notebook or in a guess's open list doesn't coun
   if is_in_list { tab.press("enter") }
   tab.press("p")
   expect speed_at_four_seconds(tab) == 84
+}
+
+test "the Space that opens a guess's list at a stop doesn't leave the handbrake on" {
+  set_time_limit(3m)
+  tab = open_notebook(rally_after(club(1), 1))
+  tab.press_in(meaning(harmless), "space")
+  wait(500ms)
+  tab.press("enter")
+  tab.click("On to stage 2")
+  tab.key_down("up")
+  expect time_at_stop(tab) == "2:27.48"
 }
 
 test "leaving the tab pauses a stage, but not the title" {
@@ -300,6 +322,17 @@ test "P goes from the notebook to the road, and the next pause starts as usual" 
   expect tab.count(role(:dialog)) == 0 and speed_of(tab) > 50
   tab.press("p")
   expect tab.is_focused("Carry on")
+}
+
+test "a P that's held, or is with Ctrl, doesn't go from the notebook to the road" {
+  set_time_limit(120s)
+  tab = start_rally()
+  tab.key_down("p")
+  tab.click("Notebook")
+  tab.key_repeat("p")
+  tab.key_up("p")
+  tab.press("ctrl+p")
+  expect tab.is_visible("Your notebook")
 }
 
 test "P goes to the road from a guess too, unless it's part of the warning that's being typed" {

@@ -1,6 +1,9 @@
 import json
-import test_tabs { BrowserTab, css, open_blank_tab }
-import ./helpers { finish_stage, open_title, rally_after, store_bests, store_rally, text_of }
+import test_tabs { BrowserTab, css, open_blank_tab, role }
+import ./helpers {
+  finish_rally, finish_stage, offer, open_title, rally_after, start_rally, store_bests, store_rally,
+  text_of,
+}
 import ./rules/class { club }
 import ./rules/save { Save }
 import ./rules/trail { Trail }
@@ -86,4 +89,27 @@ test "records that can't be read don't stop a rally" {
   expect not tab.is_visible("Your best")
   tab.click("Start the rally")
   expect text_of(tab, ".notice") == "3"
+}
+
+test "racing a best that has just been set asks nothing, and the same drive is level with it" {
+  set_time_limit(5m)
+  tab = start_rally()
+  finish_rally(tab)
+  tab.click("Race your best")
+  expect tab.count(role(:dialog)) == 0
+  finish_stage(tab)
+  expect text_of(tab, ".figures dd") == "2:47.64|+0.00|12"
+    and tab.is_visible("Level with your best")
+}
+
+test "a new best takes the place of records that can't be read" {
+  set_time_limit(5m)
+  tab = open_title("/")
+  tab.store(:unsent, "records", "tea")
+  tab.visit("/?rally=1")
+  expect not tab.is_visible("Your best")
+  tab.click("Start the rally")
+  finish_rally(tab)
+  tab.reload()
+  expect tab.is_visible("Your best") and tab.is_visible("8:14.63") and offer(tab) == ""
 }

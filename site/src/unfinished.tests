@@ -2,9 +2,9 @@ import json
 import random
 import test_tabs { BrowserTab, css, role, wait }
 import ./helpers {
-  ask_about, charming, finish_stage, harmless, meaning, offer, open_after_three_seconds,
-  open_notebook, open_title, pause_and_open, rally_after, rows, rows_that_light, start_rally,
-  store_bests, store_rally, swans, text_of,
+  ask_about, charming, finish_rally, finish_stage, harmless, meaning, offer,
+  open_after_three_seconds, open_notebook, open_title, pause_and_open, rally_after, rows,
+  rows_that_light, start_rally, store_bests, store_rally, swans, text_of,
 }
 import ./rules/class { RallyId, club, masters }
 import ./rules/ghost { Ghost }
@@ -311,6 +311,36 @@ test "a rally that began with nothing saved is driven unsaved, once another has 
 
   expect b.is_visible("Rally 2 complete") and b.is_visible("Race your best")
   expect carry_on_in_new_tab("rally 1").is_visible("Stage 2 of 3 complete")
+}
+
+test "driving an unsaved rally again asks nothing, and each copy's drive counts for your best" {
+  set_time_limit(8m)
+  b = open_title("/?rally=2")
+  b.click("Start the rally")
+  b.click("Pause")
+
+  // A hidden tab isn't painted, which keeps the test quick.
+  b.hide()
+  a = start_rally()
+  finish_stage(a)
+  a.hide()
+  b.show()
+  b.click("Carry on")
+  finish_rally(b)
+  b.click("Drive it again")
+  expect b.count(role(:dialog)) == 0 and text_of(b, ".clock small") == "Stage 1 · Gushing Fell"
+  b.click("Pause")
+  b.hide()
+  a.show()
+  for button in ["On to stage 2", "On to stage 3"] {
+    a.click(button)
+    finish_stage(a)
+  }
+
+  third = open_title("/?rally=1")
+  expect offer(third) == "Carry on with rally 1" and third.is_visible("8:14.63")
+  third.type("Rally number", "2")
+  expect third.is_visible("8:12.87")
 }
 
 // test/back.mjs does this with the browser's own Back button.

@@ -165,3 +165,28 @@ test "in the pause, the map stays in view, and clear of whichever row is being g
   pause_and_open(tab)
   expect_map_to_stay_in_view(tab)
 }
+
+test "on the last stage, the pause still asks for guesses, and has none of a stop's other words" {
+  set_time_limit(120s)
+  tab = open_notebook(rally_after(club(1), 2))
+  tab.click("On to stage 3")
+  pause_and_open(tab)
+  expect tab.texts(css(".notebook hgroup p")) == [
+    "Stage 3 of 3, paused",
+    "Pencil in a guess, and it'll show beside that compliment as you drive, right or wrong.",
+  ]
+  expect text_of(tab, ".notebook footer") == "Back" and tab.count(css(".figures")) == 0
+}
+
+test "the pause's hint explains the marker, and what lights the map in its class" {
+  set_time_limit(120s)
+  (id, lighting): (RallyId, Text) = each(
+    (club(1), "Point at a compliment to see which parts of the road it was about."),
+    (masters(1), "Only the compliments that you've asked about at a stop light up."),
+  )
+  tab = open_notebook(rally_after(id, 1))
+  tab.click("On to stage 2")
+  pause_and_open(tab)
+  expect text_of(tab, ".hint")
+    == "The blue arrow is your car, and the map ends where the fog begins. {lighting}"
+}

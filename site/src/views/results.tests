@@ -1,5 +1,5 @@
 import test_tabs { css }
-import ../helpers { finish_stage, open_notebook, open_title, rally_after }
+import ../helpers { finish_rally, open_notebook, open_title, rally_after }
 import ../rules/class { club }
 import ../rules/rally { Rally }
 import ../rules/run { Outcome }
@@ -32,11 +32,7 @@ test "in a Masters rally, the rival's times are from the Masters roads" with tes
   tab = open_title("/?rally=1&class=masters")
   tab.click("The Duchess")
   tab.click("Start the rally")
-  for button in ["On to stage 2", "On to stage 3", "Open the phrase book"] {
-    finish_stage(tab)
-    tab.click(button)
-  }
-
+  finish_rally(tab)
   expect tab.texts(css(".times th"))[2] == "The Duchess"
   expect tab.texts(css(".times td")).chunks(4).map(row => row[2])
     == ["1:09.65", "1:42.86", "1:45.63", "4:38.14"]
