@@ -1,5 +1,6 @@
 // The state of the game, and everything that changes it.
 import router
+import widgets/dialog
 import ./controls
 import ./demonstration
 import ./opponents
@@ -52,20 +53,19 @@ fn show_address(id: RallyId) {
 }
 
 pub fn start_from_title(id: RallyId, opponent: Opponent) {
-  start_afresh(id, opponent, unfinished.saved)
+  start_afresh(id, opponent, unfinished.stored)
 }
 
 // The phrase book's own rally is still saved only if its record couldn't be.
-pub fn drive_again(opponent: Opponent) {
-  start_afresh(@rally.id, opponent, if unfinished.is_out_of_date { none } else { unfinished.saved })
-}
+pub fn drive_again(opponent: Opponent) { start_afresh(@rally.id, opponent, unfinished.at_stake()) }
 
-action start_afresh(id: RallyId, opponent: Opponent, in_the_way: Save?) {
+action start_afresh(id: RallyId, opponent: Opponent, take in_the_way: Save?) {
   skip if running
 
   if in_the_way is some(save) {
     question = "Start afresh, and lose {save.id().name()}?"
-    if not await unfinished.ask_to_drop(save.id(), save, question, "Start afresh") { return }
+    if not await agrees_to_lose(save.id(), question, "Start afresh") { return }
+    unfinished.drop(save)
   }
 
   start_rally(id, opponent)
@@ -76,11 +76,21 @@ pub action give_up() {
 
   if @rally.has_finished_a_stage() {
     id = @rally.id
-    question = "Give up {id.name()}?"
-    if not await unfinished.ask_to_drop(id, unfinished.own, question, "Give it up") { return }
+    if not await agrees_to_lose(id, "Give up {id.name()}?", "Give it up") { return }
+    unfinished.drop_own()
   }
 
   show_title()
+}
+
+fn agrees_to_lose(id: RallyId, question: Str, accept: Str) -> Bool {
+  await dialog.confirm(
+    question,
+    detail: "The stages that you've finished would be lost, and your guesses too.",
+    accept: accept,
+    decline: "Keep {id.name()}",
+    is_destructive: true,
+  )
 }
 
 // Opens the notebook screen after the last stage that was saved.
@@ -90,10 +100,15 @@ pub fn reopen(save: Save) {
   @ghost = save.ghost()
   unfinished.start_from(save)
   show_address(save.id())
-  @screen = :service
   @starts += 1
+  show_stop()
+}
 
-  // A crash, or storage that was full, can lose the record and leave the save.
+fn show_stop() {
+  @screen = :service
+
+  // A drive counts from its last stop, even if its phrase book is never opened. That goes for a
+  // stop that's carried on from too, since a crash or full storage may have lost the record.
   if @rally.is_over() { _ = opponents.record(@rally) }
 }
 
@@ -119,14 +134,15 @@ pub fn ask(compliment: Compliment) -> Bool {
   var asked = copy @rally
   asked.ask(compliment)
   unfinished.keep(Save.of(asked, @opponent, @ghost))
-  if unfinished.has_failed and unfinished.saved is not none { return false }
+  if unfinished.could_reload_undo_change() { return false }
   @rally = asked
   true
 }
 
 pub fn carry_on() {
   if @rally.is_over() {
-    if opponents.record(@rally) { unfinished.drop(unfinished.own) }
+    // The stop's record may have found no room, and the save is then all that's left of the drive.
+    if opponents.record(@rally) { unfinished.drop_own() }
     @screen = :phrase_book
   } else {
     @rally.start_next_stage()
@@ -168,14 +184,14 @@ task pause_when_away {
 }
 
 // A stage that's under way is never saved.
-table has_something_to_lose(screen: Screen, is_unsaved: Bool) -> Bool {
-  :driving or :paused | _    => true
-  :service            | true => true
-  _                   | _    => false
+table has_something_to_lose(screen: Screen, status: unfinished.Status) -> Bool {
+  :driving or :paused | _                        => true
+  :service            | :unsaved or :out_of_date => true
+  _                   | _                        => false
 }
 
 task ask_before_leaving {
-  run while has_something_to_lose(@screen, unfinished.has_failed or unfinished.is_out_of_date)
+  run while has_something_to_lose(@screen, unfinished.status)
 
   await router.ask_before_leaving("Leave the rally?")
 }
@@ -209,8 +225,7 @@ pub fn advance(seconds: F64) {
 
 fn end_stage() {
   if @screen == :title { return show_title() }
-  @screen = :service
-  if @rally.is_over() { _ = opponents.record(@rally) }
+  show_stop()
   save_rally()
 }
 

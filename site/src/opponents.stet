@@ -9,14 +9,14 @@ import ./rules/records { Drive, Records }
 pub const usual = Opponent.rival(:vicar)
 
 // This area outlasts a killed browser, as the saved rally that a best takes the place of does.
-live saved = storage.slot("records", Records {}, area: :unsent)
+live bests = storage.slot("records", Records {}, area: :unsent)
 
 // Earlier versions kept the records in the usual area. There may not be room for two copies of them
 // all, so each stays there until its rally is finished again, or it has to make way.
-live older = storage.slot("records", Records {})
+live older_bests = storage.slot("records", Records {})
 
 fn best_of(id: RallyId) -> Drive? {
-  if @saved.value.best(id) is some(best) { best } else { @older.value.best(id) }
+  if @bests.value.best(id) is some(best) { best } else { @older_bests.value.best(id) }
 }
 
 pub fn best_time(id: RallyId) -> Int? { best_of(id)?.time() }
@@ -24,16 +24,16 @@ pub fn best_time(id: RallyId) -> Int? { best_of(id)?.time() }
 // Returns false if the browser couldn't store the records.
 pub fn record(rally: Rally) -> Bool {
   drive = Drive.of(rally)
-  older_best = copy @older.value.best(rally.id)
-  @saved.change(it => {
+  older_best = copy @older_bests.value.best(rally.id)
+  @bests.change(it => {
     if older_best is some(best) { it.add(best) }
     it.add(drive)
   })
 
-  if @saved.has_failed { return false }
+  if @bests.has_failed { return false }
 
-  newer = @saved.value
-  @older.change(it => it.make_way_for(newer))
+  newer = @bests.value
+  @older_bests.change(it => it.make_way_for(newer))
   true
 }
 

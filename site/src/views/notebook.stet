@@ -124,7 +124,7 @@ pub view Patterns() {
 }
 
 pub view OutOfDateNotice() {
-  if unfinished.is_out_of_date and unfinished.saved is some(save) {
+  if unfinished.status == :out_of_date and unfinished.stored is some(save) {
     <div class="out-of-date">
       <p class="danger" role="alert">
         "Another copy has saved since, so this copy of the game isn't being saved."
@@ -135,7 +135,7 @@ pub view OutOfDateNotice() {
 }
 
 pub view SavingNotice() {
-  if unfinished.has_failed and not unfinished.is_out_of_date {
+  if unfinished.status == :unsaved {
     <p class="danger" role="alert">"This browser couldn't save the rally, so kindly stay."</p>
   }
 }

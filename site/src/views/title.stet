@@ -49,7 +49,7 @@ pub view Title() {
         }
         " Every rally has its own code, and you have three stages to crack it."
       </p>
-      if unfinished.saved is some(save) {
+      if unfinished.stored is some(save) {
         <button type="button" class="carry-on" on.click={game.reopen(save)}>
           <Icon name={icons.notebook_pen}/>"Carry on with {save.id().name()}"
         </button>
