@@ -1,6 +1,7 @@
 // The state of the game, and everything that changes it.
 import router
 import widgets/dialog
+import ./address
 import ./controls
 import ./demonstration
 import ./opponents
@@ -41,15 +42,8 @@ fn start_rally(id: RallyId, opponent: Opponent) {
   @opponent = opponent
   @ghost = opponents.ghost_of(opponent, id)
   unfinished.start_from(none)
-  show_address(id)
+  address.show_rally(id)
   line_up()
-}
-
-fn show_address(id: RallyId) {
-  match id.class {
-    :club => router.replace("?rally={id.number}")
-    :masters => router.replace("?rally={id.number}&class=masters")
-  }
 }
 
 pub fn start_from_title(id: RallyId, opponent: Opponent) {
@@ -99,7 +93,7 @@ pub fn reopen(save: Save) {
   @opponent = save.opponent
   @ghost = save.ghost()
   unfinished.start_from(save)
-  show_address(save.id())
+  address.show_rally(save.id())
   @starts += 1
   show_stop()
 }
@@ -150,13 +144,8 @@ pub fn carry_on() {
   }
 }
 
-// Without a number in the address, the title offers a random one, of the same class.
 pub fn leave_rally() {
-  match @rally.id.class {
-    :club => router.replace("?")
-    :masters => router.replace("?class=masters")
-  }
-
+  address.show_only_class(@rally.id.class)
   show_title()
 }
 

@@ -1,6 +1,6 @@
 // The first screen, where a class, a rally and a ghost are chosen.
 import icons { Icon }
-import router
+import ../address
 import ../game
 import ../opponents
 import ../rules/class { Class, RallyId, RallyNumber }
@@ -12,16 +12,9 @@ import ./times
 
 fn random_number() -> RallyNumber { 1 + Random.below(9999) }
 
-// A link can name the rally, so that friends can drive the same one.
-fn linked_number() -> RallyNumber? { RallyNumber.of(try (try router.query("rally")).to_int()) }
-
-fn linked_class() -> Class {
-  if router.query("class") == "masters" { :masters } else { :club }
-}
-
 pub view Title() {
-  var number: RallyNumber? = linked_number() else random_number()
-  var class = linked_class()
+  var number: RallyNumber? = address.rally_number() else random_number()
+  var class = address.rally_class()
   var wish = game.opponent
   live id = @number.map(number => RallyId { class: @class, number })
   live best = if @id is some(id) { opponents.best_time(id) } else { none }
