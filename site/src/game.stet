@@ -5,15 +5,13 @@ import ./address
 import ./controls
 import ./demonstration
 import ./opponents
-import ./rules/car { Controls, ticks_a_second }
+import ./rules/car { Controls }
 import ./rules/class { RallyId }
 import ./rules/compliment { Compliment }
 import ./rules/feature { Feature }
 import ./rules/ghost { Opponent }
 import ./rules/rally { Rally }
 import ./rules/save { Save }
-import ./rules/trail { Pose }
-import ./rules/vector { toward }
 import ./unfinished
 
 pub type Screen = title | driving | paused | service | phrase_book
@@ -26,9 +24,6 @@ pub var ghost = demonstration.ghost(@rally)
 // This goes up whenever the car is put on another road or a start line, so that the scene can start
 // afresh.
 pub var starts = 0
-
-// Frames don't line up with ticks, so this part of a tick is left over from the last one.
-var spare_ticks = 0.0
 
 fn show_title() {
   @rally = demonstration.under_way()
@@ -185,51 +180,11 @@ task ask_before_leaving {
   await router.ask_before_leaving("Leave the rally?")
 }
 
-pub fn is_moving() -> Bool {
-  match @screen {
-    :title => not Window.matches_media("(prefers-reduced-motion: reduce)")
-    :driving => true
-    else => false
-  }
-}
+pub fn tick(hands: Controls) { @rally.tick(hands) }
 
-pub fn hands_on_wheel() -> Controls {
-  match @screen {
-    :title => demonstration.controls(@rally.run())
-    :driving => controls.current
-    else => Controls {}
-  }
-}
-
-pub fn advance(seconds: F64) {
-  @spare_ticks += seconds * F64(ticks_a_second)
-  while @spare_ticks >= 1.0 {
-    @spare_ticks -= 1.0
-    hands = hands_on_wheel()
-    @rally.tick(hands)
-  }
-
-  if @rally.run().is_over() { end_stage() }
-}
-
-fn end_stage() {
+// Behind the title, the demonstration just starts again.
+pub fn end_stage() {
   if @screen == :title { return show_title() }
   show_stop()
   save_rally()
-}
-
-// The car is drawn where it would be after the spare part of a tick, or it would judder.
-pub fn car_pose() -> Pose {
-  car = @rally.run().car
-  seconds = @spare_ticks / F64(ticks_a_second)
-  Pose {
-    ..Pose.of(car),
-    place: car.place + toward(car.course) * (car.speed * seconds),
-    heading: car.heading + car.spin * seconds,
-  }
-}
-
-pub fn ghost_pose() -> Pose {
-  run = @rally.run()
-  @ghost.trail(run.stage.leg).pose_at(F64(run.ticks) + @spare_ticks)
 }

@@ -1,5 +1,6 @@
 // What's shown over the road during a stage.
 import icons { Icon }
+import ../frames
 import ../game
 import ../rules/car { ticks_a_second }
 import ../rules/road { Road, start_line }
@@ -46,7 +47,7 @@ pub view Cockpit() {
       <small>"km/h"</small>
     </div>
     <div class="progress" aria-hidden="true">
-      <i class="rival" style.left="{percent(run.stage.road, game.ghost_pose().meter)}%"></i>
+      <i class="rival" style.left="{percent(run.stage.road, frames.ghost_pose().meter)}%"></i>
       <i class="player" style.left="{percent(run.stage.road, run.car.meter)}%"></i>
     </div>
   </div>

@@ -1,5 +1,6 @@
 // The canvas that fills the window, and the loop that moves the game on and paints it.
 import browser
+import ../frames
 import ../game
 import ../rules/vector { Vector }
 import ../scene/scene { Cars, Scene }
@@ -27,19 +28,19 @@ fn animate(canvas: HTMLCanvasElement) {
     // A long gap between frames counts as a short one.
     seconds = min(now - (last_frame else now), 250.0) / 1000.0
     last_frame = now
-    if game.is_moving() {
-      game.advance(seconds)
+    if frames.is_moving() {
+      frames.advance(seconds)
       scene.advance(game.rally.run(), seconds)
     }
   }
 }
 
 fn cars() -> Cars {
-  hands = game.hands_on_wheel()
+  hands = frames.hands_on_wheel()
   Cars {
-    player: game.car_pose(),
+    player: frames.car_pose(),
     is_braking: hands.brake or hands.handbrake,
-    ghost: game.ghost_pose(),
+    ghost: frames.ghost_pose(),
     ghost_name: game.ghost.name,
   }
 }
