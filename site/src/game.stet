@@ -1,6 +1,4 @@
-// The state of the game, and everything that changes it.
-import router
-import widgets/dialog
+// The rally that's being played, and the screen that it's on.
 import ./address
 import ./controls
 import ./demonstration
@@ -25,61 +23,20 @@ pub var ghost = demonstration.ghost(@rally)
 // afresh.
 pub var starts = 0
 
-fn show_title() {
+pub fn show_title() {
   @rally = demonstration.under_way()
   @ghost = demonstration.ghost(@rally)
   @screen = :title
   @starts += 1
 }
 
-fn start_rally(id: RallyId, opponent: Opponent) {
+pub fn start_rally(id: RallyId, opponent: Opponent) {
   @rally = Rally(id)
   @opponent = opponent
   @ghost = opponents.ghost_of(opponent, id)
   unfinished.start_from(none)
   address.show_rally(id)
   line_up()
-}
-
-pub fn start_from_title(id: RallyId, opponent: Opponent) {
-  start_afresh(id, opponent, unfinished.stored)
-}
-
-// The phrase book's own rally is still saved only if its record couldn't be.
-pub fn drive_again(opponent: Opponent) { start_afresh(@rally.id, opponent, unfinished.at_stake()) }
-
-action start_afresh(id: RallyId, opponent: Opponent, take in_the_way: Save?) {
-  skip if running
-
-  if in_the_way is some(save) {
-    question = "Start afresh, and lose {save.id().name()}?"
-    if not await agrees_to_lose(save.id(), question, "Start afresh") { return }
-    unfinished.drop(save)
-  }
-
-  start_rally(id, opponent)
-}
-
-pub action give_up() {
-  skip if running
-
-  if @rally.has_finished_a_stage() {
-    id = @rally.id
-    if not await agrees_to_lose(id, "Give up {id.name()}?", "Give it up") { return }
-    unfinished.drop_own()
-  }
-
-  show_title()
-}
-
-fn agrees_to_lose(id: RallyId, question: Str, accept: Str) -> Bool {
-  await dialog.confirm(
-    question,
-    detail: "The stages that you've finished would be lost, and your guesses too.",
-    accept: accept,
-    decline: "Keep {id.name()}",
-    is_destructive: true,
-  )
 }
 
 // Opens the notebook screen after the last stage that was saved.
@@ -165,19 +122,6 @@ task pause_when_away {
     controls.release_keys()
     controls.release_pads()
   }
-}
-
-// A stage that's under way is never saved.
-table has_something_to_lose(screen: Screen, status: unfinished.Status) -> Bool {
-  :driving or :paused | _                        => true
-  :service            | :unsaved or :out_of_date => true
-  _                   | _                        => false
-}
-
-task ask_before_leaving {
-  run while has_something_to_lose(@screen, unfinished.status)
-
-  await router.ask_before_leaving("Leave the rally?")
 }
 
 pub fn tick(hands: Controls) { @rally.tick(hands) }

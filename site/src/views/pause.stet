@@ -1,4 +1,5 @@
 import widgets/dialog
+import ../ask_first
 import ../game
 import ./keys { Keys }
 import ./pause_notebook { PauseNotebook }
@@ -35,7 +36,7 @@ pub view Pause(on.key: KeyEvent) {
       </TapButton>
       <TapButton autofocus={@has_come_back} on.press={@is_in_notebook = true}>"Notebook"</TapButton>
       <TapButton on.press={game.restart_stage()}>"Restart this stage"</TapButton>
-      <TapButton on.press={game.give_up()}>"Give up the rally"</TapButton>
+      <TapButton on.press={ask_first.give_up()}>"Give up the rally"</TapButton>
       <Keys/>
     </dialog.Dialog>
   }

@@ -2,6 +2,7 @@
 import fields
 import icons { Icon }
 import extra/data_table { column }
+import ../ask_first
 import ../game
 import ../opponents
 import ../rules/rally { Entry }
@@ -44,9 +45,9 @@ pub view PhraseBook() {
           }
         </data_table.Table>
         <footer>
-          <button on.click={game.drive_again(game.opponent)}>"Drive it again"</button>
+          <button on.click={ask_first.drive_again(game.opponent)}>"Drive it again"</button>
           if game.opponent != :own_best and opponents.best_time(game.rally.id) is not none {
-            <button on.click={game.drive_again(:own_best)}>"Race your best"</button>
+            <button on.click={ask_first.drive_again(:own_best)}>"Race your best"</button>
           }
           <button class="primary" on.click={game.leave_rally()}>"A new rally"</button>
         </footer>
