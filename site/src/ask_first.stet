@@ -31,7 +31,8 @@ action start_afresh(id: RallyId, opponent: Opponent, take in_the_way: Save?) {
 pub action give_up() {
   skip if running
 
-  if game.rally.has_finished_a_stage() {
+  // Just past the first finish line nothing is saved yet, but a stage would still be lost.
+  if game.rally.has_crossed_a_finish_line() {
     id = game.rally.id
     if not await agrees_to_lose(id, "Give up {id.name()}?", "Give it up") { return }
     unfinished.drop_own()

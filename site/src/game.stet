@@ -40,7 +40,7 @@ pub fn start_rally(id: RallyId, opponent: Opponent) {
 }
 
 // Opens the notebook screen after the last stage that was saved.
-pub fn reopen(save: Save) {
+pub fn carry_on_with(save: Save) {
   @rally = save.rally()
   @opponent = save.opponent
   @ghost = save.ghost()
@@ -50,61 +50,12 @@ pub fn reopen(save: Save) {
   show_stop()
 }
 
-fn show_stop() {
-  @screen = :service
-
-  // A drive counts from its last stop, even if its phrase book is never opened. That goes for a
-  // stop that's carried on from too, since a crash or full storage may have lost the record.
-  if @rally.is_over() { _ = opponents.record(@rally) }
-}
-
-// Before the first stop, there's nothing to carry on from.
-pub fn has_reached_a_stop() -> Bool { @rally.runs[0].is_over() }
-
-fn save_rally() {
-  if has_reached_a_stop() { unfinished.keep(Save.of(@rally, @opponent, @ghost)) }
-}
-
-pub fn restart_stage() {
-  @rally.restart_stage()
-  line_up()
-}
-
-pub fn guess(compliment: Compliment, feature: Feature?) {
-  @rally.guess(compliment, feature)
-  save_rally()
-}
-
-// Returns false, and asks nothing, if the browser is left with a save that hasn't paid for it.
-pub fn ask(compliment: Compliment) -> Bool {
-  var asked = copy @rally
-  asked.ask(compliment)
-  unfinished.keep(Save.of(asked, @opponent, @ghost))
-  if unfinished.could_reload_undo_change() { return false }
-  @rally = asked
-  true
-}
-
-pub fn carry_on() {
-  if @rally.is_over() {
-    // The stop's record may have found no room, and the save is then all that's left of the drive.
-    if opponents.record(@rally) { unfinished.drop_own() }
-    @screen = :phrase_book
-  } else {
-    @rally.start_next_stage()
-    line_up()
-  }
-}
-
-pub fn leave_rally() {
-  address.show_only_class(@rally.id.class)
-  show_title()
-}
-
 fn line_up() {
   @screen = :driving
   @starts += 1
 }
+
+pub fn tick(hands: Controls) { @rally.tick(hands) }
 
 pub fn pause() {
   if @screen == :driving { @screen = :paused }
@@ -124,11 +75,57 @@ task pause_when_away {
   }
 }
 
-pub fn tick(hands: Controls) { @rally.tick(hands) }
+pub fn restart_stage() {
+  @rally.restart_stage()
+  line_up()
+}
 
 // Behind the title, the demonstration just starts again.
 pub fn end_stage() {
   if @screen == :title { return show_title() }
   show_stop()
   save_rally()
+}
+
+fn show_stop() {
+  @screen = :service
+
+  // A drive counts from its last stop, even if its phrase book is never opened. That goes for a
+  // stop that's carried on from too, since a crash or full storage may have lost the record.
+  if @rally.is_over() { _ = opponents.record(@rally) }
+}
+
+fn save_rally() {
+  if @rally.has_reached_a_stop() { unfinished.keep(Save.of(@rally, @opponent, @ghost)) }
+}
+
+pub fn guess(compliment: Compliment, feature: Feature?) {
+  @rally.guess(compliment, feature)
+  save_rally()
+}
+
+// Returns false, and asks nothing, if the browser is left with a save that hasn't paid for it.
+pub fn ask(compliment: Compliment) -> Bool {
+  var asked = copy @rally
+  asked.ask(compliment)
+  unfinished.keep(Save.of(asked, @opponent, @ghost))
+  if unfinished.could_reload_undo_change() { return false }
+  @rally = asked
+  true
+}
+
+pub fn start_next_stage() {
+  @rally.start_next_stage()
+  line_up()
+}
+
+pub fn open_phrase_book() {
+  // The stop's record may have found no room, and the save is then all that's left of the drive.
+  if @rally.is_over() and opponents.record(@rally) { unfinished.drop_own() }
+  @screen = :phrase_book
+}
+
+pub fn offer_new_rally() {
+  address.show_only_class(@rally.id.class)
+  show_title()
 }

@@ -68,8 +68,12 @@ pub fn Rally.after(
 pub fn Rally.run(self) -> read Run { @runs[@runs.size - 1] }
 pub fn Rally.next_leg(self) -> Leg? { Leg.all.get(@runs.size) }
 pub fn Rally.is_over(self) -> Bool { @run().is_over() and @next_leg() is none }
-pub fn Rally.has_finished_a_stage(self) -> Bool { @runs[0].finish_ticks is not none }
 pub fn Rally.time(self) -> Int { @runs.sum(run => run.time()) }
+
+// The first stop comes three seconds after the first finish line. The driver has a time to lose
+// from the line on, but there's nothing to save until the stop, which is where a rally carries on.
+pub fn Rally.has_crossed_a_finish_line(self) -> Bool { @runs[0].finish_ticks is not none }
+pub fn Rally.has_reached_a_stop(self) -> Bool { @runs[0].is_over() }
 
 // A stage is still under way between the finish line and the stop.
 pub fn Rally.runs_that_are_over(self) -> [Run] {

@@ -129,7 +129,7 @@ pub view OutOfDateNotice() {
       <p class="danger" role="alert">
         "Another copy has saved since, so this copy of the game isn't being saved."
       </p>
-      <button on.click={game.reopen(save)}>"Carry on with {save.id().name()}"</button>
+      <button on.click={game.carry_on_with(save)}>"Carry on with {save.id().name()}"</button>
     </div>
   }
 }

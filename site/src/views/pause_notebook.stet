@@ -40,7 +40,7 @@ pub view PauseNotebook(on.back, on.key: KeyEvent) {
           <p>"{run.stage.leg.title} of 3, paused"</p>
           <h1 id="heading">{run.stage.name}</h1>
         </hgroup>
-        if game.has_reached_a_stop() { <OutOfDateNotice/> }
+        if game.rally.has_reached_a_stop() { <OutOfDateNotice/> }
         <div class="chart">
           <StageMap run={run} lit={@chosen.map(it => game.rally.lit_by(it)) else []}/>
         </div>
@@ -65,7 +65,7 @@ pub view PauseNotebook(on.back, on.key: KeyEvent) {
         } else {
           <Notebook chosen={edit @chosen}/>
         }
-        if game.has_reached_a_stop() { <SavingNotice/> }
+        if game.rally.has_reached_a_stop() { <SavingNotice/> }
         <footer><button class="primary" on.click={on.back()}>"Back"</button></footer>
       </div>
     </section>

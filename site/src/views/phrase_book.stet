@@ -49,7 +49,7 @@ pub view PhraseBook() {
           if game.opponent != :own_best and opponents.best_time(game.rally.id) is not none {
             <button on.click={ask_first.drive_again(:own_best)}>"Race your best"</button>
           }
-          <button class="primary" on.click={game.leave_rally()}>"A new rally"</button>
+          <button class="primary" on.click={game.offer_new_rally()}>"A new rally"</button>
         </footer>
       </div>
     </section>

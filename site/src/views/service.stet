@@ -63,11 +63,11 @@ pub view Service() {
         <footer>
           if game.rally.next_leg() is some(leg) {
             <p>"Next: {leg.weather.lower_ascii()}."</p>
-            <button class="primary" on.click={game.carry_on()}>
+            <button class="primary" on.click={game.start_next_stage()}>
               "On to {leg.title.lower_ascii()}"
             </button>
           } else {
-            <button class="primary" on.click={game.carry_on()}>"Open the phrase book"</button>
+            <button class="primary" on.click={game.open_phrase_book()}>"Open the phrase book"</button>
           }
         </footer>
       </div>

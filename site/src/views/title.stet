@@ -44,7 +44,7 @@ pub view Title() {
         " Every rally has its own code, and you have three stages to crack it."
       </p>
       if unfinished.stored is some(save) {
-        <button type="button" class="carry-on" on.click={game.reopen(save)}>
+        <button type="button" class="carry-on" on.click={game.carry_on_with(save)}>
           <Icon name={icons.notebook_pen}/>"Carry on with {save.id().name()}"
         </button>
       }
