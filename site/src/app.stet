@@ -1,11 +1,9 @@
 import site
 import widgets/dialog
-import widgets/shortcuts
-import ./controls
-import ./game { Screen }
+import ./game
+import ./keyboard
 import ./opponents
 import ./rules/rally { Rally }
-import ./sound/sound
 import ./sound/voice { BrowserVoice, Voice }
 import ./unfinished
 import ./views/cockpit { Cockpit }
@@ -31,23 +29,8 @@ claim before unfinished.drop(_) {
 
 const config = site.Config { base: "./" }
 
-type Shortcut = pause | sound
-
-const escape_key = shortcuts.Command { id: Shortcut.pause, label: "Pause", keys: "escape" }
-const pause_key = shortcuts.Command { id: Shortcut.pause, label: "Pause", keys: "p" }
-const sound_key = shortcuts.Command { id: Shortcut.sound, label: "Sound", keys: "m" }
-
-table commands_on(screen: Screen) -> List<shortcuts.Command<Shortcut>> {
-  :driving                 => [escape_key, pause_key, sound_key]
-  :paused                  => [pause_key, sound_key]  // The dialog sees to Escape.
-  :title                   => [sound_key]
-  :service or :phrase_book => []
-}
-
-var listener = shortcuts.Listener()
-
 view Page() {
-  <main class="light" on.keydown={press(event)}>
+  <main class="light" on.keydown={keyboard.press(event)}>
     <Windscreen/>
     match game.screen {
       :title => <Title/>
@@ -55,22 +38,7 @@ view Page() {
       :service => <Service key={game.starts}/>
       :phrase_book => <PhraseBook/>
     }
-    if game.screen == :paused { <Pause on.key={press(value)}/> }
+    if game.screen == :paused { <Pause/> }
     <dialog.ConfirmDialog/>
   </main>
-}
-
-fn press(event: KeyEvent) {
-  if event.ctrl or event.meta or event.alt { return }
-
-  // The keys belong to the car only while it's being driven.
-  if game.screen == :driving and controls.for_key(event.code) is not none {
-    event.prevent_default()
-  } else if not event.repeat
-      and @listener.press(event, commands_on(game.screen)) is some(shortcut) {
-    match shortcut {
-      :pause => if game.screen == :paused { game.resume() } else { game.pause() }
-      :sound => sound.toggle()
-    }
-  }
 }

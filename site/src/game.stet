@@ -1,6 +1,5 @@
 // The rally that's being played, and the screen that it's on.
 import ./address
-import ./controls
 import ./demonstration
 import ./opponents
 import ./rules/car { Controls }
@@ -63,16 +62,6 @@ pub fn pause() {
 
 pub fn resume() {
   if @screen == :paused { @screen = :driving }
-}
-
-// A key that's let go in another window is never reported, and nobody is watching the road.
-task pause_when_away {
-  loop {
-    await Window.wait_for(["blur", "pagehide"])
-    pause()
-    controls.release_keys()
-    controls.release_pads()
-  }
 }
 
 pub fn restart_stage() {

@@ -13,6 +13,14 @@ with test_tabs
 
 // The keys that drive the car.
 
+test control_for {
+  "KeyW" => some(:throttle)
+  "KeyA" => some(:left)
+  "KeyS" => some(:brake)
+  "KeyD" => some(:right)
+  "KeyQ" => none
+}
+
 test "the arrows steer the way that they point" {
   (key, wall_x, gravel_x) = each(("left", 220.0, 600.0), ("right", 420.0, 40.0))
   tab = start_rally()

@@ -1,8 +1,6 @@
 // The driver's guesses at the code, which aren't marked until the rally is over, and his questions.
-import browser
 import fields
 import extra/data_table { column }
-import ../controls
 import ../game
 import ../rules/code { Pattern }
 import ../rules/compliment { Compliment }
@@ -35,14 +33,6 @@ pub view Notebook(edit chosen: Compliment?, on.ask: Compliment) {
     is_paged: false,
   )
 
-  // The browser keeps the keys to itself while a guess's list is open, so any may have been let go.
-  task forget_keys_in_an_open_list {
-    run while controls.is_any_key_down
-
-    while not is_a_list_open() { await sleep(20ms) }
-    controls.release_keys()
-  }
-
   <data_table.Table table={@table} label="Your notebook" cards={false}>
     view row(index, row) {
       compliment = @heard[index]
@@ -71,12 +61,6 @@ pub view Notebook(edit chosen: Compliment?, on.ask: Compliment) {
       </data_table.TableRow>
     }
   </data_table.Table>
-}
-
-// An older browser has no way to say.
-fn is_a_list_open() -> Bool {
-  list = document.query_selector("select:open") catch _ { return false }
-  list is not none
 }
 
 view Guess(compliment: Compliment) {

@@ -1,38 +1,22 @@
 // The notebook as it's opened from the pause, beside a map of the stage so far.
 import widgets/dialog
 import ../game
-import ../rules/feature { all_features }
+import ../keyboard
 import ./map { StageMap }
 import ./notebook { Notebook, OutOfDateNotice, Patterns, SavingNotice }
 
-pub view PauseNotebook(on.back, on.key: KeyEvent) {
+pub view PauseNotebook(on.back) {
   var chosen = game.rally.compliments_heard().first()
-
-  // The letters that have just been typed, which a browser forgets after a second.
-  var typed = ""
-  var typed_at = Clock.monotonic()
-
-  // A guess takes letters, so shortcuts don't work in it. But it still has the focus once it's been
-  // chosen, so P has to, unless it's part of a warning such as "Jump".
-  fn press(event: KeyEvent) {
-    // These only make capitals, and don't interrupt a word.
-    if event.key is "Shift" | "CapsLock" { return }
-
-    now = Clock.monotonic()
-    if now - @typed_at > 1s { @typed = "" }
-    key = event.key.lower_ascii()
-    @typed = if key.size == 1 { @typed + key } else { "" }
-    @typed_at = now
-    is_spelling = all_features.any(feature => feature.warning().lower_ascii().starts_with(@typed))
-    is_for_the_road = key == "p" and not (event.in_text_field and is_spelling)
-    on.key(
-      if is_for_the_road { KeyEvent { ..event, in_text_field: false, shift: false } } else { event }
-    )
-  }
+  live keys = keyboard.in_pause_notebook()
 
   run = game.rally.run()
 
-  <dialog.Dialog class="veil" aria-label="Notebook" on.close={on.back()} on.keydown={press(event)}>
+  <dialog.Dialog
+    class="veil"
+    aria-label="Notebook"
+    on.close={on.back()}
+    on.keydown={@keys.press(event)}
+  >
     // The focus isn't put on a guess, which an arrow key that's still held would change.
     <section class="paper spread notebook" tabindex="-1" autofocus aria-labelledby="heading">
       <div>

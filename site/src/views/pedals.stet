@@ -13,14 +13,14 @@ pub view Pedals() {
 // A pad is two controls in one element, so that a thumb can slide between them.
 view Pad(id: HtmlName, left: Control, right: Control) {
   fn point(event: PointerEvent) {
-    controls.hold("pointer {event.id}", if event.x < event.width / 2.0 { left } else { right })
+    controls.hold_pad(event.id, if event.x < event.width / 2.0 { left } else { right })
   }
 
   <div
     id={id}
     class="pad"
     on.pointerdown={point(event)}
-    on.pointermove={if controls.is_holding("pointer {event.id}") { point(event) }}
+    on.pointermove={if controls.is_on_a_pad(event.id) { point(event) }}
     on.contextmenu.prevent={}
   >
     for control in [left, right] {

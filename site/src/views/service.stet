@@ -67,7 +67,9 @@ pub view Service() {
               "On to {leg.title.lower_ascii()}"
             </button>
           } else {
-            <button class="primary" on.click={game.open_phrase_book()}>"Open the phrase book"</button>
+            <button class="primary" on.click={game.open_phrase_book()}>
+              "Open the phrase book"
+            </button>
           }
         </footer>
       </div>

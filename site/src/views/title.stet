@@ -22,7 +22,10 @@ pub view Title() {
   live opponent = if @wish == :own_best and @best is none { opponents.usual } else { @wish }
 
   <div class="title">
-    <form class="paper" on.submit={if @id is some(id) { ask_first.start_from_title(id, @opponent) }}>
+    <form
+      class="paper"
+      on.submit={if @id is some(id) { ask_first.start_from_title(id, @opponent) }}
+    >
       <h1><small>"The Very Polite"</small> " Navigator"</h1>
       <p>
         "The fog is thick, and your navigator knows every bend. Sadly, his translator turns all his warnings into compliments."
