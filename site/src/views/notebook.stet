@@ -2,9 +2,7 @@
 import fields
 import extra/data_table { column }
 import ../game
-import ../rules/code { Pattern }
 import ../rules/compliment { Compliment }
-import ../unfinished
 import ./words { Slip }
 
 data Line { words: Text }
@@ -92,34 +90,4 @@ view Ask(compliment: Compliment, on.ask) {
   >
     {@label}
   </button>
-}
-
-// This is the same whichever pattern is in use.
-pub view Patterns() {
-  <div class="patterns muted">
-    <p>"The eight bends follow one of three patterns:"</p>
-    <ol>
-      for pattern in Pattern.all { <li>{pattern.rule}</li> }
-    </ol>
-    <p>
-      "Jumps, water splashes, narrow roads and bends that tighten have topics of their own, whose warmth means nothing."
-    </p>
-  </div>
-}
-
-pub view OutOfDateNotice() {
-  if unfinished.status == :out_of_date and unfinished.stored is some(save) {
-    <div class="out-of-date">
-      <p class="danger" role="alert">
-        "Another copy has saved since, so this copy of the game isn't being saved."
-      </p>
-      <button on.click={game.carry_on_with(save)}>"Carry on with {save.id().name()}"</button>
-    </div>
-  }
-}
-
-pub view SavingNotice() {
-  if unfinished.status == :unsaved {
-    <p class="danger" role="alert">"This browser couldn't save the rally, so kindly stay."</p>
-  }
 }
