@@ -1,6 +1,6 @@
 // A stage's road, laid out on the moor one meter at a time.
 import ./survey { Note, Slice }
-import ./vector { Vector, toward, turn_between }
+import ./vector { Vector, toward }
 
 // Every road begins and ends with a straight, so that there's time for the first call and room to
 // stop.

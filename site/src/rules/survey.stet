@@ -42,6 +42,9 @@ fn severity_of(turn: Int) -> Severity {
   }
 }
 
+// How sharp a bend is at this meter. One that's straight counts as easy.
+pub fn Slice.severity(self) -> Severity { severity_of(Int(@turn).abs()) }
+
 pub fn notes_for(slices: [Slice]) -> List<Note> {
   claim are_notes_for(result, slices)
 

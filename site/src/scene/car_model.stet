@@ -3,11 +3,9 @@ import browser
 import ../rules/trail { Pose }
 import ../rules/vector { Vector, toward }
 import ./camera { Pixel, Spot }
-import ./color { Color, hex }
+import ./color { Color, cream, hex, rally_red }
 import ./painter { Painter }
 
-const paintwork = hex(0xc22f3d)
-const cream = hex(0xf6efdc)
 const glass = hex(0x2c4150)
 const rubber = hex(0x24211f)
 const wicker = hex(0xc99a52)
@@ -42,7 +40,7 @@ const back_wheel = Deck { ..front_wheel, back: -1.45, front: -0.8 }
 const stripe = Deck { height: 0.92, back: 0.7, front: 1.58, right: 0.2, left: 0.42 }
 const strap = Deck { height: 1.78, back: -0.85, front: -0.1, right: 0.18, left: 0.27 }
 const bumpers = upright(deck(0.26, -1.82, 1.82, 0.82), 0.38, chrome)
-const body = tapered(deck(0.36, -1.7, 1.7, 0.9), deck(0.92, -1.64, 1.58, 0.85), paintwork)
+const body = tapered(deck(0.36, -1.7, 1.7, 0.9), deck(0.92, -1.64, 1.58, 0.85), rally_red)
 const windows = tapered(deck(0.92, -1.42, 0.72, 0.8), deck(1.42, -1.18, 0.4, 0.68), glass)
 const roof = tapered(deck(1.42, -1.24, 0.46, 0.73), deck(1.5, -1.16, 0.38, 0.66), cream)
 const hamper = upright(deck(1.5, -0.85, -0.1, 0.42), 1.78, wicker)

@@ -2,6 +2,10 @@
 pub data Color { red: F64, green: F64, blue: F64 }
 pub Color is vector
 
+// The rally's colors, which the car, the banners and the striped walls share.
+pub const rally_red = hex(0xc22f3d)
+pub const cream = hex(0xf6efdc)
+
 pub fn hex(code: Int) -> Color {
   Color { red: F64((code >> 16) & 255), green: F64((code >> 8) & 255), blue: F64(code & 255) }
 }

@@ -4,13 +4,11 @@ import ../rules/road { Road }
 import ../rules/survey { Slice, usual_width }
 import ../rules/vector { Vector }
 import ./camera { Spot }
-import ./color { Color, hex }
+import ./color { Color, cream, hex, rally_red }
 import ./painter { Painter, noise }
 import ./stretch { piece }
 
 const thickness = 0.55
-const red = hex(0xc22f3d)
-const cream = hex(0xf6efdc)
 
 // `side` is 1 for the wall on the left, and -1 for the one on the right.
 pub fn wall_place(road: Road, meter: Int, side: F64, outward: F64 = 0.0) -> Vector {
@@ -50,11 +48,14 @@ fn wall_color(road: Road, meter: Int, side: F64) -> Color {
   if meter / piece % 2 == 0 { stripe } else { cream }
 }
 
-// The marshals have striped the walls at each hazard, and round the outside of sharp bends.
+// The marshals have striped the walls at each hazard, and round the outside of tight bends and
+// hairpins.
 fn warning_paint(slice: Slice, side: F64) -> Color? {
   if slice.rise > 0 { return hex(0xf2b41c) }
   if slice.rise < 0 { return hex(0x2f7fc2) }
-  if slice.width < usual_width or F64(slice.turn) * side < -30.0 { red } else { none }
+  if slice.width < usual_width { return rally_red }
+  is_outside = F64(slice.turn) * side < 0.0
+  if is_outside and slice.severity() is :tight | :hairpin { rally_red } else { none }
 }
 
 pub fn paint_banner(painter: Painter, road: Road, meter: Int, words: Str, fade: F64) {
@@ -69,7 +70,7 @@ pub fn paint_banner(painter: Painter, road: Road, meter: Int, words: Str, fade: 
   }
 
   cloth = sheet(wall_place(road, meter, 1.0), wall_place(road, meter, -1.0), 4.7, 6.2)
-  painter.fill(cloth, painter.seen(red, haze).css())
+  painter.fill(cloth, painter.seen(rally_red, haze).css())
   middle = camera.project(Spot { place, height: 5.15 })
   pen.font = "italic 600 {(0.95 * middle.scale).to_fixed(1)}px Georgia, serif"
   pen.text_align = :center

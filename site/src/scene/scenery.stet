@@ -53,7 +53,8 @@ fn choose(edit rng: Rng, road: Road, meter: Int, side: F64) -> List<(Kind, F64)>
 
 fn draws_a_crowd(road: Road, meter: Int) -> Bool {
   slice = road.slices[meter]
-  slice.turn.abs() > 50 or slice.rise > 0 or meter < 50 or (meter - road.finish_line()).abs() < 24
+  (is_by_start, is_by_finish) = (meter < 50, (meter - road.finish_line()).abs() < 24)
+  slice.severity() == :hairpin or slice.rise > 0 or is_by_start or is_by_finish
 }
 
 // Something that's well back from one part of the road might be in the middle of another.

@@ -5,6 +5,10 @@ import ../rules/run { Run }
 // The road is painted in pieces of this many meters.
 pub const piece = 2
 
+// In a hairpin or a spin, the road that's been driven comes back into view. So this many meters of
+// it are painted, which is nearly as far as the thinnest fog lets anyone see.
+const meters_behind = 44
+
 // The first piece starts at `from`, and the last no later than `to`.
 pub type Stretch {
   pub readonly from: Int,
@@ -26,7 +30,7 @@ pub fn Stretch.new(run: Run) -> Stretch {
   }
 
   (car_meter, sight) = (run.car.meter, run.stage.sight())
-  from = max(car_meter - 44, 0) / piece * piece
+  from = max(car_meter - meters_behind, 0) / piece * piece
   Stretch {
     from,
     to: min(car_meter + sight, run.stage.road.last_meter()) - piece,
@@ -46,6 +50,6 @@ pub fn Stretch.pieces(self) -> List<Int> {
 
 // This goes from 0 to 1 over the last few meters at either end, and fewer in a thick fog.
 pub fn Stretch.fade(self, meter: Int) -> F64 {
-  left = min(@car_meter + @sight - piece - meter, meter - @car_meter + 44)
+  left = min(@car_meter + @sight - piece - meter, meter - @car_meter + meters_behind)
   (1.0 - F64(left) / F64(min(@sight / 3, 12))).clamp(0.0, 1.0)
 }
