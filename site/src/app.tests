@@ -1,12 +1,23 @@
 import test_tabs { becomes_true, css, wait }
 import ./helpers {
-  arrow_bearings, color_class, finish_stage, flat_out, harmless, meaning, open_title, rows,
-  speed_of, start_rally, swans, text_of, wait_until,
+  arrow_bearings, color_class, finish_stage, flat_out, harmless, meaning, open_title, parts_lit_by,
+  rows, speed_of, start_rally, swans, text_of, wait_for_stop, wait_until,
 }
 import ./rules/feature { Severity }
 import ./rules/stage { Leg }
 
 with test_tabs
+
+test "the first stage goes as README.md says" {
+  set_time_limit(120s)
+  tab = open_title("/?rally=1")
+  tab.click("Start the rally")
+  tab.key_down("up")
+  expect becomes_true(6s, () => text_of(tab, ".praise") == "{harmless} 80 m")
+  wait_for_stop(tab)
+  expect text_of(tab, ".figures dd") == "2:47.64|+60.42|12" and tab.is_visible("Behind the Vicar")
+  expect tab.is_visible("Stage 1 of 3 complete") and parts_lit_by(tab, harmless) == 2
+}
 
 test "a red car is on the road, with the moor beside it and fog beyond" {
   tab = start_rally()
