@@ -1,7 +1,7 @@
 // Makes up roads. The plan is thrown away afterward, and the notes come from the road itself.
 import math { pi }
 import random { Rng }
-import ./feature { Feature, Hazard, Severity, Side }
+import ./feature { Feature, Severity, Side }
 import ./road { Road }
 import ./survey { Slice, usual_width }
 

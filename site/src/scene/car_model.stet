@@ -1,7 +1,7 @@
 // A small red car with a picnic hamper on its roof, built of blocks.
 import browser
 import ../rules/trail { Pose }
-import ../rules/vector { Vector, toward }
+import ../rules/vector { toward }
 import ./camera { Pixel, Spot }
 import ./color { Color, cream, hex, rally_red }
 import ./painter { Painter }

@@ -2,7 +2,7 @@
 import browser
 import ../rules/road { Road }
 import ./camera { Spot }
-import ./color { Color, hex }
+import ./color { hex }
 import ./painter { Painter, noise }
 import ./stretch { Stretch, piece }
 

@@ -1,4 +1,4 @@
-import test_tabs { BrowserTab, css, wait }
+import test_tabs { BrowserTab, css }
 import ../helpers { color_class, drive_flat_out, open_notebook, rally_after, start_rally }
 import ../rules/class { club, masters }
 import ../rules/run { Run }
